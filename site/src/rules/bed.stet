@@ -1,0 +1,80 @@
+// The cutaway: a grid whose cells each hold water, one grain, or part of something solid.
+//
+// This file keeps the first rule, that the number of grains of each size never changes.
+import ./grain { Grade, Grain, Motion }
+
+pub const rows = 160
+
+// A solid cell is part of the bedrock, a pebble or a finger.
+pub type Cell = water | solid | sand(Grain)
+
+pub fn Cell.holds(self, grade: Grade) -> Bool { self is :sand(grain) and grain.grade == grade }
+
+// A cell's column and row, counted from the top left.
+pub data Spot { x: Int, y: Int }
+
+pub fn Spot.moved(self, dx: Int, dy: Int) -> Spot { Spot { x: @x + dx, y: @y + dy } }
+
+fn Spot.index(self) -> Int { @x * rows + @y }
+
+pub data Census { fine: Int, medium: Int, coarse: Int, grit: Int }
+
+fn census_of(cells: [Cell]) -> Census {
+  Census {
+    fine: cells.count(cell => cell.holds(:fine)),
+    medium: cells.count(cell => cell.holds(:medium)),
+    coarse: cells.count(cell => cell.holds(:coarse)),
+    grit: cells.count(cell => cell.holds(:grit)),
+  }
+}
+
+pub type Bed { pub readonly columns: Size, cells: List<Cell>, pub readonly poured: Census }
+  claim @cells.size == @columns * rows
+  // A bed always holds just the grains that it was made with.
+  claim census_of(@cells) == @poured
+
+pub fn Bed.new(columns: Size, cell_at: fn(Spot) -> Cell) -> Bed {
+  claim result.columns == columns
+
+  cells = List.filled_by(columns * rows, i => cell_at(Spot { x: i / rows, y: i % rows }))
+  Bed { columns, poured: census_of(cells), cells }
+}
+
+// Counts the grains that are in the cells now.
+pub fn Bed.census(self) -> Census { census_of(@cells) }
+
+pub fn Bed.has(self, spot: Spot) -> Bool { 0 <= spot.x < @columns and 0 <= spot.y < rows }
+
+// Everything beyond the edges is solid, so nothing can wander out.
+pub fn Bed.is_solid(self, spot: Spot) -> Bool { not @has(spot) or @cells[spot.index()] is :solid }
+
+pub fn Bed.is_water(self, spot: Spot) -> Bool { @has(spot) and @cells[spot.index()] is :water }
+
+pub fn Bed.grain(self, spot: Spot) -> Grain? {
+  if @has(spot) and @cells[spot.index()] is :sand(grain) { grain } else { none }
+}
+
+// This is the only way that a grain gets from one cell to another.
+pub fn Bed.swap(edit self, a: Spot, b: Spot) {
+  require @has(a), @has(b)
+
+  @cells.swap(a.index(), b.index())
+}
+
+pub fn Bed.set_motion(edit self, spot: Spot, motion: Motion) {
+  grain = @grain(spot) else panic("only a grain has a motion")
+  @cells[spot.index()] = :sand(Grain { ..grain, motion })
+}
+
+// A solid can only take the place of water, so any grain has to be moved out of its way first.
+pub fn Bed.fill(edit self, spot: Spot) {
+  require @is_water(spot)
+
+  @cells[spot.index()] = :solid
+}
+
+pub fn Bed.vacate(edit self, spot: Spot) {
+  require @has(spot), @is_solid(spot)
+
+  @cells[spot.index()] = :water
+}
