@@ -1,0 +1,62 @@
+// The water in the bed, and how far it has loosened each patch. Loose sand lets more water through,
+// which loosens the sand above it, and so a vent digs its own way up.
+import ../rules/bed { Bed, Spot }
+import ../rules/flow { Flow }
+import ../rules/grain { Grade }
+import ../rules/patch { Looseness, Patch, Patches, fully_loose, patch_area, patch_rows, patch_side }
+import ./seepage { Resistance }
+import ./terrain
+
+// These are relative to loose sand.
+const firm_resistance = 40.0
+const crack_resistance = 8.0
+
+// A jet keeps going the way that it's pointed, so open water resists spreading more than rising.
+const open_water = Resistance { upward: 0.1, sideways: 1.2 }
+
+pub type Water {
+  pub readonly patches: Patches,
+  pub readonly flow: Flow,
+  pub readonly looseness: List<[Looseness; patch_rows]>,
+}
+
+pub fn Water.new(bed: Bed) -> Water {
+  patches = patch.survey(bed)
+  firm: [Looseness; patch_rows] = [0; patch_rows]
+  Water { flow: Flow.still(patches.size), looseness: List.filled(patches.size, firm), patches }
+}
+
+// Finds the route again, as it must whenever something solid has moved.
+pub fn Water.reroute(edit self, bed: Bed, supply: Int) {
+  @patches = patch.survey(bed)
+  @flow = seepage.route(@patches, supply, (x, y) => resistance(@patches[x][y], @looseness[x][y], y))
+}
+
+// Finds the route again, and then loosens or settles every patch by one step.
+pub fn Water.seep(edit self, bed: Bed, supply: Int) {
+  @reroute(bed, supply)
+  for x in 0..@patches.size {
+    for y in 0..patch_rows {
+      @looseness[x][y] = @patches[x][y].next_looseness(@looseness[x][y], @flow.upflow(x, y))
+    }
+  }
+}
+
+pub fn Water.looseness_at(self, spot: Spot) -> Looseness {
+  @looseness[spot.x / patch_side][spot.y / patch_side]
+}
+
+pub fn Water.is_loose(self, spot: Spot) -> Bool { @looseness_at(spot) >= fully_loose / 2 }
+
+fn resistance(here: Patch, looseness: Looseness, y: Int) -> Resistance {
+  if y * patch_side >= terrain.crack_top {
+    return Resistance { upward: crack_resistance, sideways: crack_resistance }
+  }
+
+  // Finer sand has narrower pores.
+  firm = firm_resistance * F64(Grade.medium.weight) / F64(here.flow_needed())
+  firmness = F64(fully_loose - looseness) / F64(fully_loose)
+  packing = F64(here.grains) / F64(patch_area)
+  sand = (1.0 + firm * firmness * firmness) * packing * packing
+  Resistance { upward: open_water.upward + sand, sideways: open_water.sideways + sand }
+}

@@ -1,0 +1,29 @@
+fn after_seeping(bed: Bed, supply: Int, steps: Int) -> Water {
+  var water = Water(bed)
+  for _ in 0..steps { water.seep(bed, supply) }
+  water
+}
+
+fn is_loose_at_depth(water: Water, depth: Int) -> Bool {
+  water.looseness.any(column => column[(terrain.sand_top + depth) / patch_side] > 0)
+}
+
+test "every crack lets water into a fresh bed" {
+  water = after_seeping(terrain.lay_bed(5, 1), 1000, 1)
+  for crack in 0..5 {
+    x = terrain.crack_x(crack) / patch_side
+    expect 150 < water.flow.up(x - 1, patch_rows) + water.flow.up(x, patch_rows) < 250
+  }
+}
+
+test "a trickle leaves the sand firm" {
+  expect not is_loose_at_depth(after_seeping(terrain.lay_bed(1, 1), 200, 60), 30)
+}
+
+test "a strong flow digs up to the surface, and the sand settles when it stops" {
+  bed = terrain.lay_bed(1, 1)
+  var water = after_seeping(bed, 1400, 60)
+  expect is_loose_at_depth(water, 8)
+  for _ in 0..fully_loose { water.seep(bed, 0) }
+  expect water.looseness.all(column => column.all(looseness => looseness == 0))
+}
