@@ -2,6 +2,7 @@
 //
 // This file keeps the first rule, that the number of grains of each size never changes.
 import ./grain { Grade, Grain, Motion }
+import ./vector { Vector }
 
 pub const rows = 160
 
@@ -14,6 +15,8 @@ pub fn Cell.holds(self, grade: Grade) -> Bool { self is :sand(grain) and grain.g
 pub data Spot { x: Int, y: Int }
 
 pub fn Spot.moved(self, dx: Int, dy: Int) -> Spot { Spot { x: @x + dx, y: @y + dy } }
+
+pub fn Spot.middle(self) -> Vector { Vector { x: F64(@x) + 0.5, y: F64(@y) + 0.5 } }
 
 fn Spot.index(self) -> Int { @x * rows + @y }
 

@@ -22,3 +22,10 @@ pub fn ease(part: F64) -> F64 {
   t = part.clamp(0.0, 1.0)
   t * t * (3.0 - 2.0 * t)
 }
+
+// A smooth surface between -1 and 1, with about one bump in each unit square.
+pub fn hills(x: F64, y: F64, seed: Int) -> F64 {
+  row = seed * 1000 + y.floor().to_int_clamped()
+  (from, to) = (wave(x, row), wave(x, row + 1))
+  from + (to - from) * ease(y - y.floor())
+}

@@ -2,6 +2,7 @@
 import ../rules/bed { Bed, Cell, Spot }
 import ../rules/grain { Grade, Grain }
 import ../rules/patch { patch_side }
+import ../rules/vector { Vector }
 import ./noise
 
 // A narrow window gets fewer cracks, and so a narrower bed.
@@ -21,19 +22,21 @@ pub fn lay_bed(cracks: CrackCount, seed: Int) -> Bed {
 }
 
 fn cell_at(spot: Spot, seed: Int) -> Cell {
-  if is_bedrock(spot) { return :solid }
+  if depth_in_rock(spot.middle()) > 0.0 { return :solid }
   depth = F64(spot.y - sand_top) + 3.0 * noise.wave(F64(spot.x) / 34.0, seed)
   if depth < 0.0 { return :water }
   shade = u8.wrap(noise.hash(spot.x, spot.y, seed + 1))
   :sand(Grain { grade: grade_at(spot, depth, seed), shade })
 }
 
-// The rock is the same in every bed. It dips toward each crack, whose walls are ragged.
-pub fn is_bedrock(spot: Spot) -> Bool {
-  distance = (F64(spot.x - crack_x(spot.x / columns_per_crack)) + 0.5).abs()
-  rise = min(distance * 0.4, 6.0) + 2.5 * noise.wave(F64(spot.x) / 9.0, 1)
-  half_width = 5.6 + 1.5 * noise.wave(F64(spot.y) / 4.0, spot.x / 8)
-  F64(spot.y) >= F64(crack_top + 1) - rise and distance > half_width
+// How far inside the bedrock a point is, which is negative outside it. The rock is the same in
+// every bed. It dips toward each crack, whose walls are ragged.
+pub fn depth_in_rock(point: Vector) -> F64 {
+  crack = point.x.to_int_clamped() / columns_per_crack
+  across = point.x - F64(crack_x(crack))
+  rise = min(across.abs() * 0.4, 6.0) + 2.5 * noise.wave(point.x / 9.0, 1)
+  half_width = 5.6 + 1.5 * noise.wave(point.y / 4.0, crack * 2 + Int(across > 0.0))
+  min(point.y + rise - F64(crack_top + 1), across.abs() - half_width)
 }
 
 // Each layer is mostly of one size, from the top down.

@@ -1,0 +1,62 @@
+// Paints the cut face of the bed, a grain at a time.
+import ../rules/bed { Spot, rows }
+import ../rules/grain { Grade, Grain }
+import ../rules/patch { fully_loose }
+import ../world/spring { Spring }
+import ./pixels { Color, Pixels, hex, pixels_per_cell }
+
+pub table color_of(grade: Grade) -> Color {
+  :fine   => hex(0xf7eed6)
+  :medium => hex(0xe6b566)
+  :coarse => hex(0xc9654a)
+  :grit   => hex(0x594a72)
+}
+
+// In pixels. The larger grains overlap their neighbors.
+table width_of(grade: Grade) -> Int {
+  :fine   => 3
+  :medium => 4
+  :coarse => 5
+  :grit   => 6
+}
+
+const lit_water = hex(0x7fe9dc)
+
+pub fn paint(edit pixels: Pixels, spring: Spring) {
+  for x in 0..spring.bed.columns {
+    for y in 0..rows { paint_pores(edit pixels, spring, Spot { x, y }) }
+  }
+
+  for x in 0..spring.bed.columns {
+    for y in 0..rows {
+      spot = Spot { x, y }
+      if spring.bed.grain(spot) is some(grain) { paint_grain(edit pixels, spot, grain) }
+    }
+  }
+}
+
+// Less light reaches the bottom of the cut.
+fn daylight(spot: Spot) -> F64 { min(1.0, 1.45 - F64(spot.y) / 200.0) }
+
+// The gaps between firm grains are in shadow, and those between loose ones shine with water.
+fn paint_pores(edit pixels: Pixels, spring: Spring, spot: Spot) {
+  grain = spring.bed.grain(spot) else return
+  looseness = F64(spring.water.looseness_at(spot)) / F64(fully_loose)
+  color = (color_of(grain.grade) * 0.74).toward(lit_water, looseness * 0.7) * daylight(spot)
+  side = pixels_per_cell
+  pixels.fill(spot.x * side, spot.y * side, side, side, color.packed())
+}
+
+// A grain is a ball that's lit from above. Each sits a little off center, which hides the grid.
+fn paint_grain(edit pixels: Pixels, spot: Spot, grain: Grain) {
+  width = width_of(grain.grade)
+  center = (spot.middle() + grain.motion.offset) * F64(pixels_per_cell)
+  left = center.x.to_int_clamped() - width / 2 + grain.shade % 3 - 1
+  top = center.y.to_int_clamped() - width / 2 + grain.shade / 3 % 3 - 1
+  color = color_of(grain.grade) * (daylight(spot) * (0.92 + F64(grain.shade) / 1800.0))
+  for row in 0..width {
+    inset = Int(row == 0 or row == width - 1)
+    light = 1.1 - 0.3 * F64(row) / F64(width)
+    pixels.fill(left + inset, top + row, width - 2 * inset, 1, (color * light).packed())
+  }
+}
