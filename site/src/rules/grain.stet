@@ -14,3 +14,5 @@ pub data Motion { offset: Vector = Vector {}, velocity: Vector = Vector {} }
 
 // No two grains look quite alike, and `shade` lets each keep its look as it travels.
 pub data Grain { grade: Grade, shade: u8 = 0, motion: Motion = Motion {} }
+
+pub fn Grain.is_moving(self) -> Bool { @motion.velocity != Vector {} }

@@ -11,6 +11,10 @@ import ./terrain
 const firm_resistance = 40.0
 const crack_resistance = 8.0
 
+// How far boiling sand opens the pores beside it, and the upward flow that it takes to do that.
+const scouring = 0.82
+const scouring_flow = 330
+
 // A jet keeps going the way that it's pointed, so open water resists spreading more than rising.
 const open_water = Resistance { upward: 0.1, sideways: 1.2 }
 
@@ -29,7 +33,7 @@ pub fn Water.new(bed: Bed) -> Water {
 // Finds the route again, as it must whenever something solid has moved.
 pub fn Water.reroute(edit self, bed: Bed, supply: Int) {
   @patches = patch.survey(bed)
-  @flow = seepage.route(@patches, supply, (x, y) => resistance(@patches[x][y], @looseness[x][y], y))
+  @flow = seepage.route(@patches, supply, (x, y) => resistance(@patches[x][y], @firmness(x, y), y))
 }
 
 // Finds the route again, and then loosens or settles every patch by one step.
@@ -48,15 +52,40 @@ pub fn Water.looseness_at(self, spot: Spot) -> Looseness {
 
 pub fn Water.is_loose(self, spot: Spot) -> Bool { @looseness_at(spot) >= fully_loose / 2 }
 
-fn resistance(here: Patch, looseness: Looseness, y: Int) -> Resistance {
+pub fn Water.packing_at(self, spot: Spot) -> F64 {
+  packing_of(@patches[spot.x / patch_side][spot.y / patch_side])
+}
+
+// How much more packed the sand is to the right of a spot than to its left.
+pub fn Water.packing_slope(self, spot: Spot) -> F64 {
+  (x, y) = (spot.x / patch_side, spot.y / patch_side)
+  packing_of(@patches[min(x + 1, @patches.size - 1)][y]) - packing_of(@patches[max(x - 1, 0)][y])
+}
+
+// From 0 to 1. Boiling sand scours the pores of the patches beside it, which lets more water into
+// them. They still only loosen if that's enough to carry them.
+fn Water.firmness(self, x: Int, y: Int) -> F64 {
+  beside = max(@boiling(x - 1, y), @boiling(x + 1, y))
+  1.0 - max(F64(@looseness[x][y]), scouring * F64(beside)) / F64(fully_loose)
+}
+
+// Loose sand only boils if it has room to move, and the water is fast.
+fn Water.boiling(self, x: Int, y: Int) -> Looseness {
+  if not (0 <= x < @patches.size) or @patches[x][y].grains == patch_area { return 0 }
+  if @flow.upflow(x, y) >= scouring_flow { @looseness[x][y] } else { 0 }
+}
+
+// The part of a patch that's sand.
+fn packing_of(here: Patch) -> F64 { F64(here.grains) / F64(patch_area) }
+
+fn resistance(here: Patch, firmness: F64, y: Int) -> Resistance {
   if y * patch_side >= terrain.crack_top {
     return Resistance { upward: crack_resistance, sideways: crack_resistance }
   }
 
   // Finer sand has narrower pores.
   firm = firm_resistance * F64(Grade.medium.weight) / F64(here.flow_needed())
-  firmness = F64(fully_loose - looseness) / F64(fully_loose)
-  packing = F64(here.grains) / F64(patch_area)
-  sand = (1.0 + firm * firmness * firmness) * packing * packing
+  packing = packing_of(here)
+  sand = 1.0 - firmness + firm * (firmness * packing).powi(2)
   Resistance { upward: open_water.upward + sand, sideways: open_water.sideways + sand }
 }
