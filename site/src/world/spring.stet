@@ -1,6 +1,7 @@
 // The whole spring, which moves on one tick at a time.
 import random { Rng }
 import ../rules/bed { Bed }
+import ./pebble { Pebble }
 import ./stirring
 import ./terrain { CrackCount }
 import ./water { Water }
@@ -16,6 +17,7 @@ pub type Spring {
   pub readonly cracks: CrackCount,
   pub readonly bed: Bed,
   pub readonly water: Water,
+  pub readonly pebbles: List<Pebble> = [],
   pub readonly ticks: Int = 0,
   rng: Rng,
 }
@@ -27,8 +29,16 @@ pub fn Spring.new(cracks: CrackCount, seed: Int) -> Spring {
 
 fn Spring.supply(self, strength: Strength) -> Int { @cracks * strength * 24 }
 
+pub fn Spring.drop_pebble(edit self, x: Int) { @pebbles.push(Pebble(x, edit @rng)) }
+
 pub fn Spring.tick(edit self, strength: Strength) {
-  if @ticks % ticks_between_seeps == 0 { @water.seep(@bed, @supply(strength)) }
+  for edit pebble in @pebbles { pebble.sink(edit @bed, @water, edit @rng) }
   stirring.stir(edit @bed, @water, @ticks, edit @rng)
+  if @ticks % ticks_between_seeps == 0 {
+    @water.seep(@bed, @supply(strength))
+  } else if not @water.avoids_solids(@bed) {
+    @water.reroute(@bed, @supply(strength))
+  }
+
   @ticks += 1
 }

@@ -25,3 +25,16 @@ test "a vent heaps a rim of fine sand, and leaves the coarse in its throat" {
   expect rim.size > 50 and rim.sum() / rim.size < 130
   expect throat.sum() / throat.size > 190
 }
+
+test "a pebble rests on firm sand, and sinks when the sand under it boils" {
+  set_time_limit(2m)
+  var spring = Spring(1, each(1, 2, 3))
+  spring.drop_pebble(terrain.crack_x(0))
+  spring.drop_pebble(8)
+  spring.run(4, strength: 10)
+  for pebble in spring.pebbles { expect (pebble.body.bottom() - terrain.sand_top).abs() <= 4 }
+
+  spring.run(12, strength: 70)
+  expect spring.pebbles[0].body.center.y > terrain.sand_top + 15
+  expect (spring.pebbles[1].body.bottom() - terrain.sand_top).abs() <= 4
+}

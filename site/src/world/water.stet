@@ -1,11 +1,14 @@
 // The water in the bed, and how far it has loosened each patch. Loose sand lets more water through,
 // which loosens the sand above it, and so a vent digs its own way up.
-import ../rules/bed { Bed, Spot }
+import ../rules/bed { Bed, Spot, rows }
 import ../rules/flow { Flow }
 import ../rules/grain { Grade }
 import ../rules/patch { Looseness, Patch, Patches, fully_loose, patch_area, patch_rows, patch_side }
 import ./seepage { Resistance }
 import ./terrain
+
+// Sand that's this loose behaves as a liquid.
+const loose_enough = fully_loose / 2
 
 // These are relative to loose sand.
 const firm_resistance = 40.0
@@ -30,6 +33,19 @@ pub fn Water.new(bed: Bed) -> Water {
   Water { flow: Flow.still(patches.size), looseness: List.filled(patches.size, firm), patches }
 }
 
+// Whether every solid cell is in a patch that the route goes around.
+pub fn Water.avoids_solids(self, bed: Bed) -> Bool {
+  for x in 0..bed.columns {
+    for y in 0..rows {
+      if bed.is_solid(Spot { x, y }) and not @patches[x / patch_side][y / patch_side].is_blocked {
+        return false
+      }
+    }
+  }
+
+  true
+}
+
 // Finds the route again, as it must whenever something solid has moved.
 pub fn Water.reroute(edit self, bed: Bed, supply: Int) {
   @patches = patch.survey(bed)
@@ -50,7 +66,29 @@ pub fn Water.looseness_at(self, spot: Spot) -> Looseness {
   @looseness[spot.x / patch_side][spot.y / patch_side]
 }
 
-pub fn Water.is_loose(self, spot: Spot) -> Bool { @looseness_at(spot) >= fully_loose / 2 }
+pub fn Water.is_loose(self, spot: Spot) -> Bool { @looseness_at(spot) >= loose_enough }
+
+// The grains that a body would have to push aside.
+pub data Obstacles { firm: Int, loose: Int }
+
+pub fn Water.obstacles(self, bed: Bed, spots: [Spot]) -> Obstacles {
+  sandy = spots.filter(spot => bed.grain(spot) is not none)
+  loose = sandy.count(spot => @is_undermined(spot))
+  Obstacles { firm: sandy.size - loose, loose }
+}
+
+// A body shelters a crust of sand from the flow, which gives way if there's loose sand just under
+// or beside it.
+fn Water.is_undermined(self, spot: Spot) -> Bool {
+  (column, row) = (spot.x / patch_side, spot.y / patch_side)
+  for x in max(column - 1, 0)..min(column + 2, @patches.size) {
+    for y in row..min(row + 4, patch_rows) {
+      if @looseness[x][y] >= loose_enough { return true }
+    }
+  }
+
+  false
+}
 
 pub fn Water.packing_at(self, spot: Spot) -> F64 {
   packing_of(@patches[spot.x / patch_side][spot.y / patch_side])

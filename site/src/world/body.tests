@@ -1,0 +1,33 @@
+import ../rules/grain { Grain }
+
+type Nudge = Int where -1 <= it <= 1
+
+const stone = Body { kind: :pebble, center: Spot { x: 12, y: -4 }, half_width: 4, half_height: 3 }
+
+fn sand_below(top: Int) -> Bed {
+  Bed(24, spot => if spot.y >= top { :sand(Grain { grade: :fine }) } else { :water })
+}
+
+test "wherever a body goes, just its own cells are solid" (kind: Kind, moves: [(Nudge, Nudge)]) {
+  var bed = sand_below(12), rng = random.new(1), body = Body { ..stone, kind }
+  for _ in 0..16 { expect body.step(edit bed, 0, 1, edit rng) }
+  for (dx, dy) in moves { _ = body.step(edit bed, dx, dy, edit rng) }
+  for x in 0..24 {
+    for y in 0..rows {
+      expect bed.is_solid(Spot { x, y }) == body.covers(Spot { x, y })
+    }
+  }
+}
+
+test "a body stops at the wall" {
+  var bed = sand_below(100), rng = random.new(1), body = stone
+  for _ in 0..10 { _ = body.step(edit bed, 0, 1, edit rng) }
+  for _ in 0..20 { _ = body.step(edit bed, -1, 0, edit rng) }
+  expect body.center == Spot { x: 4, y: 6 }
+}
+
+test "a body can't enter a bed that has no room for the grains that it would move" {
+  var bed = sand_below(0), rng = random.new(1), body = stone
+  expect not body.step(edit bed, 0, 1, edit rng)
+  expect body == stone
+}
