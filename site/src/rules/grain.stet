@@ -6,7 +6,7 @@ pub table Grade | label: Str | weight: Int {
   fine          | "Fine"     | 100
   medium        | "Medium"   | 140
   coarse        | "Coarse"   | 190
-  grit          | "Grit"     | 250
+  grit          | "Grit"     | 230
 }
 
 // How far a grain is from the middle of its cell, and its velocity in cells a tick.

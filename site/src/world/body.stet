@@ -1,11 +1,20 @@
 // Solid things that move through the bed, pushing grains out of their way.
 import random { Rng }
 import ../rules/bed { Bed, Spot, rows }
+import ./water { Water }
+
+// A step through water takes 1 effort, and each grain in the way adds to that.
+const effort_per_loose_grain = 0.3
+const effort_per_firm_grain = 2.5
+
+// The effort that a hand gives in each tick.
+const strength_of_hand = 6.0
 
 // A pebble is an oval. A finger is an oval tip, on a shaft that comes down from above.
 pub type Kind = pebble | finger
 
-pub data Body { kind: Kind, center: Spot, half_width: Int, half_height: Int }
+// A body moves while it has `effort` left. A hard step leaves it in debt, and so it has to wait.
+pub data Body { kind: Kind, center: Spot, half_width: Int, half_height: Int, effort: F64 = 0.0 }
 
 pub fn Body.covers(self, spot: Spot) -> Bool {
   dy = if @kind == :finger { max(spot.y - @center.y, 0) } else { spot.y - @center.y }
@@ -35,8 +44,32 @@ fn Body.cells_outside(self, other: Body) -> List<Spot> {
 // The cells that a step would take it into.
 pub fn Body.cells_ahead(self, dx: Int, dy: Int) -> List<Spot> { @moved(dx, dy).cells_outside(self) }
 
+// Moves for one tick as a hand would move it: fast through water, and slowly through firm sand.
+pub fn Body.pull_toward(edit self, goal: Spot, edit bed: Bed, water: Water, edit rng: Rng) {
+  @effort = min(@effort, 0.0) + strength_of_hand
+  while @effort > 0.0 and @center != goal {
+    (dx, dy) = ((goal.x - @center.x).clamp(-1, 1), (goal.y - @center.y).clamp(-1, 1))
+    if @push(dx, dy, edit bed, water, edit rng) { continue }
+
+    // It slides along whatever is in its way.
+    if dx == 0 or dy == 0 { return }
+    if @push(dx, 0, edit bed, water, edit rng) { continue }
+    if not @push(0, dy, edit bed, water, edit rng) { return }
+  }
+}
+
+// Takes a step if it can, and pays for it.
+pub fn Body.push(edit self, dx: Int, dy: Int, edit bed: Bed, water: Water, edit rng: Rng) -> Bool {
+  grains = water.obstacles(bed, @cells_ahead(dx, dy))
+  if not @step(edit bed, dx, dy, edit rng) { return false }
+  @effort -= 1.0
+    + effort_per_loose_grain * F64(grains.loose)
+    + effort_per_firm_grain * F64(grains.firm)
+  true
+}
+
 // Returns false, and stays where it is, if something solid is in the way.
-pub fn Body.step(edit self, edit bed: Bed, dx: Int, dy: Int, edit rng: Rng) -> Bool {
+fn Body.step(edit self, edit bed: Bed, dx: Int, dy: Int, edit rng: Rng) -> Bool {
   after = @moved(dx, dy)
   ahead = @cells_ahead(dx, dy)
   if ahead.any(spot => bed.is_solid(spot)) { return false }

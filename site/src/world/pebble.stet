@@ -2,13 +2,14 @@
 import random { Rng }
 import ../rules/bed { Bed, Spot }
 import ./body { Body }
+import ./finger { Touch }
 import ./water { Water }
 
-// A step takes 1 effort through water, and this much more for each grain that's in the way.
-const effort_per_grain = 0.7
+// The effort that a pebble's weight gives in each tick.
+const pull_of_gravity = 0.8
 
-// `look` chooses its color and its markings.
-pub data Pebble { body: Body, look: Int, effort: F64 = 0.0 }
+// `look` chooses its color and its markings, and `held_by` is the id of a touch.
+pub data Pebble { body: Body, look: Int, held_by: Int? = none }
 
 // It starts just above the picture, and falls in.
 pub fn Pebble.new(x: Int, edit rng: Rng) -> Pebble {
@@ -18,24 +19,33 @@ pub fn Pebble.new(x: Int, edit rng: Rng) -> Pebble {
   Pebble { body: Body { kind: :pebble, center, half_width, half_height }, look: rng.below(1000) }
 }
 
-pub fn Pebble.sink(edit self, edit bed: Bed, water: Water, edit rng: Rng) {
-  @effort = min(@effort + 1.0, 1.0)
-  if @effort <= 0.0 { return }
-  below = water.obstacles(bed, @body.cells_ahead(0, 1))
+// A pebble is small, so a press that's just beside it counts.
+pub fn Pebble.is_near(self, spot: Spot) -> Bool {
+  Body { ..@body, half_width: @body.half_width + 3, half_height: @body.half_height + 3 }.covers(
+    spot
+  )
+}
 
-  // Firm sand under a third of its width is enough to bear it.
-  if below.firm * 3 < @body.half_width * 2 and @body.step(edit bed, 0, 1, edit rng) {
-    @effort -= 1.0 + effort_per_grain * F64(below.firm + below.loose)
+pub fn Pebble.move(edit self, touches: [Touch], edit bed: Bed, water: Water, edit rng: Rng) {
+  if touches.first_where(touch => touch.id == @held_by) is some(touch) {
+    @body.pull_toward(touch.at, edit bed, water, edit rng)
   } else {
-    @roll(edit bed, water, edit rng)
+    @held_by = none
+    @sink(edit bed, water, edit rng)
   }
 }
 
-// Rolls off a ledge or another pebble, if no firm sand is in the way.
-fn Pebble.roll(edit self, edit bed: Bed, water: Water, edit rng: Rng) {
-  @effort -= 4.0
+fn Pebble.sink(edit self, edit bed: Bed, water: Water, edit rng: Rng) {
+  @body.effort = min(@body.effort, 0.0) + pull_of_gravity
+  if @body.effort <= 0.0 { return }
+
+  // Firm sand under a third of its width is enough to bear it.
+  is_borne = water.obstacles(bed, @body.cells_ahead(0, 1)).firm * 3 >= @body.half_width * 2
+  if not is_borne and @body.push(0, 1, edit bed, water, edit rng) { return }
+
+  // It rolls off a ledge or another pebble, if no firm sand is in the way.
   side = if rng.chance(0.5) { -1 } else { 1 }
-  if water.obstacles(bed, @body.cells_ahead(side, 1)).firm == 0 {
-    _ = @body.step(edit bed, side, 1, edit rng)
+  if rng.chance(0.3) and water.obstacles(bed, @body.cells_ahead(side, 1)).firm == 0 {
+    _ = @body.push(side, 1, edit bed, water, edit rng)
   }
 }

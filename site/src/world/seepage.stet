@@ -7,7 +7,11 @@ import ./banded { Equations }
 // How hard it is to push water through a patch, in each direction.
 pub data Resistance { upward: F64, sideways: F64 }
 
-const stone = Resistance { upward: 1e10, sideways: 1e10 }
+pub fn Resistance.even(amount: F64) -> Resistance {
+  Resistance { upward: amount, sideways: amount }
+}
+
+const stone = Resistance.even(1e10)
 const wall_stiffness = 1e14
 
 pub fn route(patches: Patches, supply: Int, resistance_at: fn(Int, Int) -> Resistance) -> Flow {

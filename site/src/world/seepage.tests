@@ -3,19 +3,17 @@ import ../rules/patch { Patch }
 type Column = Int where 0 <= it < 5
 type Row = Int where 0 <= it < 4
 
-fn even(resistance: F64) -> Resistance { Resistance { upward: resistance, sideways: resistance } }
-
 fn open_patches(columns: Size) -> Patches { List.filled(columns, [Patch {}; patch_rows]) }
 
 test "a column that's three times as loose takes three times the water" {
-  flow = route(open_patches(2), 400, (x, _) => even(if x == 0 { 3.0 } else { 1.0 }))
+  flow = route(open_patches(2), 400, (x, _) => Resistance.even(if x == 0 { 3.0 } else { 1.0 }))
   expect (flow.upflow(0, 20), flow.upflow(1, 20)) == (100, 300)
 }
 
 test "what a stone turns away is shared between the paths on either side" {
   var patches = open_patches(3)
   patches[1][20].is_blocked = true
-  flow = route(patches, 300, (_, _) => even(1.0))
+  flow = route(patches, 300, (_, _) => Resistance.even(1.0))
   expect [0, 1, 2].map(x => flow.upflow(x, 20)) == [150, 0, 150]
   expect [0, 1, 2].map(x => flow.upflow(x, 2)) == [100, 100, 100]
 }
@@ -38,7 +36,7 @@ fn has_way_up(patches: Patches) -> Bool {
 test "the whole supply gets through whenever any way is open" (stones: [(Column, Row)], seed: u8) {
   var patches = open_patches(5)
   for (x, y) in stones { patches[x][y + Int(seed) % 37].is_blocked = true }
-  flow = route(patches, 5000, (x, y) => even([0.1, 3.0, 400.0][(x * y + seed) % 3]))
+  flow = route(patches, 5000, (x, y) => Resistance.even([0.1, 3.0, 400.0][(x * y + seed) % 3]))
   expect flow.total == if has_way_up(patches) { 5000 } else { 0 }
 }
 
@@ -46,6 +44,6 @@ test "a shelf right across the bed sends it all through one gap, or stops it if 
   gap = each(-1, 0, 41, 79)
   var patches = open_patches(80)
   for x in 0..80 { patches[x][30].is_blocked = x != gap }
-  flow = route(patches, 9000, (_, _) => even(400.0))
+  flow = route(patches, 9000, (_, _) => Resistance.even(400.0))
   if gap < 0 { expect flow.total == 0 } else { expect flow.upflow(gap, 30) == 9000 }
 }

@@ -1,10 +1,11 @@
 // The whole spring, which moves on one tick at a time.
 import random { Rng }
 import ../rules/bed { Bed }
+import ./finger { Finger, Touch }
 import ./pebble { Pebble }
 import ./stirring
 import ./terrain { CrackCount }
-import ./water { Water }
+import ./water { Forces, Water }
 
 pub const ticks_a_second = 60
 const ticks_between_seeps = 4
@@ -13,11 +14,15 @@ const ticks_between_seeps = 4
 pub type Strength = Int where 0 <= it <= 100
 pub const usual_strength: Strength = 50
 
+// The flow that each percent of strength adds, for each crack in the bed.
+const supply_per_percent = 20
+
 pub type Spring {
   pub readonly cracks: CrackCount,
   pub readonly bed: Bed,
   pub readonly water: Water,
   pub readonly pebbles: List<Pebble> = [],
+  pub readonly fingers: List<Finger> = [],
   pub readonly ticks: Int = 0,
   rng: Rng,
 }
@@ -27,18 +32,33 @@ pub fn Spring.new(cracks: CrackCount, seed: Int) -> Spring {
   Spring { cracks, water: Water(bed), bed, rng: random.new(seed) }
 }
 
-fn Spring.supply(self, strength: Strength) -> Int { @cracks * strength * 24 }
-
 pub fn Spring.drop_pebble(edit self, x: Int) { @pebbles.push(Pebble(x, edit @rng)) }
 
-pub fn Spring.tick(edit self, strength: Strength) {
-  for edit pebble in @pebbles { pebble.sink(edit @bed, @water, edit @rng) }
+pub fn Spring.tick(edit self, strength: Strength, touches: [Touch] = []) {
+  for touch in touches { @notice(touch) }
+  for edit finger in @fingers { finger.follow(touches, edit @bed, @water, edit @rng) }
+  @fingers.retain(finger => not finger.is_gone())
+  for edit pebble in @pebbles { pebble.move(touches, edit @bed, @water, edit @rng) }
   stirring.stir(edit @bed, @water, @ticks, edit @rng)
+
+  presses = @fingers.filter(finger => finger.is_pressing()).map(finger => finger.body.center)
+  forces = Forces { supply: @cracks * strength * supply_per_percent, presses }
   if @ticks % ticks_between_seeps == 0 {
-    @water.seep(@bed, @supply(strength))
+    @water.seep(@bed, forces)
   } else if not @water.avoids_solids(@bed) {
-    @water.reroute(@bed, @supply(strength))
+    @water.reroute(@bed, forces)
   }
 
   @ticks += 1
+}
+
+// A new touch picks up the pebble that it's on, or else brings down a finger.
+fn Spring.notice(edit self, touch: Touch) {
+  if @fingers.any(finger => finger.touch.id == touch.id) { return }
+  if @pebbles.any(pebble => pebble.held_by == touch.id) { return }
+  if @pebbles.find_where(pebble => pebble.held_by is none and pebble.is_near(touch.at)) is some(i) {
+    @pebbles[i].held_by = touch.id
+  } else {
+    @fingers.push(Finger(touch, @bed))
+  }
 }

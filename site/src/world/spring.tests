@@ -1,8 +1,11 @@
 import ../rules/bed { Spot }
+import ./crack
 
-fn Spring.run(edit self, seconds: Int, strength: Strength = usual_strength) {
-  for _ in 0..seconds * ticks_a_second { @tick(strength) }
+fn Spring.run(edit self, seconds: Int, strength: Strength = usual_strength, touches: [Touch] = []) {
+  for _ in 0..seconds * ticks_a_second { @tick(strength, touches) }
 }
+
+fn touch_at(x: Int, y: Int, id: Int = 1) -> Touch { Touch { id, at: Spot { x, y } } }
 
 fn weights_between(bed: Bed, top: Int, bottom: Int) -> List<Int> {
   var weights = List<Int>()
@@ -37,4 +40,36 @@ test "a pebble rests on firm sand, and sinks when the sand under it boils" {
   spring.run(12, strength: 70)
   expect spring.pebbles[0].body.center.y > terrain.sand_top + 15
   expect (spring.pebbles[1].body.bottom() - terrain.sand_top).abs() <= 4
+}
+
+test "a finger stops on firm sand, plunges into a vent, and leaves when it's let go" {
+  set_time_limit(2m)
+  var spring = Spring(3, 1)
+  spring.run(6)
+  spring.run(2, touches: [touch_at(20, 40), touch_at(96, 40, id: 2)])
+  expect (spring.fingers[0].body.bottom() - terrain.sand_top).abs() <= 4
+  expect spring.fingers[1].body.bottom() > terrain.sand_top + 10
+  spring.run(1)
+  expect spring.fingers.is_empty()
+}
+
+test "a touch on a pebble carries it, and it falls where it's let go" {
+  var spring = Spring(1, 1)
+  spring.drop_pebble(12)
+  spring.run(3, strength: 0)
+  spring.tick(0, [touch_at(12, spring.pebbles[0].body.center.y)])
+  spring.run(1, strength: 0, touches: [touch_at(50, 20)])
+  expect spring.fingers.is_empty() and spring.pebbles[0].body.center == Spot { x: 50, y: 20 }
+  spring.run(2, strength: 0)
+  expect (spring.pebbles[0].body.bottom() - terrain.sand_top).abs() <= 4
+}
+
+test "what a finger keeps out of one crack goes to the others" {
+  set_time_limit(2m)
+  var spring = Spring(3, 1)
+  spring.run(5)
+  expect crack.intake(spring.water.flow, 1) > 1500
+  spring.run(3, touches: [touch_at(96, 80)])
+  intakes = [0, 1, 2].map(i => crack.intake(spring.water.flow, i))
+  expect intakes[1] < 100 and intakes.sum() == 3000
 }

@@ -1,9 +1,10 @@
 import ../rules/grain { Grade }
+import ./water { Forces }
 
 fn stirred(take bed: Bed, supply: Int, ticks: Int) -> Bed {
   var water = Water(bed), rng = random.new(1)
   for tick in 0..ticks {
-    if tick % 4 == 0 { water.seep(bed, supply) }
+    if tick % 4 == 0 { water.seep(bed, Forces { supply }) }
     stir(edit bed, water, tick, edit rng)
   }
 

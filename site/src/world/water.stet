@@ -4,6 +4,7 @@ import ../rules/bed { Bed, Spot, rows }
 import ../rules/flow { Flow }
 import ../rules/grain { Grade }
 import ../rules/patch { Looseness, Patch, Patches, fully_loose, patch_area, patch_rows, patch_side }
+import ./crack { patches_per_crack }
 import ./seepage { Resistance }
 import ./terrain
 
@@ -12,7 +13,7 @@ const loose_enough = fully_loose / 2
 
 // These are relative to loose sand.
 const firm_resistance = 40.0
-const crack_resistance = 8.0
+const pressed_resistance = 200.0
 
 // How far boiling sand opens the pores beside it, and the upward flow that it takes to do that.
 const scouring = 0.82
@@ -21,16 +22,33 @@ const scouring_flow = 330
 // A jet keeps going the way that it's pointed, so open water resists spreading more than rising.
 const open_water = Resistance { upward: 0.1, sideways: 1.2 }
 
+// What acts on the bed: the water from below, and the middle of each fingertip from above.
+pub data Forces { supply: Int, presses: List<Spot> = [] }
+
+// A finger packs down the sand beneath it, as far as the bedrock and this far to each side.
+const press_reach = 18
+
+fn Forces.is_pressed(self, x: Int, y: Int) -> Bool {
+  middle = Spot { x: x * patch_side + patch_side / 2, y: y * patch_side + patch_side / 2 }
+  @presses.any(press => (middle.x - press.x).abs() <= press_reach and middle.y >= press.y)
+}
+
 pub type Water {
   pub readonly patches: Patches,
   pub readonly flow: Flow,
   pub readonly looseness: List<[Looseness; patch_rows]>,
+  crack_resistances: List<F64>,
 }
 
 pub fn Water.new(bed: Bed) -> Water {
   patches = patch.survey(bed)
   firm: [Looseness; patch_rows] = [0; patch_rows]
-  Water { flow: Flow.still(patches.size), looseness: List.filled(patches.size, firm), patches }
+  Water {
+    flow: Flow.still(patches.size),
+    looseness: List.filled(patches.size, firm),
+    crack_resistances: List.filled(patches.size.ceil_div(patches_per_crack), 1.0),
+    patches,
+  }
 }
 
 // Whether every solid cell is in a patch that the route goes around.
@@ -47,17 +65,22 @@ pub fn Water.avoids_solids(self, bed: Bed) -> Bool {
 }
 
 // Finds the route again, as it must whenever something solid has moved.
-pub fn Water.reroute(edit self, bed: Bed, supply: Int) {
+pub fn Water.reroute(edit self, bed: Bed, forces: Forces) {
   @patches = patch.survey(bed)
-  @flow = seepage.route(@patches, supply, (x, y) => resistance(@patches[x][y], @firmness(x, y), y))
+  @flow = seepage.route(@patches, forces.supply, (x, y) => @resistance(x, y, forces))
 }
 
 // Finds the route again, and then loosens or settles every patch by one step.
-pub fn Water.seep(edit self, bed: Bed, supply: Int) {
-  @reroute(bed, supply)
+pub fn Water.seep(edit self, bed: Bed, forces: Forces) {
+  for i in 0..@crack_resistances.size {
+    @crack_resistances[i] = crack.next_resistance(@crack_resistances[i], @flow, i)
+  }
+
+  @reroute(bed, forces)
   for x in 0..@patches.size {
     for y in 0..patch_rows {
-      @looseness[x][y] = @patches[x][y].next_looseness(@looseness[x][y], @flow.upflow(x, y))
+      lift = if forces.is_pressed(x, y) { 0 } else { @flow.upflow(x, y) }
+      @looseness[x][y] = @patches[x][y].next_looseness(@looseness[x][y], lift)
     }
   }
 }
@@ -116,14 +139,21 @@ fn Water.boiling(self, x: Int, y: Int) -> Looseness {
 // The part of a patch that's sand.
 fn packing_of(here: Patch) -> F64 { F64(here.grains) / F64(patch_area) }
 
-fn resistance(here: Patch, firmness: F64, y: Int) -> Resistance {
+fn Water.resistance(self, x: Int, y: Int, forces: Forces) -> Resistance {
+  here = @patches[x][y]
+  if here.grains > 0 and forces.is_pressed(x, y) { return Resistance.even(pressed_resistance) }
   if y * patch_side >= terrain.crack_top {
-    return Resistance { upward: crack_resistance, sideways: crack_resistance }
+    return Resistance.even(@crack_resistances[x / patches_per_crack])
   }
 
   // Finer sand has narrower pores.
   firm = firm_resistance * F64(Grade.medium.weight) / F64(here.flow_needed())
-  packing = packing_of(here)
+  (firmness, packing) = (@firmness(x, y), packing_of(here))
   sand = 1.0 - firmness + firm * (firmness * packing).powi(2)
-  Resistance { upward: open_water.upward + sand, sideways: open_water.sideways + sand }
+
+  // Firm sand is a little more open upward than sideways, which keeps a vent above its crack.
+  Resistance {
+    upward: open_water.upward + sand,
+    sideways: open_water.sideways + sand * (1.0 + 1.5 * firmness),
+  }
 }

@@ -1,6 +1,6 @@
 fn after_seeping(bed: Bed, supply: Int, steps: Int) -> Water {
   var water = Water(bed)
-  for _ in 0..steps { water.seep(bed, supply) }
+  for _ in 0..steps { water.seep(bed, Forces { supply }) }
   water
 }
 
@@ -24,6 +24,6 @@ test "a strong flow digs up to the surface, and the sand settles when it stops" 
   bed = terrain.lay_bed(1, 1)
   var water = after_seeping(bed, 1400, 60)
   expect is_loose_at_depth(water, 8)
-  for _ in 0..fully_loose { water.seep(bed, 0) }
+  for _ in 0..fully_loose { water.seep(bed, Forces { supply: 0 }) }
   expect water.looseness.all(column => column.all(looseness => looseness == 0))
 }

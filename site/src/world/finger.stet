@@ -1,0 +1,52 @@
+// A finger, which comes down from above for as long as someone presses on the picture.
+import random { Rng }
+import ../rules/bed { Bed, Spot }
+import ./body { Body }
+import ./terrain
+import ./water { Water }
+
+// A pointer that's down. Each press has an id of its own.
+pub data Touch { id: Int, at: Spot }
+
+pub const half_width = 10
+const half_height = 12
+const deepest_reach = terrain.sand_top + 38
+
+// Even the briefest click pokes the bed.
+const least_ticks = 40
+
+pub data Finger { body: Body, touch: Touch, age: Int = 0, is_lifting: Bool = false }
+
+pub fn Finger.new(touch: Touch, bed: Bed) -> Finger {
+  center = Spot { x: within_walls(touch.at.x, bed), y: -half_height - 1 }
+  Finger { body: Body { kind: :finger, center, half_width, half_height }, touch }
+}
+
+fn within_walls(x: Int, bed: Bed) -> Int { x.clamp(half_width, bed.columns - 1 - half_width) }
+
+pub fn Finger.is_pressing(self) -> Bool {
+  not @is_lifting and @body.bottom() > terrain.sand_top - 12
+}
+
+pub fn Finger.is_gone(self) -> Bool { @is_lifting and @body.bottom() < 0 }
+
+pub fn Finger.follow(edit self, touches: [Touch], edit bed: Bed, water: Water, edit rng: Rng) {
+  @age += 1
+  if touches.first_where(touch => touch.id == @touch.id) is some(touch) {
+    @touch = touch
+  } else if @age >= least_ticks {
+    @is_lifting = true
+  }
+
+  @body.pull_toward(@goal(bed, water), edit bed, water, edit rng)
+}
+
+// The tip goes to the pointer, and on down from there until it rests on firm sand.
+fn Finger.goal(self, bed: Bed, water: Water) -> Spot {
+  if @is_lifting { return Spot { x: @body.center.x, y: -half_height - 1 } }
+  x = within_walls(@touch.at.x, bed)
+  is_resting = water.obstacles(bed, @body.cells_ahead(0, 1)).firm > half_width
+  is_sliding = x != @body.center.x
+  lowest = @body.center.y + if not is_resting { 5 } else if is_sliding { -1 } else { 0 }
+  Spot { x, y: min(max(@touch.at.y - half_height + 3, lowest), deepest_reach - half_height) }
+}
