@@ -3,15 +3,38 @@ import ./picture/bedrock
 import ./picture/pixels { Pixels, pixels_per_cell }
 import ./picture/sand
 import ./rules/bed { rows }
+import ./world/body { Body }
+import ./world/finger { Touch }
+import ./world/pebble { Pebble }
 import ./world/spring { Spring, Strength }
 import ./world/terrain { CrackCount }
 
 pub unique type Engine { spring: Spring }
 
-export fn start(cracks: CrackCount, seed: Int) -> Engine { Engine { spring: Spring(cracks, seed) } }
+// What the page draws for itself, over the engine's pictures.
+pub data Scene { pebbles: List<Pebble>, fingers: List<Body> }
 
-export fn advance(edit engine: Engine, ticks: Int, strength: Strength) {
-  for _ in 0..ticks { engine.spring.tick(strength) }
+// The first pebbles land near the vents that start out asleep, ready to sink when those wake.
+const first_pebbles = [30, 147, 186, 290]
+
+export fn start(cracks: CrackCount, seed: Int) -> Engine {
+  var spring = Spring(cracks, seed)
+  for x in first_pebbles {
+    if x < spring.bed.columns { spring.drop_pebble(x) }
+  }
+
+  Engine { spring }
+}
+
+export fn scene(engine: Engine) -> Scene {
+  Scene {
+    pebbles: engine.spring.pebbles,
+    fingers: engine.spring.fingers.map(finger => finger.body),
+  }
+}
+
+export fn advance(edit engine: Engine, ticks: Int, strength: Strength, touches: [Touch]) {
+  for _ in 0..ticks { engine.spring.tick(strength, touches) }
 }
 
 fn Engine.blank_picture(self) -> Pixels {

@@ -41,12 +41,24 @@ pub fn Finger.follow(edit self, touches: [Touch], edit bed: Bed, water: Water, e
   @body.pull_toward(@goal(bed, water), edit bed, water, edit rng)
 }
 
-// The tip goes to the pointer, and on down from there until it rests on firm sand.
 fn Finger.goal(self, bed: Bed, water: Water) -> Spot {
-  if @is_lifting { return Spot { x: @body.center.x, y: -half_height - 1 } }
-  x = within_walls(@touch.at.x, bed)
+  here = @body.center
+  if @is_lifting { return Spot { x: here.x, y: -half_height - 1 } }
+  lowest = deepest_reach - half_height
+  wanted = Spot { x: within_walls(@touch.at.x, bed), y: min(@touch.at.y - half_height + 3, lowest) }
+
+  // To go far, it climbs out of firm sand, since plowing through is slow.
+  if (wanted.x - here.x).abs() > half_width {
+    beside = @body.cells_ahead((wanted.x - here.x).clamp(-1, 1), 0)
+    is_walled_in = water.obstacles(bed, beside).firm > 1 or beside.any(spot => bed.is_solid(spot))
+    return if is_walled_in {
+      here.moved(0, -4)
+    } else {
+      Spot { x: wanted.x, y: max(here.y, min(wanted.y, here.y + 1)) }
+    }
+  }
+
+  // The tip goes to the pointer, and on down from there until it rests on firm sand.
   is_resting = water.obstacles(bed, @body.cells_ahead(0, 1)).firm > half_width
-  is_sliding = x != @body.center.x
-  lowest = @body.center.y + if not is_resting { 5 } else if is_sliding { -1 } else { 0 }
-  Spot { x, y: min(max(@touch.at.y - half_height + 3, lowest), deepest_reach - half_height) }
+  Spot { x: wanted.x, y: (here.y + if is_resting { 0 } else { 5 }).clamp(wanted.y, lowest) }
 }

@@ -12,10 +12,10 @@ const pull_of_gravity = 0.8
 pub data Pebble { body: Body, look: Int, held_by: Int? = none }
 
 // It starts just above the picture, and falls in.
-pub fn Pebble.new(x: Int, edit rng: Rng) -> Pebble {
+pub fn Pebble.new(x: Int, bed: Bed, edit rng: Rng) -> Pebble {
   half_width = 5 + rng.below(3)
   half_height = half_width - 1 - rng.below(2)
-  center = Spot { x, y: -half_height - 1 }
+  center = Spot { x: x.clamp(half_width, bed.columns - 1 - half_width), y: -half_height - 1 }
   Pebble { body: Body { kind: :pebble, center, half_width, half_height }, look: rng.below(1000) }
 }
 

@@ -32,7 +32,7 @@ pub fn Spring.new(cracks: CrackCount, seed: Int) -> Spring {
   Spring { cracks, water: Water(bed), bed, rng: random.new(seed) }
 }
 
-pub fn Spring.drop_pebble(edit self, x: Int) { @pebbles.push(Pebble(x, edit @rng)) }
+pub fn Spring.drop_pebble(edit self, x: Int) { @pebbles.push(Pebble(x, @bed, edit @rng)) }
 
 pub fn Spring.tick(edit self, strength: Strength, touches: [Touch] = []) {
   for touch in touches { @notice(touch) }
