@@ -35,12 +35,14 @@ pub fn Flow.right(self, x: Int, y: Int) -> Int { @stream[x][y + 1] - @stream[x][
 // The upward flow at the middle of a patch.
 pub fn Flow.upflow(self, x: Int, y: Int) -> Int { (@up(x, y) + @up(x, y + 1)).floor_div(2) }
 
+pub spec fn Flow.is_still_at(self, x: Int, y: Int) -> Bool {
+  @up(x, y) == 0 and @up(x, y + 1) == 0 and @right(x, y) == 0 and @right(x + 1, y) == 0
+}
+
 pub spec fn Flow.avoids(self, patches: Patches) -> Bool {
   every x in 0..patches.size {
     every y in 0..patch_rows {
-      if patches[x][y].is_blocked {
-        @up(x, y) == 0 and @up(x, y + 1) == 0 and @right(x, y) == 0 and @right(x + 1, y) == 0
-      }
+      if patches[x][y].is_blocked { @is_still_at(x, y) }
     }
   }
 }

@@ -49,11 +49,23 @@ fn patch_at(bed: Bed, x: Int, y: Int) -> Patch {
   patch
 }
 
-pub fn survey(bed: Bed) -> Patches {
-  claim result.size == bed.columns / patch_side
-  claim every x in 0..result.size {
-    every y in 0..patch_rows { describes(result[x][y], bed, x, y, patch_area) }
+pub spec fn is_survey_of(patches: Patches, bed: Bed) -> Bool {
+  patches.size == bed.columns / patch_side and every x in 0..patches.size {
+    every y in 0..patch_rows { describes(patches[x][y], bed, x, y, patch_area) }
   }
+}
+
+pub proof fn a_solid_cell_blocks_its_patch(patches: Patches, bed: Bed, spot: Spot) {
+  require is_survey_of(patches, bed)
+  require 0 <= spot.x < patches.size * patch_side, 0 <= spot.y < rows
+  claim if bed.is_solid(spot) { patches[spot.x / patch_side][spot.y / patch_side].is_blocked }
+
+  number = spot.x % patch_side * patch_side + spot.y % patch_side
+  prove cell_of(spot.x / patch_side, spot.y / patch_side, number) == spot
+}
+
+pub fn survey(bed: Bed) -> Patches {
+  claim is_survey_of(result, bed)
 
   var patches = List.filled(bed.columns / patch_side, [Patch {}; patch_rows])
   for x in 0..patches.size {
@@ -69,12 +81,16 @@ pub fn Patch.flow_needed(self) -> Int {
   if @grains <= 0 { Grade.fine.weight } else { max(@weight.ceil_div(@grains), 1) }
 }
 
+// The flow lifts each grain alike, and the lifts together have to bear the whole weight.
+pub spec fn Patch.is_carried_by(self, upflow: Int) -> Bool {
+  upflow > 0 and (@grains <= 0 or upflow * @grains >= @weight)
+}
+
 // Sand takes a moment to open up and a moment to settle, so looseness moves one step at a time.
 pub fn Patch.next_looseness(self, looseness: Looseness, upflow: Int) -> Looseness {
-  // The flow lifts each grain alike, and the lifts together have to bear the whole weight.
-  spec is_carried = upflow * @grains >= @weight
-  claim if result > looseness and @grains > 0 { is_carried }
-  claim if @grains > 0 and @weight > 0 and not @is_blocked {
+  spec is_carried = @is_carried_by(upflow)
+  claim if result > looseness { is_carried }
+  claim if @grains > 0 and not @is_blocked {
     result == if is_carried { min(looseness + 1, fully_loose) } else { max(looseness - 1, 0) }
   }
 

@@ -5,6 +5,7 @@ import ./finger { Finger, Touch }
 import ./pebble { Pebble }
 import ./stirring
 import ./terrain { CrackCount }
+import ./vent { Vent }
 import ./water { Forces, Water }
 
 pub const ticks_a_second = 60
@@ -32,9 +33,16 @@ pub fn Spring.new(cracks: CrackCount, seed: Int) -> Spring {
   Spring { cracks, water: Water(bed), bed, rng: random.new(seed) }
 }
 
+pub fn Spring.vents(self) -> List<Vent> { vent.read_vents(@water, @cracks) }
+
 pub fn Spring.drop_pebble(edit self, x: Int) { @pebbles.push(Pebble(x, @bed, edit @rng)) }
 
 pub fn Spring.tick(edit self, strength: Strength, touches: [Touch] = []) {
+  // These are the spring's three rules.
+  claim @bed.census() == old @bed.census()
+  claim @water.has_loosened_fairly(old @water.looseness, @bed)
+  claim @water.is_kept_out_of(@bed)
+
   for touch in touches { @notice(touch) }
   for edit finger in @fingers { finger.follow(touches, edit @bed, @water, edit @rng) }
   @fingers.retain(finger => not finger.is_gone())

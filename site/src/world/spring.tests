@@ -1,9 +1,12 @@
 import ../rules/bed { Spot }
 import ./crack
+import ./vent { Mood }
 
 fn Spring.run(edit self, seconds: Int, strength: Strength = usual_strength, touches: [Touch] = []) {
   for _ in 0..seconds * ticks_a_second { @tick(strength, touches) }
 }
+
+fn Spring.moods(self) -> List<Mood> { @vents().map(found => found.mood) }
 
 fn touch_at(x: Int, y: Int, id: Int = 1) -> Touch { Touch { id, at: Spot { x, y } } }
 
@@ -72,4 +75,35 @@ test "what a finger keeps out of one crack goes to the others" {
   spring.run(3, touches: [touch_at(96, 80)])
   intakes = [0, 1, 2].map(i => crack.intake(spring.water.flow, i))
   expect intakes[1] < 100 and intakes.sum() == 3000
+}
+
+test "covering one vent wakes another" {
+  set_time_limit(3m)
+  (cracks, seed) = each((5, 1), (5, 2), (3, 3), (3, 4))
+  var spring = Spring(cracks, seed)
+  spring.run(6)
+  before = spring.moods()
+  expect before[1] == :boiling
+  spring.run(4, touches: [touch_at(terrain.crack_x(1), 80)])
+  after = spring.moods()
+  expect after[1] == :covered
+  expect List.filled_by(cracks, i => (before[i], after[i])).has((:asleep, :boiling))
+}
+
+test "a pebble on the only crack stops the spring until it's lifted off" {
+  set_time_limit(2m)
+  var spring = Spring(1, 1)
+  x = terrain.crack_x(0)
+  spring.drop_pebble(x)
+  spring.run(15, strength: 80)
+  expect spring.vents() == [Vent { mood: :plugged, share: 0 }]
+  spring.tick(80, [Touch { id: 1, at: spring.pebbles[0].body.center }])
+  spring.run(8, strength: 80, touches: [touch_at(x, 10)])
+  expect spring.vents() == [Vent { mood: :boiling, share: 100 }]
+}
+
+test "a spring that's turned off is asleep, and not plugged" {
+  var spring = Spring(1, 1)
+  spring.tick(0)
+  expect spring.vents() == [Vent { mood: :asleep, share: 0 }]
 }

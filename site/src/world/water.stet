@@ -9,7 +9,7 @@ import ./seepage { Resistance }
 import ./terrain
 
 // Sand that's this loose behaves as a liquid.
-const loose_enough = fully_loose / 2
+pub const loose_enough = fully_loose / 2
 
 // These are relative to loose sand.
 const firm_resistance = 40.0
@@ -28,17 +28,22 @@ pub data Forces { supply: Int, presses: List<Spot> = [] }
 // A finger packs down the sand beneath it, as far as the bedrock and this far to each side.
 const press_reach = 18
 
-fn Forces.is_pressed(self, x: Int, y: Int) -> Bool {
+pub fn Forces.is_pressed(self, x: Int, y: Int) -> Bool {
   middle = Spot { x: x * patch_side + patch_side / 2, y: y * patch_side + patch_side / 2 }
   @presses.any(press => (middle.x - press.x).abs() <= press_reach and middle.y >= press.y)
 }
 
+pub type Loosenesses = List<[Looseness; patch_rows]>
+
 pub type Water {
   pub readonly patches: Patches,
   pub readonly flow: Flow,
-  pub readonly looseness: List<[Looseness; patch_rows]>,
+  pub readonly looseness: Loosenesses,
+  pub readonly forces: Forces = Forces { supply: 0 },
   crack_resistances: List<F64>,
 }
+  claim @looseness.size == @patches.size and @flow.columns() == @patches.size
+  claim @flow.avoids(@patches)
 
 pub fn Water.new(bed: Bed) -> Water {
   patches = patch.survey(bed)
@@ -51,8 +56,19 @@ pub fn Water.new(bed: Bed) -> Water {
   }
 }
 
+// Whether no water crosses any side of any patch that has a solid cell in it.
+pub spec fn Water.is_kept_out_of(self, bed: Bed) -> Bool {
+  every x in 0..bed.columns / patch_side * patch_side {
+    every y in 0..rows {
+      if bed.is_solid(Spot { x, y }) { @flow.is_still_at(x / patch_side, y / patch_side) }
+    }
+  }
+}
+
 // Whether every solid cell is in a patch that the route goes around.
 pub fn Water.avoids_solids(self, bed: Bed) -> Bool {
+  claim if result { @is_kept_out_of(bed) }
+
   for x in 0..bed.columns {
     for y in 0..rows {
       if bed.is_solid(Spot { x, y }) and not @patches[x / patch_side][y / patch_side].is_blocked {
@@ -64,25 +80,65 @@ pub fn Water.avoids_solids(self, bed: Bed) -> Bool {
   true
 }
 
+// Whether each patch that's looser than it was has enough upward flow to carry the grains in it.
+pub spec fn Water.has_loosened_fairly(self, before: Loosenesses, bed: Bed) -> Bool {
+  identical(@looseness, before)
+    or (patch.is_survey_of(@patches, bed) and is_fair(@looseness, before, @patches, @flow))
+}
+
+spec fn is_fair(after: Loosenesses, before: Loosenesses, patches: Patches, flow: Flow) -> Bool {
+  after.size == patches.size and before.size == patches.size and every x in 0..patches.size {
+    every y in 0..patch_rows {
+      if after[x][y] > before[x][y] { patches[x][y].is_carried_by(flow.upflow(x, y)) }
+    }
+  }
+}
+
 // Finds the route again, as it must whenever something solid has moved.
 pub fn Water.reroute(edit self, bed: Bed, forces: Forces) {
-  @patches = patch.survey(bed)
-  @flow = seepage.route(@patches, forces.supply, (x, y) => @resistance(x, y, forces))
+  require bed.columns / patch_side == @patches.size
+  claim @is_kept_out_of(bed)
+  claim patch.is_survey_of(@patches, bed)
+  claim identical(@looseness, old @looseness)
+
+  @forces = forces
+  patches = patch.survey(bed)
+  @flow = seepage.route(patches, forces.supply, (x, y) => @resistance(patches[x][y], x, y))
+  @patches = patches
+  prove every x in 0..@patches.size * patch_side {
+    every y in 0..rows {
+      if bed.is_solid(Spot { x, y }) { @patches[x / patch_side][y / patch_side].is_blocked }
+    }
+  } by {
+    patch.a_solid_cell_blocks_its_patch(@patches, bed, Spot { x, y })
+  }
 }
 
 // Finds the route again, and then loosens or settles every patch by one step.
 pub fn Water.seep(edit self, bed: Bed, forces: Forces) {
+  claim @is_kept_out_of(bed)
+  claim @has_loosened_fairly(old @looseness, bed)
+
   for i in 0..@crack_resistances.size {
     @crack_resistances[i] = crack.next_resistance(@crack_resistances[i], @flow, i)
   }
 
   @reroute(bed, forces)
+  @looseness = @next_looseness()
+}
+
+fn Water.next_looseness(self) -> Loosenesses {
+  claim is_fair(result, @looseness, @patches, @flow)
+
+  var next = @looseness
   for x in 0..@patches.size {
     for y in 0..patch_rows {
-      lift = if forces.is_pressed(x, y) { 0 } else { @flow.upflow(x, y) }
-      @looseness[x][y] = @patches[x][y].next_looseness(@looseness[x][y], lift)
+      lift = if @forces.is_pressed(x, y) { 0 } else { @flow.upflow(x, y) }
+      next[x][y] = @patches[x][y].next_looseness(@looseness[x][y], lift)
     }
   }
+
+  next
 }
 
 pub fn Water.looseness_at(self, spot: Spot) -> Looseness {
@@ -139,9 +195,8 @@ fn Water.boiling(self, x: Int, y: Int) -> Looseness {
 // The part of a patch that's sand.
 fn packing_of(here: Patch) -> F64 { F64(here.grains) / F64(patch_area) }
 
-fn Water.resistance(self, x: Int, y: Int, forces: Forces) -> Resistance {
-  here = @patches[x][y]
-  if here.grains > 0 and forces.is_pressed(x, y) { return Resistance.even(pressed_resistance) }
+fn Water.resistance(self, here: Patch, x: Int, y: Int) -> Resistance {
+  if here.grains > 0 and @forces.is_pressed(x, y) { return Resistance.even(pressed_resistance) }
   if y * patch_side >= terrain.crack_top {
     return Resistance.even(@crack_resistances[x / patches_per_crack])
   }
