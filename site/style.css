@@ -1,6 +1,110 @@
 @import "stet/look";
 
-/* The build works out the page's colors from this one. `stet doc PAGE-PARTS.look` has the other settings, and the classes. */
-@palette { color: #2a5bd7 }
+@palette { color: #2aa39e }
 
-canvas { touch-action: none }
+:root {
+  --font-heading: "Iowan Old Style", "Palatino Linotype", Palatino, Georgia, serif;
+  --radius: 10px;
+  --ink: #f4efe0;
+  --faint-ink: #93adb2;
+}
+
+html, body, main { background: #0a171c }
+
+main {
+  --bed-shape: 2;
+  display: grid;
+  grid-template-columns: minmax(0, 1fr);
+  place-items: center;
+  align-content: center;
+  min-height: 100dvh;
+  color: var(--ink);
+}
+
+main.upright { --bed-shape: 1.2 }
+
+b { color: var(--ink); font-weight: 600; font-variant-numeric: tabular-nums }
+
+/* The bed is as large as it can be while the controls still fit under it. */
+.spring {
+  position: relative;
+  width: min(100%, max((100dvh - 8rem) * var(--bed-shape), 36rem));
+  container-type: inline-size;
+  user-select: none;
+  -webkit-user-select: none;
+}
+
+hgroup {
+  position: absolute;
+  z-index: 1;
+  inset: 2.4cqw 3cqw auto;
+  pointer-events: none;
+  text-shadow: 0 1px 12px rgb(4 36 48 / 0.7);
+}
+
+h1 { font: italic 400 clamp(1.5rem, 3.2cqw, 3.4rem) / 1.1 var(--font-heading); color: inherit }
+hgroup p { margin-top: 0.5em; color: #cdf5ee; font-size: clamp(0.9rem, 1.35cqw, 1.35rem) }
+
+canvas { display: block; width: 100%; cursor: pointer; touch-action: none }
+canvas.over-pebble { cursor: grab }
+
+.gauges, .grains { margin: 0; padding: 0; list-style: none; color: var(--faint-ink); font-size: 0.875rem }
+.gauges { position: relative; height: 2.5rem }
+
+.gauges li {
+  position: absolute;
+  top: 0.4rem;
+  width: min(7rem, 17cqw);
+  min-width: max-content;
+  margin: 0;
+  padding: 0.2rem 0.5rem;
+  translate: -50%;
+  border: 1px solid color-mix(in srgb, currentColor 35%, transparent);
+  border-radius: 1rem;
+  text-align: center;
+  transition: color 0.4s, background-color 0.4s;
+}
+
+.mood-waking { color: #f0cd85 }
+.mood-boiling { color: #86efe0; background-color: #10393d }
+.mood-covered, .mood-plugged { color: #f2a68c }
+
+footer, .controls, .grains {
+  display: flex;
+  flex-wrap: wrap;
+  align-items: center;
+  justify-content: center;
+  gap: 0.75rem 0.5rem;
+}
+
+footer { column-gap: 2.5rem; padding: 1.1rem 1rem }
+.controls label { display: flex; align-items: center; gap: 0.6rem; margin: 0 0.9rem 0 0 }
+.strength input { width: 8.5rem }
+.pause { min-width: 6rem }
+
+.grains { column-gap: 1.1rem }
+.grains li { margin: 0 }
+
+.grains li::before {
+  content: "";
+  display: inline-block;
+  width: var(--size);
+  height: var(--size);
+  margin-right: 0.4rem;
+  border-radius: 50%;
+  background: var(--color);
+  vertical-align: middle;
+}
+
+.grade-fine { --size: 6px; --color: #f7eed6 }
+.grade-medium { --size: 8px; --color: #e6b566 }
+.grade-coarse { --size: 10px; --color: #c9654a }
+.grade-grit { --size: 12px; --color: #75639a }
+
+/* A phone has no room for words over the water, so they go above it. */
+@media (max-width: 36rem) {
+  hgroup { position: static; padding: 1rem 1rem 0.25rem; text-align: center }
+  hgroup p { min-height: 2lh }
+  .controls { row-gap: 1.1rem }
+  .grains { display: grid; grid-template-columns: auto auto; gap: 0.4rem 2rem; margin-top: 0.75rem }
+}

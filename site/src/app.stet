@@ -1,11 +1,26 @@
 import site
+import ./hint { hint_for }
+import ./panel { Controls, Gauges, GrainCounts }
+import ./session
 import ./stage { Stage }
 
 const config = site.Config { base: "./", wasm: ["site/src/engine"] }
 
 view Page() {
-  <main class="dark">
-    <h1>"The Dancing Sand Spring"</h1>
-    <Stage/>
+  live moods = session.vents.map(vent => vent.mood)
+
+  <main class="dark" class.upright={session.cracks < 5}>
+    <div class="spring">
+      <hgroup>
+        <h1>"The Dancing Sand Spring"</h1>
+        <p role="status">{hint_for(@moods, session.is_paused, session.strength > 0)}</p>
+      </hgroup>
+      <Stage key={session.bed_number}/>
+      <Gauges/>
+    </div>
+    <footer>
+      <Controls/>
+      <GrainCounts/>
+    </footer>
   </main>
 }

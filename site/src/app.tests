@@ -1,4 +1,4 @@
-import test_tabs { BrowserTab, css, open_tab, wait }
+import test_tabs { BrowserTab, TestColor, becomes_true, css, open_blank_tab, open_tab, role, wait }
 
 with test_tabs
 
@@ -18,6 +18,17 @@ fn scaled(tab: BrowserTab, cells: Int) -> F64 {
 
 fn point_at(tab: BrowserTab, x: Int, y: Int) {
   tab.point_at(canvas(), scaled(tab, x), scaled(tab, y))
+}
+
+fn moods(tab: BrowserTab) -> List<Text> { tab.texts(css(".gauges span")) }
+
+fn numbers(tab: BrowserTab, selector: Str) -> List<Int> {
+  tab.texts(css(selector)).filter_map(text => text.replace(",", "").replace("%", "").to_int())
+}
+
+// A line of colors across the second vent.
+fn colors_across_vent(tab: BrowserTab) -> List<TestColor> {
+  [86, 91, 96, 101, 106].map(x => tab.color_at(canvas(), scaled(tab, x), scaled(tab, 100)))
 }
 
 // High in the water, only skin is more red than blue.
@@ -70,4 +81,70 @@ test "two fingers press at once, and both leave if the touch is interrupted" {
   tab.cancel_touch()
   wait(700ms)
   expect not shows_finger(tab, 96) and not shows_finger(tab, 224)
+}
+
+test "covering a vent wakes another, and no grain is lost" {
+  tab = open_spring()
+  wait(1s)
+  grains = numbers(tab, ".grains b")
+  expect grains.size == 4 and grains[1] > grains[0] > grains[2] > grains[3] > 1000
+  expect moods(tab) == ["asleep", "boiling", "asleep", "boiling", "asleep"]
+  expect tab.texts(role(:status)).has("Press and hold on a boiling vent.")
+
+  point_at(tab, 96, 80)
+  tab.pointer_down()
+  expect becomes_true(8s, () => [0, 2, 4].any(i => moods(tab)[i] == "boiling"))
+  shares = numbers(tab, ".gauges b")
+  expect moods(tab)[1] == "covered" and shares[1] <= 2 and shares.sum() == 100
+  expect tab.is_visible("Keep holding. The water has to find another way up.")
+  expect numbers(tab, ".grains b") == grains
+}
+
+test "turning the flow off puts every vent to sleep" {
+  tab = open_spring()
+  tab.type("Flow", "0")
+  wait(1500ms)
+  expect tab.texts(css(".gauges li")) == List.filled(5, "0% asleep")
+}
+
+test "pausing holds the picture still, until the bed is pressed" {
+  tab = open_spring()
+  tab.click("Pause")
+  before = colors_across_vent(tab)
+  wait(1s)
+  expect colors_across_vent(tab) == before
+  tab.click(canvas())
+  wait(500ms)
+  expect colors_across_vent(tab) != before and tab.is_visible("Pause")
+}
+
+test "someone who asks for less motion gets a still picture of a boiling spring" {
+  tab = open_blank_tab()
+  tab.set_reduced_motion(true)
+  tab.visit("/")
+  expect tab.is_visible("Play") and moods(tab).has("boiling")
+  expect colors_across_vent(tab).all(color => color.a == 255)
+}
+
+test "pebbles run out at twelve and plug a crack, and fresh sand clears them" {
+  tab = open_spring()
+  for _ in 0..8 { tab.click("Drop a pebble") }
+  expect tab.is_disabled("Drop a pebble")
+  expect becomes_true(15s, () => moods(tab).has("plugged"))
+  tab.click("Fresh sand")
+  wait(400ms)
+  expect tab.is_enabled("Drop a pebble") and moods(tab) == List.filled(5, "asleep")
+}
+
+test "a phone gets a narrower bed, which it keeps when it's turned" {
+  tab = open_blank_tab()
+  tab.resize(360, 740)
+  tab.visit("/")
+  expect moods(tab).size == 3 and not tab.overflows_horizontally(css("html"))
+  grains = numbers(tab, ".grains b")
+  tab.resize(740, 360)
+  wait(300ms)
+  expect numbers(tab, ".grains b") == grains
+  tab.click("Fresh sand")
+  expect moods(tab).size == 5
 }

@@ -2,12 +2,13 @@
 import ./picture/bedrock
 import ./picture/pixels { Pixels, pixels_per_cell }
 import ./picture/sand
-import ./rules/bed { rows }
+import ./rules/bed { Census, rows }
 import ./world/body { Body }
 import ./world/finger { Touch }
 import ./world/pebble { Pebble }
 import ./world/spring { Spring, Strength }
 import ./world/terrain { CrackCount }
+import ./world/vent { Vent }
 
 pub unique type Engine { spring: Spring }
 
@@ -36,6 +37,12 @@ export fn scene(engine: Engine) -> Scene {
 export fn advance(edit engine: Engine, ticks: Int, strength: Strength, touches: [Touch]) {
   for _ in 0..ticks { engine.spring.tick(strength, touches) }
 }
+
+export fn toss_pebble(edit engine: Engine) { engine.spring.toss_pebble() }
+
+export fn vents(engine: Engine) -> List<Vent> { engine.spring.vents() }
+
+export fn census(engine: Engine) -> Census { engine.spring.bed.census() }
 
 fn Engine.blank_picture(self) -> Pixels {
   Pixels(@spring.bed.columns * pixels_per_cell, rows * pixels_per_cell)

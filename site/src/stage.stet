@@ -1,59 +1,38 @@
-// The canvas, and the loop that runs the spring and draws it.
+// The canvas, and the ways to press on it.
 import browser
-import ./canvas/bodies
-import ./canvas/layer { Layer }
-import ./canvas/pool
-import ./engine
+import ./animation { animate }
 import ./picture/pixels { pixels_per_cell }
 import ./rules/bed { Spot, rows }
-import ./touches
-import ./world/spring { ticks_a_second, usual_strength }
-import ./world/terrain { columns_per_crack }
-
-const cracks = 5
-const columns = cracks * columns_per_crack
-
-fn animate(canvas: HTMLCanvasElement) {
-  pen = canvas.get_context("2d") else return
-  pen.scale(pixels_per_cell, pixels_per_cell)
-  var running = engine.start(cracks, Random.below(1_000_000))
-  (sand, bedrock) = (Layer(columns), Layer(columns))
-  bedrock.load(engine.paint_bedrock(running))
-  var last_frame = await Window.next_frame()
-  loop {
-    now = await Window.next_frame()
-    ticks = ((now - last_frame) * F64(ticks_a_second) / 1000.0).round().to_int_clamped(0, 4)
-    last_frame = now
-    if ticks > 0 {
-      engine.advance(edit running, ticks, usual_strength, touches.collect())
-    }
-
-    sand.load(engine.paint_sand(running))
-    pool.draw_water(pen, F64(columns))
-    sand.draw(pen)
-    bedrock.draw(pen)
-    scene = engine.scene(running)
-    for pebble in scene.pebbles { bodies.draw_pebble(pen, pebble) }
-    for finger in scene.fingers { bodies.draw_finger(pen, finger) }
-  }
-}
+import ./session
+import ./touches { Source }
 
 // A drag can leave the canvas, and then it counts as being at the edge.
 fn spot_of(event: PointerEvent) -> Spot {
   Spot {
-    x: (event.x / event.width * F64(columns)).to_int_clamped(0, columns - 1),
+    x: (event.x / event.width * F64(session.columns)).to_int_clamped(0, session.columns - 1),
     y: (event.y / event.height * F64(rows)).to_int_clamped(0, rows - 1),
   }
 }
 
+fn press(source: Source, at: Spot) {
+  session.set_paused(false)
+  touches.press(source, at)
+}
+
 pub view Stage() {
+  var pointer_at = Spot { x: 0, y: 0 }
+
   <canvas
-    width={columns * pixels_per_cell}
+    width={session.columns * pixels_per_cell}
     height={rows * pixels_per_cell}
     role="img"
-    aria-label="The spring"
-    on.pointerdown={if event.button == 0 { touches.press(:pointer(event.id), spot_of(event)) }}
-    on.pointermove={touches.move(:pointer(event.id), spot_of(event))}
+    aria-label="A cutaway of the spring's bed"
+    class.over-pebble={session.pebbles.any(pebble => pebble.is_near(@pointer_at))}
+    on.pointerdown={if event.button == 0 { press(:pointer(event.id), spot_of(event)) }}
+    on.pointermove={
+      @pointer_at = spot_of(event)
+      touches.move(:pointer(event.id), @pointer_at)
+    }
     on.pointerup={touches.release(:pointer(event.id))}
     on.pointercancel={touches.release(:pointer(event.id))}
     on.contextmenu={if touches.is_any_held { event.prevent_default() }}

@@ -22,6 +22,15 @@ fn Spot.index(self) -> Int { @x * rows + @y }
 
 pub data Census { fine: Int, medium: Int, coarse: Int, grit: Int }
 
+pub fn Census.count(self, grade: Grade) -> Int {
+  match grade {
+    :fine => @fine
+    :medium => @medium
+    :coarse => @coarse
+    :grit => @grit
+  }
+}
+
 fn census_of(cells: [Cell]) -> Census {
   Census {
     fine: cells.count(cell => cell.holds(:fine)),

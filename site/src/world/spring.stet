@@ -37,6 +37,18 @@ pub fn Spring.vents(self) -> List<Vent> { vent.read_vents(@water, @cracks) }
 
 pub fn Spring.drop_pebble(edit self, x: Int) { @pebbles.push(Pebble(x, @bed, edit @rng)) }
 
+// Drops a pebble near a boiling vent, or anywhere if there's none.
+pub fn Spring.toss_pebble(edit self) {
+  var targets = List<Int>()
+  for i, found in @vents() {
+    if found.mood == :boiling { targets.push(terrain.crack_x(i)) }
+  }
+
+  target = @rng.choice(targets) else @rng.below(@bed.columns)
+  miss = @rng.between(-14, 14)
+  @drop_pebble(target + miss)
+}
+
 pub fn Spring.tick(edit self, strength: Strength, touches: [Touch] = []) {
   // These are the spring's three rules.
   claim @bed.census() == old @bed.census()

@@ -1,0 +1,53 @@
+// The gauges, the controls and the count of grains, which sit under the canvas.
+import icons { Icon }
+import ./rules/grain { Grade }
+import ./session
+import ./world/terrain
+
+pub view Gauges() {
+  <ol class="gauges" aria-label="Each vent's share of the water, from left to right">
+    for i, vent in session.vents key i {
+      if i >= session.cracks { continue }
+      across = 100.0 * F64(terrain.crack_x(i)) / F64(session.columns)
+      <li class="mood-{vent.mood.name}" style.left="{across}%">
+        <b>"{vent.share}%"</b>
+        " "
+        <span>{vent.mood.name}</span>
+      </li>
+    }
+  </ol>
+}
+
+pub view Controls() {
+  <div class="controls">
+    <label class="strength">
+      "Flow"
+      <input
+        type="range"
+        min="0"
+        max="100"
+        step="5"
+        value={session.strength}
+        on.input={session.set_strength(value)}
+      />
+    </label>
+    <button class="primary" disabled={not session.can_drop_pebble} on.click={session.ask_for_pebble()}>
+      "Drop a pebble"
+    </button>
+    <button class="ghost pause" on.click={session.set_paused(not session.is_paused)}>
+      if session.is_paused { <Icon name={icons.play}/>"Play" } else { <Icon name={icons.pause}/>"Pause" }
+    </button>
+    <button class="ghost" on.click={session.pour_fresh_sand()}>
+      <Icon name={icons.rotate_ccw}/>"Fresh sand"
+    </button>
+  </div>
+}
+
+pub view GrainCounts() {
+  census = session.census else return
+  <ul class="grains" aria-label="The grains in the bed">
+    for grade in Grade.all {
+      <li class="grade-{grade.name}">"{grade.label} " <b>{census.count(grade).with_commas()}</b></li>
+    }
+  </ul>
+}

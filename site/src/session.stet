@@ -1,0 +1,54 @@
+// What the person has chosen, and what the spring has last reported.
+import ./rules/bed { Census }
+import ./world/pebble { Pebble }
+import ./world/spring { Strength, usual_strength }
+import ./world/terrain { CrackCount, columns_per_crack }
+import ./world/vent { Vent }
+
+const most_pebbles = 12
+
+pub var strength: Strength = usual_strength
+pub var is_paused = Window.matches_media("(prefers-reduced-motion: reduce)")
+
+// This counts the beds that have been poured, and the stage starts over when it changes.
+pub var bed_number = 1
+pub var cracks = cracks_that_fit()
+pub live columns = @cracks * columns_per_crack
+
+pub var vents: List<Vent> = []
+pub var pebbles: List<Pebble> = []
+pub var census: Census? = none
+
+var pebbles_to_drop = 0
+pub live can_drop_pebble = @pebbles.size + @pebbles_to_drop < most_pebbles
+
+// A bed keeps its width when the window changes, so that turning a phone doesn't wipe it.
+fn cracks_that_fit() -> CrackCount {
+  (width, height) = Window.size()
+  if width < height { 3 } else { 5 }
+}
+
+pub fn set_strength(chosen: Strength) { @strength = chosen }
+
+pub fn set_paused(should_pause: Bool) { @is_paused = should_pause }
+
+pub fn pour_fresh_sand() {
+  @bed_number += 1
+  @cracks = cracks_that_fit()
+  @pebbles_to_drop = 0
+  @is_paused = false
+}
+
+pub fn ask_for_pebble() {
+  @pebbles_to_drop += 1
+  @is_paused = false
+}
+
+pub fn collect_pebbles() -> Int { replace(edit @pebbles_to_drop, 0) }
+
+pub fn report_pebbles(latest: [Pebble]) { @pebbles = latest }
+
+pub fn report(latest_vents: [Vent], latest_census: Census) {
+  @vents = latest_vents
+  @census = latest_census
+}
