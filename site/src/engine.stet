@@ -1,6 +1,8 @@
 // All that the page asks of the spring. This module runs as Wasm, and keeps the spring there.
 import ./picture/bedrock
+import ./picture/floor
 import ./picture/pixels { Pixels, pixels_per_cell }
+import ./picture/relief { Relief }
 import ./picture/sand
 import ./rules/bed { Census, rows }
 import ./world/body { Body }
@@ -10,7 +12,7 @@ import ./world/spring { Spring, Strength }
 import ./world/terrain { CrackCount }
 import ./world/vent { Vent }
 
-pub unique type Engine { spring: Spring }
+pub unique type Engine { spring: Spring, relief: Relief }
 
 // What the page draws for itself, over the engine's pictures.
 pub data Scene { pebbles: List<Pebble>, fingers: List<Body> }
@@ -24,7 +26,7 @@ export fn start(cracks: CrackCount, seed: Int) -> Engine {
     if x < spring.bed.columns { spring.drop_pebble(x) }
   }
 
-  Engine { spring }
+  Engine { relief: Relief(spring.bed.columns, floor.untouched), spring }
 }
 
 export fn scene(engine: Engine) -> Scene {
@@ -35,7 +37,11 @@ export fn scene(engine: Engine) -> Scene {
 }
 
 export fn advance(edit engine: Engine, ticks: Int, strength: Strength, touches: [Touch]) {
-  for _ in 0..ticks { engine.spring.tick(strength, touches) }
+  for _ in 0..ticks {
+    engine.spring.tick(strength, touches)
+    for x in engine.spring.boiling_columns() { engine.relief.open_crater(F64(x)) }
+    engine.relief.follow(engine.spring.bed)
+  }
 }
 
 export fn toss_pebble(edit engine: Engine) { engine.spring.toss_pebble() }
@@ -50,6 +56,7 @@ fn Engine.blank_picture(self) -> Pixels {
 
 export fn paint_sand(engine: Engine) -> List<u8> {
   var picture = engine.blank_picture()
+  floor.paint(edit picture, engine.relief, engine.spring.ticks)
   sand.paint(edit picture, engine.spring)
   take picture.bytes
 }

@@ -3,7 +3,7 @@
 pub const pixels_per_cell = 4
 
 // Each part runs from 0 to 255.
-pub data Color { red: F64, green: F64, blue: F64 }
+pub data Color { red: F64 = 0.0, green: F64 = 0.0, blue: F64 = 0.0 }
 pub Color is vector
 
 pub fn hex(code: Int) -> Color {

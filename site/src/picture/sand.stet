@@ -20,7 +20,7 @@ table width_of(grade: Grade) -> Int {
   :grit   => 6
 }
 
-const lit_water = hex(0x7fe9dc)
+const lit_water = hex(0x4fd0d4)
 
 pub fn paint(edit pixels: Pixels, spring: Spring) {
   for x in 0..spring.bed.columns {
@@ -41,8 +41,9 @@ fn daylight(spot: Spot) -> F64 { min(1.0, 1.45 - F64(spot.y) / 200.0) }
 // The gaps between firm grains are in shadow, and those between loose ones shine with water.
 fn paint_pores(edit pixels: Pixels, spring: Spring, spot: Spot) {
   grain = spring.bed.grain(spot) else return
+  if spring.bed.is_water(spot.moved(0, -1)) or spring.bed.is_water(spot.moved(0, 1)) { return }
   looseness = F64(spring.water.looseness_at(spot)) / F64(fully_loose)
-  color = (color_of(grain.grade) * 0.74).toward(lit_water, looseness * 0.7) * daylight(spot)
+  color = (color_of(grain.grade) * 0.74).toward(lit_water, looseness * 0.55) * daylight(spot)
   side = pixels_per_cell
   pixels.fill(spot.x * side, spot.y * side, side, side, color.packed())
 }

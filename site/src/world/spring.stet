@@ -37,13 +37,18 @@ pub fn Spring.vents(self) -> List<Vent> { vent.read_vents(@water, @cracks) }
 
 pub fn Spring.drop_pebble(edit self, x: Int) { @pebbles.push(Pebble(x, @bed, edit @rng)) }
 
-// Drops a pebble near a boiling vent, or anywhere if there's none.
-pub fn Spring.toss_pebble(edit self) {
-  var targets = List<Int>()
+pub fn Spring.boiling_columns(self) -> List<Int> {
+  var columns = List<Int>()
   for i, found in @vents() {
-    if found.mood == :boiling { targets.push(terrain.crack_x(i)) }
+    if found.mood == :boiling { columns.push(terrain.crack_x(i)) }
   }
 
+  columns
+}
+
+// Drops a pebble near a boiling vent, or anywhere if there's none.
+pub fn Spring.toss_pebble(edit self) {
+  targets = @boiling_columns()
   target = @rng.choice(targets) else @rng.below(@bed.columns)
   miss = @rng.between(-14, 14)
   @drop_pebble(target + miss)
