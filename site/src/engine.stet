@@ -1,10 +1,10 @@
 // All that the page asks of the spring. This module runs as Wasm, and keeps the spring there.
 import ./picture/bedrock
 import ./picture/floor
-import ./picture/pixels { Pixels, pixels_per_cell }
+import ./picture/pixels { Pixels }
 import ./picture/relief { Relief }
 import ./picture/sand
-import ./rules/bed { Census, rows }
+import ./rules/bed { Census }
 import ./world/body { Body }
 import ./world/finger { Touch }
 import ./world/pebble { Pebble }
@@ -15,7 +15,7 @@ import ./world/vent { Vent }
 pub unique type Engine { spring: Spring, relief: Relief }
 
 // What the page draws for itself, over the engine's pictures.
-pub data Scene { pebbles: List<Pebble>, fingers: List<Body> }
+pub data Scene { ticks: Int, pebbles: List<Pebble>, fingers: List<Body> }
 
 // The first pebbles land near the vents that start out asleep, ready to sink when those wake.
 const first_pebbles = [30, 147, 186, 290]
@@ -31,6 +31,7 @@ export fn start(cracks: CrackCount, seed: Int) -> Engine {
 
 export fn scene(engine: Engine) -> Scene {
   Scene {
+    ticks: engine.spring.ticks,
     pebbles: engine.spring.pebbles,
     fingers: engine.spring.fingers.map(finger => finger.body),
   }
@@ -50,19 +51,10 @@ export fn vents(engine: Engine) -> List<Vent> { engine.spring.vents() }
 
 export fn census(engine: Engine) -> Census { engine.spring.bed.census() }
 
-fn Engine.blank_picture(self) -> Pixels {
-  Pixels(@spring.bed.columns * pixels_per_cell, rows * pixels_per_cell)
+export fn paint_floor(engine: Engine) -> Pixels {
+  floor.paint(engine.relief, engine.spring.bed.columns, engine.spring.ticks)
 }
 
-export fn paint_sand(engine: Engine) -> List<u8> {
-  var picture = engine.blank_picture()
-  floor.paint(edit picture, engine.relief, engine.spring.ticks)
-  sand.paint(edit picture, engine.spring)
-  take picture.bytes
-}
+export fn paint_sand(engine: Engine) -> Pixels { sand.paint(engine.spring) }
 
-export fn paint_bedrock(engine: Engine) -> List<u8> {
-  var picture = engine.blank_picture()
-  bedrock.paint(edit picture)
-  take picture.bytes
-}
+export fn paint_bedrock(engine: Engine) -> Pixels { bedrock.paint(engine.spring.bed.columns) }

@@ -31,11 +31,19 @@ pub view Controls() {
         on.input={session.set_strength(value)}
       />
     </label>
-    <button class="primary" disabled={not session.can_drop_pebble} on.click={session.ask_for_pebble()}>
+    <button
+      class="primary"
+      disabled={not session.can_drop_pebble}
+      on.click={session.ask_for_pebble()}
+    >
       "Drop a pebble"
     </button>
     <button class="ghost pause" on.click={session.set_paused(not session.is_paused)}>
-      if session.is_paused { <Icon name={icons.play}/>"Play" } else { <Icon name={icons.pause}/>"Pause" }
+      if session.is_paused {
+        <Icon name={icons.play}/>"Play"
+      } else {
+        <Icon name={icons.pause}/>"Pause"
+      }
     </button>
     <button class="ghost" on.click={session.pour_fresh_sand()}>
       <Icon name={icons.rotate_ccw}/>"Fresh sand"
@@ -45,9 +53,12 @@ pub view Controls() {
 
 pub view GrainCounts() {
   census = session.census else return
+
   <ul class="grains" aria-label="The grains in the bed">
     for grade in Grade.all {
-      <li class="grade-{grade.name}">"{grade.label} " <b>{census.count(grade).with_commas()}</b></li>
+      <li class="grade-{grade.name}">
+        "{grade.label} " <b>{census.count(grade).with_commas()}</b>
+      </li>
     }
   </ul>
 }

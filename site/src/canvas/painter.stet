@@ -5,22 +5,42 @@ import ./bodies
 import ./layer { Layer }
 import ./pool
 
-pub type Painter { pen: CanvasRenderingContext2D, width: F64, sand: Layer, bedrock: Layer }
+// The floor changes slowly, so it needn't be painted for every frame.
+const ticks_between_floors = 4
 
-pub fn Painter.new(pen: CanvasRenderingContext2D, columns: Int, running: Engine) -> Painter {
-  bedrock = Layer(columns)
-  bedrock.load(engine.paint_bedrock(running))
-  Painter { pen, width: F64(columns), sand: Layer(columns), bedrock }
+pub type Painter {
+  pen: CanvasRenderingContext2D,
+  width: F64,
+  floor: Layer,
+  sand: Layer,
+  bedrock: Layer,
+  floor_number: Int = 0,
 }
 
-pub fn Painter.draw(self, running: Engine, scene: Scene) {
+pub fn Painter.new(pen: CanvasRenderingContext2D, columns: Int, running: Engine) -> Painter {
+  Painter {
+    pen,
+    width: F64(columns),
+    floor: Layer(engine.paint_floor(running)),
+    sand: Layer(engine.paint_sand(running)),
+    bedrock: Layer(engine.paint_bedrock(running)),
+  }
+}
+
+pub fn Painter.draw(edit self, running: Engine, scene: Scene) {
+  @sand.load(engine.paint_sand(running))
+  if scene.ticks / ticks_between_floors != @floor_number {
+    @floor.load(engine.paint_floor(running))
+    @floor_number = scene.ticks / ticks_between_floors
+  }
+
   scale = F64(@pen.canvas.width) / @width
   @pen.reset_transform()
   @pen.scale(scale, scale)
   pool.draw_water(@pen, @width)
-  @sand.load(engine.paint_sand(running))
-  @sand.draw(@pen)
-  @bedrock.draw(@pen)
+  @floor.draw(@pen, @width)
+  @sand.draw(@pen, @width)
+  @bedrock.draw(@pen, @width)
   for pebble in scene.pebbles { bodies.draw_pebble(@pen, pebble) }
   for finger in scene.fingers { bodies.draw_finger(@pen, finger) }
 }

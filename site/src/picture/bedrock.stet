@@ -1,4 +1,5 @@
 // Paints the bedrock. It never moves, so this is done only once.
+import ../rules/bed { rows }
 import ../rules/vector { Vector }
 import ../world/noise
 import ../world/terrain
@@ -9,18 +10,21 @@ const slate = hex(0x3d4f58)
 // At the bottom, the rock fades into the page around the canvas.
 const page_color = hex(0x0a171c)
 
-pub fn paint(edit pixels: Pixels) {
-  for y in terrain.sand_top * pixels_per_cell..pixels.height {
+pub fn paint(columns: Size) -> Pixels {
+  var pixels = Pixels(columns * pixels_per_cell, rows * pixels_per_cell)
+  for y in (terrain.crack_top - 12) * pixels_per_cell..pixels.height {
     for x in 0..pixels.width {
       point = Vector { x: F64(x), y: F64(y) } / F64(pixels_per_cell)
 
       // The rock is drawn a little larger than its cells, to cover their square corners.
       depth = terrain.depth_in_rock(point) + 0.8
       if depth > 0.0 {
-        pixels.set(x, y, color_at(point, depth).packed(opacity: depth * 3.0))
+        pixels.fill(x, y, 1, 1, color_at(point, depth).packed(opacity: depth * 3.0))
       }
     }
   }
+
+  pixels
 }
 
 fn color_at(point: Vector, depth: F64) -> Color {

@@ -1,8 +1,9 @@
 // Paints the floor of the pool, which stretches away behind the cut. Only the cut is simulated. A
 // crater is round, so the rest of it is drawn by turning the cut's surface about its vent.
+import ../rules/bed { rows }
 import ../world/noise
 import ../world/terrain
-import ./pixels { Pixels, hex, pixels_per_cell }
+import ./pixels { Pixels, hex }
 import ./relief { Ground, Relief }
 
 pub const untouched = Ground { level: F64(terrain.sand_top), color: hex(0xe2b36c) }
@@ -11,12 +12,16 @@ pub const untouched = Ground { level: F64(terrain.sand_top), color: hex(0xe2b36c
 const distance = 84
 const tilt = 0.46
 
+// This is half as sharp as the cut, which is quicker, and makes it look a little out of focus.
+const pixels_per_cell = 2
+
 const crater_radius = 41.0
-const speck_width = 2
 const haze = hex(0x22989a)
 
-pub fn paint(edit pixels: Pixels, relief: Relief, ticks: Int) {
-  for left in 0..pixels.width by speck_width { paint_strip(edit pixels, relief, left, F64(ticks)) }
+pub fn paint(relief: Relief, columns: Size, ticks: Int) -> Pixels {
+  var pixels = Pixels(columns * pixels_per_cell, rows * pixels_per_cell)
+  for left in 0..pixels.width { paint_strip(edit pixels, relief, left, F64(ticks)) }
+  pixels
 }
 
 // Works from the front to the back, and paints only what shows over the ground before it.
@@ -35,7 +40,7 @@ fn paint_strip(edit pixels: Pixels, relief: Relief, left: Int, time: F64) {
       light = 0.86 - 0.3 * facing + 0.17 * speckle + 0.3 * sunlight(x, back, time)
       far = back / F64(distance)
       color = (ground.color * light).toward(haze, 0.04 + 0.92 * noise.ease(far))
-      pixels.fill(left, top, speck_width, skyline - top, color.packed(opacity: 2.6 * (1.0 - far)))
+      pixels.fill(left, top, 1, skyline - top, color.packed(opacity: 2.6 * (1.0 - far)))
       skyline = top
     }
 
@@ -47,7 +52,7 @@ fn paint_strip(edit pixels: Pixels, relief: Relief, left: Int, time: F64) {
 fn paint_apron(edit pixels: Pixels, left: Int, top: Int, ground: Ground) {
   color = (ground.color * 0.65).toward(haze, 0.2)
   for row in 0..16 {
-    pixels.fill(left, top + row * 3, speck_width, 3, color.packed(opacity: 1.0 - F64(row) / 16.0))
+    pixels.fill(left, top + row, 1, 1, color.packed(opacity: 1.0 - F64(row) / 16.0))
   }
 }
 

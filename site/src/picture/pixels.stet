@@ -18,21 +18,20 @@ pub fn Color.packed(self, opacity: F64 = 1.0) -> u32 {
 
 fn byte(level: F64) -> u32 { u32(level.to_int_clamped(0, 255)) }
 
-pub type Pixels { pub readonly width: Size, pub readonly height: Size, pub bytes: List<u8> }
+// The rows above `top` are transparent and aren't stored, which saves copying them in every frame.
+pub data Pixels { width: Size, height: Size, top: Size, bytes: List<u8> }
 
 // It starts out transparent.
-pub fn Pixels.new(width: Size, height: Size) -> Pixels {
-  Pixels { width, height, bytes: List.filled(width * height * 4, u8(0)) }
+pub fn Pixels.new(width: Size, height: Size, top: Size = 0) -> Pixels {
+  Pixels { width, height, top, bytes: List.filled(width * (height - top) * 4, u8(0)) }
 }
 
 // Whatever falls outside the picture is left out.
-pub fn Pixels.set(edit self, x: Int, y: Int, packed: u32) {
-  if 0 <= x < @width and 0 <= y < @height { @bytes.store_le32((y * @width + x) * 4, packed) }
-}
-
 pub fn Pixels.fill(edit self, left: Int, top: Int, width: Int, height: Int, packed: u32) {
-  for y in top..top + height {
-    for x in left..left + width { @set(x, y, packed) }
+  (from, to) = (max(left, 0), min(left + width, @width))
+  for y in max(top, @top)..min(top + height, @height) {
+    row = (y - @top) * @width
+    for at in (row + from) * 4..(row + to) * 4 by 4 { @bytes.store_le32(at, packed) }
   }
 }
 

@@ -22,25 +22,28 @@ table width_of(grade: Grade) -> Int {
 
 const lit_water = hex(0x4fd0d4)
 
-pub fn paint(edit pixels: Pixels, spring: Spring) {
-  for x in 0..spring.bed.columns {
-    for y in 0..rows { paint_pores(edit pixels, spring, Spot { x, y }) }
-  }
-
+pub fn paint(spring: Spring) -> Pixels {
+  var grains = List<(Spot, Grain)>(), highest = rows
   for x in 0..spring.bed.columns {
     for y in 0..rows {
-      spot = Spot { x, y }
-      if spring.bed.grain(spot) is some(grain) { paint_grain(edit pixels, spot, grain) }
+      grain = spring.bed.grain(Spot { x, y }) else continue
+      grains.push((Spot { x, y }, grain))
+      highest = min(highest, y)
     }
   }
+
+  top = max(highest - 2, 0) * pixels_per_cell
+  var pixels = Pixels(spring.bed.columns * pixels_per_cell, rows * pixels_per_cell, top: top)
+  for (spot, grain) in grains { paint_pores(edit pixels, spring, spot, grain) }
+  for (spot, grain) in grains { paint_grain(edit pixels, spot, grain) }
+  pixels
 }
 
 // Less light reaches the bottom of the cut.
 fn daylight(spot: Spot) -> F64 { min(1.0, 1.45 - F64(spot.y) / 200.0) }
 
 // The gaps between firm grains are in shadow, and those between loose ones shine with water.
-fn paint_pores(edit pixels: Pixels, spring: Spring, spot: Spot) {
-  grain = spring.bed.grain(spot) else return
+fn paint_pores(edit pixels: Pixels, spring: Spring, spot: Spot, grain: Grain) {
   if spring.bed.is_water(spot.moved(0, -1)) or spring.bed.is_water(spot.moved(0, 1)) { return }
   looseness = F64(spring.water.looseness_at(spot)) / F64(fully_loose)
   color = (color_of(grain.grade) * 0.74).toward(lit_water, looseness * 0.55) * daylight(spot)
@@ -55,9 +58,7 @@ fn paint_grain(edit pixels: Pixels, spot: Spot, grain: Grain) {
   left = center.x.to_int_clamped() - width / 2 + grain.shade % 3 - 1
   top = center.y.to_int_clamped() - width / 2 + grain.shade / 3 % 3 - 1
   color = color_of(grain.grade) * (daylight(spot) * (0.92 + F64(grain.shade) / 1800.0))
-  for row in 0..width {
-    inset = Int(row == 0 or row == width - 1)
-    light = 1.1 - 0.3 * F64(row) / F64(width)
-    pixels.fill(left + inset, top + row, width - 2 * inset, 1, (color * light).packed())
-  }
+  pixels.fill(left + 1, top, width - 2, 1, (color * 1.12).packed())
+  pixels.fill(left, top + 1, width, width - 2, color.packed())
+  pixels.fill(left + 1, top + width - 1, width - 2, 1, (color * 0.82).packed())
 }

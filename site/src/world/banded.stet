@@ -59,11 +59,17 @@ fn Equations.factor(edit self) {
   }
 }
 
+// Most of the solver's time goes here. Taking four terms at once lets the processor overlap them.
 fn dot(a: [F64], b: [F64]) -> F64 {
   require a.size == b.size
 
   var sum = 0.0
-  for i in 0..a.size { sum += a[i] * b[i] }
+  fours = a.size / 4 * 4
+  for i in 0..fours by 4 {
+    sum += (a[i] * b[i] + a[i + 1] * b[i + 1]) + (a[i + 2] * b[i + 2] + a[i + 3] * b[i + 3])
+  }
+
+  for i in fours..a.size { sum += a[i] * b[i] }
   sum
 }
 
