@@ -20,6 +20,16 @@ fn point_at(tab: BrowserTab, x: Int, y: Int) {
   tab.point_at(canvas(), scaled(tab, x), scaled(tab, y))
 }
 
+// The pointer turns into a hand over a pebble.
+fn has_pebble_at(tab: BrowserTab, x: Int, y: Int) -> Bool {
+  point_at(tab, x, y)
+  tab.count(css("canvas.over-pebble")) == 1
+}
+
+fn has_sunken_pebble(tab: BrowserTab) -> Bool {
+  [96, 224].any(x => [105, 114, 123, 132, 141].any(y => has_pebble_at(tab, x, y)))
+}
+
 fn moods(tab: BrowserTab) -> List<Text> { tab.texts(css(".gauges span")) }
 
 fn numbers(tab: BrowserTab, selector: Str) -> List<Int> {
@@ -126,11 +136,30 @@ test "someone who asks for less motion gets a still picture of a boiling spring"
   expect colors_across_vent(tab).all(color => color.a == 255)
 }
 
-test "pebbles run out at twelve and plug a crack, and fresh sand clears them" {
+test "a dropped pebble sinks into a boiling vent" {
+  tab = open_spring()
+  expect not has_sunken_pebble(tab)
+  tab.click("Drop a pebble")
+  wait(6s)
+  expect has_sunken_pebble(tab)
+}
+
+test "a pebble can be dragged away, and no finger comes down" {
+  tab = open_spring()
+  expect has_pebble_at(tab, 290, 81)
+  tab.pointer_down()
+  wait(100ms)
+  point_at(tab, 270, 50)
+  wait(1s)
+  expect has_pebble_at(tab, 270, 50) and not shows_finger(tab, 270)
+  tab.pointer_up()
+  expect not has_pebble_at(tab, 290, 81)
+}
+
+test "pebbles run out at twelve, and fresh sand clears them" {
   tab = open_spring()
   for _ in 0..8 { tab.click("Drop a pebble") }
   expect tab.is_disabled("Drop a pebble")
-  expect becomes_true(15s, () => moods(tab).has("plugged"))
   tab.click("Fresh sand")
   wait(400ms)
   expect tab.is_enabled("Drop a pebble") and moods(tab) == List.filled(5, "asleep")

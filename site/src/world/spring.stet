@@ -50,7 +50,7 @@ pub fn Spring.boiling_columns(self) -> List<Int> {
 pub fn Spring.toss_pebble(edit self) {
   targets = @boiling_columns()
   target = @rng.choice(targets) else @rng.below(@bed.columns)
-  miss = @rng.between(-14, 14)
+  miss = @rng.between(-4, 4)
   @drop_pebble(target + miss)
 }
 
