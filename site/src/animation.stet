@@ -37,7 +37,10 @@ pub fn animate(canvas: HTMLCanvasElement) {
     last_frame = now
     ticks = ticks_owed.round().to_int_clamped(0, most_ticks_a_frame)
     ticks_owed -= ticks_owed.round()
-    if ticks == 0 { continue }
+    if ticks == 0 {
+      if session.shows_paths != painter.has_drawn_paths { show(running, edit painter) }
+      continue
+    }
 
     for _ in 0..session.collect_pebbles() { engine.toss_pebble(edit running) }
     engine.advance(edit running, ticks, session.strength, touches.collect())
@@ -51,7 +54,7 @@ pub fn animate(canvas: HTMLCanvasElement) {
 
 fn show(running: Engine, edit painter: Painter) {
   scene = engine.scene(running)
-  painter.draw(running, scene)
+  painter.draw(running, scene, session.shows_paths)
   session.report_pebbles(scene.pebbles)
 }
 

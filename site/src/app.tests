@@ -41,6 +41,13 @@ fn colors_across_vent(tab: BrowserTab) -> List<TestColor> {
   [86, 91, 96, 101, 106].map(x => tab.color_at(canvas(), scaled(tab, x), scaled(tab, 100)))
 }
 
+fn colors_across_crack(tab: BrowserTab) -> List<TestColor> {
+  List.filled_by(
+    16,
+    i => tab.color_at(canvas(), scaled(tab, 92 + i / 2), scaled(tab, 148 + i % 2 * 6)),
+  )
+}
+
 // High in the water, only skin is more red than blue.
 fn shows_finger(tab: BrowserTab, x: Int) -> Bool {
   color = tab.color_at(canvas(), scaled(tab, x), scaled(tab, 25))
@@ -176,4 +183,16 @@ test "a phone gets a narrower bed, which it keeps when it's turned" {
   expect numbers(tab, ".grains b") == grains
   tab.click("Fresh sand")
   expect moods(tab).size == 5
+}
+
+test "the water's paths can be hidden and shown, even while it's paused" {
+  tab = open_spring()
+  tab.click("Pause")
+  shown = colors_across_crack(tab)
+  tab.click("Water's paths")
+  wait(200ms)
+  expect colors_across_crack(tab) != shown
+  tab.click("Water's paths")
+  wait(200ms)
+  expect colors_across_crack(tab) == shown
 }

@@ -5,14 +5,16 @@ import ./picture/pixels { Pixels }
 import ./picture/relief { Relief }
 import ./picture/sand
 import ./rules/bed { Census }
+import ./rules/vector { Vector }
 import ./world/body { Body }
 import ./world/finger { Touch }
+import ./world/motes { Motes }
 import ./world/pebble { Pebble }
 import ./world/spring { Spring, Strength }
 import ./world/terrain { CrackCount }
 import ./world/vent { Vent }
 
-pub unique type Engine { spring: Spring, relief: Relief }
+pub unique type Engine { spring: Spring, relief: Relief, motes: Motes }
 
 // What the page draws for itself, over the engine's pictures.
 pub data Scene { ticks: Int, pebbles: List<Pebble>, fingers: List<Body> }
@@ -26,7 +28,7 @@ export fn start(cracks: CrackCount, seed: Int) -> Engine {
     if x < spring.bed.columns { spring.drop_pebble(x) }
   }
 
-  Engine { relief: Relief(spring.bed.columns, floor.untouched), spring }
+  Engine { relief: Relief(spring.bed.columns, floor.untouched), motes: Motes(seed), spring }
 }
 
 export fn scene(engine: Engine) -> Scene {
@@ -40,12 +42,15 @@ export fn scene(engine: Engine) -> Scene {
 export fn advance(edit engine: Engine, ticks: Int, strength: Strength, touches: [Touch]) {
   for _ in 0..ticks {
     engine.spring.tick(strength, touches)
+    engine.motes.drift(engine.spring.water)
     for x in engine.spring.boiling_columns() { engine.relief.open_crater(F64(x)) }
     engine.relief.follow(engine.spring.bed)
   }
 }
 
 export fn toss_pebble(edit engine: Engine) { engine.spring.toss_pebble() }
+
+export fn trails(engine: Engine) -> List<List<Vector>> { engine.motes.trails(engine.spring.water) }
 
 export fn vents(engine: Engine) -> List<Vent> { engine.spring.vents() }
 

@@ -31,6 +31,15 @@ pub view Controls() {
         on.input={session.set_strength(value)}
       />
     </label>
+    <label>
+      <input
+        type="checkbox"
+        role="switch"
+        checked={session.shows_paths}
+        on.change={session.show_paths(checked)}
+      />
+      "Water's paths"
+    </label>
     <button
       class="primary"
       disabled={not session.can_drop_pebble}

@@ -8,6 +8,7 @@ import ./world/vent { Vent }
 const most_pebbles = 12
 
 pub var strength: Strength = usual_strength
+pub var shows_paths = true
 pub var is_paused = Window.matches_media("(prefers-reduced-motion: reduce)")
 
 // This counts the beds that have been poured, and the stage starts over when it changes.
@@ -29,6 +30,8 @@ fn cracks_that_fit() -> CrackCount {
 }
 
 pub fn set_strength(chosen: Strength) { @strength = chosen }
+
+pub fn show_paths(should_show: Bool) { @shows_paths = should_show }
 
 pub fn set_paused(should_pause: Bool) { @is_paused = should_pause }
 

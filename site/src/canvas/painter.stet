@@ -4,6 +4,7 @@ import ../engine { Engine, Scene }
 import ./bodies
 import ./layer { Layer }
 import ./pool
+import ./trails
 
 // The floor changes slowly, so it needn't be painted for every frame.
 const ticks_between_floors = 4
@@ -15,6 +16,7 @@ pub type Painter {
   sand: Layer,
   bedrock: Layer,
   floor_number: Int = 0,
+  pub readonly has_drawn_paths: Bool = false,
 }
 
 pub fn Painter.new(pen: CanvasRenderingContext2D, columns: Int, running: Engine) -> Painter {
@@ -27,7 +29,7 @@ pub fn Painter.new(pen: CanvasRenderingContext2D, columns: Int, running: Engine)
   }
 }
 
-pub fn Painter.draw(edit self, running: Engine, scene: Scene) {
+pub fn Painter.draw(edit self, running: Engine, scene: Scene, shows_paths: Bool) {
   @sand.load(engine.paint_sand(running))
   if scene.ticks / ticks_between_floors != @floor_number {
     @floor.load(engine.paint_floor(running))
@@ -40,6 +42,8 @@ pub fn Painter.draw(edit self, running: Engine, scene: Scene) {
   pool.draw_water(@pen, @width)
   @floor.draw(@pen, @width)
   @sand.draw(@pen, @width)
+  if shows_paths { trails.draw(@pen, engine.trails(running)) }
+  @has_drawn_paths = shows_paths
   @bedrock.draw(@pen, @width)
   for pebble in scene.pebbles { bodies.draw_pebble(@pen, pebble) }
   for finger in scene.fingers { bodies.draw_finger(@pen, finger) }
