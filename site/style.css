@@ -16,7 +16,7 @@ main {
   display: grid;
   grid-template-columns: minmax(0, 1fr);
   place-items: center;
-  align-content: center;
+  grid-template-rows: auto 1fr;
   min-height: 100dvh;
   color: var(--ink);
 }
@@ -28,7 +28,7 @@ b { color: var(--ink); font-weight: 600; font-variant-numeric: tabular-nums }
 /* The bed is as large as it can be while the controls still fit under it. */
 .spring {
   position: relative;
-  width: min(100%, max((100dvh - 8rem) * var(--bed-shape), 36rem));
+  width: min(100%, max((100dvh - 7.5rem) * var(--bed-shape), 36rem));
   container-type: inline-size;
   user-select: none;
   -webkit-user-select: none;
@@ -103,6 +103,7 @@ footer { column-gap: 2.5rem; padding: 1.1rem 1rem }
 
 /* A phone has no room for words over the water, so they go above it. */
 @media (max-width: 36rem) {
+  main { grid-template-rows: none; align-content: center }
   hgroup { position: static; padding: 1rem 1rem 0.25rem; text-align: center }
   hgroup p { min-height: 2lh }
   .controls { row-gap: 1.1rem }

@@ -1,6 +1,7 @@
 // Puts a frame together, from the back to the front.
 import browser
 import ../engine { Engine, Scene }
+import ../world/spring { ticks_a_second }
 import ./bodies
 import ./layer { Layer }
 import ./pool
@@ -41,6 +42,9 @@ pub fn Painter.draw(edit self, running: Engine, scene: Scene, shows_paths: Bool)
   @pen.scale(scale, scale)
   pool.draw_water(@pen, @width)
   @floor.draw(@pen, @width)
+  seconds = F64(scene.ticks) / F64(ticks_a_second)
+  pool.draw_eelgrass(@pen, @width, seconds)
+  pool.draw_sunbeams(@pen, @width, seconds)
   @sand.draw(@pen, @width)
   if shows_paths { trails.draw(@pen, engine.trails(running)) }
   @has_drawn_paths = shows_paths

@@ -12,15 +12,15 @@ pub fn draw(pen: CanvasRenderingContext2D, trails: [List<Vector>]) {
 
   // A blue edge shows on pale sand, and a white core on dark.
   pen.line_cap = :round
-  stroke(pen, "0 150 190", 0.95)
-  stroke(pen, "205 255 255", 0.38)
+  stroke(pen, "0 150 190", 0.6)
+  stroke(pen, "205 255 255", 0.22)
 }
 
 fn stroke(pen: CanvasRenderingContext2D, color: Str, width: F64) {
   fade = pen.create_linear_gradient(0, 10, 0, sand_top)
   fade.add_color_stop(0, "rgb({color} / 0)")
   fade.add_color_stop(0.8, "rgb({color} / 0.2)")
-  fade.add_color_stop(1, "rgb({color} / 0.85)")
+  fade.add_color_stop(1, "rgb({color} / 0.75)")
   pen.stroke_style = fade
   pen.line_width = width
   pen.stroke()

@@ -16,6 +16,7 @@ const tilt = 0.46
 const pixels_per_cell = 2
 
 const crater_radius = 41.0
+const shadow = hex(0x9c6136)
 const haze = hex(0x22989a)
 
 pub fn paint(relief: Relief, columns: Size, ticks: Int) -> Pixels {
@@ -35,11 +36,12 @@ fn paint_strip(edit pixels: Pixels, relief: Relief, left: Int, time: F64) {
     ground = ground_at(relief, x, back)
     top = row_of(ground.level - back * tilt)
     if top < skyline {
-      facing = (nearer.level - ground.level).clamp(-0.6, 0.8)
+      steepness = noise.ease((nearer.level - ground.level) * 1.7)
       speckle = noise.unit(left, step, 0) - 0.5
-      light = 0.86 - 0.3 * facing + 0.17 * speckle + 0.3 * sunlight(x, back, time)
+      light = 0.93 + 0.2 * speckle + 0.24 * (1.0 - steepness) * sunlight(x, back, time)
       far = back / F64(distance)
-      color = (ground.color * light).toward(haze, 0.04 + 0.92 * noise.ease(far))
+      lit = (ground.color * light).toward(shadow, 0.36 * steepness)
+      color = lit.toward(haze, 0.95 * noise.ease(1.15 * far - 0.1))
       pixels.fill(left, top, 1, skyline - top, color.packed(opacity: 2.6 * (1.0 - far)))
       skyline = top
     }

@@ -8,8 +8,8 @@ import ./current
 import ./water { Water }
 
 const lifetime = 520
-const trail_points = 5
-const trail_step = 1.0
+const trail_points = 7
+const trail_step = 1.2
 
 // On average, one mote enters in each tick for this much flow.
 const flow_per_mote = 11000.0
@@ -61,7 +61,7 @@ fn trail_from(start: Vector, water: Water) -> List<Vector> {
     trail.push(point)
     velocity = current.steady(water.flow, point)
     if velocity == Vector {} { break }
-    point -= (velocity * 8.0).limited_to(trail_step)
+    point -= (velocity * 14.0).limited_to(trail_step)
   }
 
   trail
