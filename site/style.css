@@ -48,6 +48,23 @@ hgroup p { margin-top: 0.5em; color: #cdf5ee; font-size: clamp(0.9rem, 1.35cqw, 
 canvas { display: block; width: 100%; cursor: pointer; touch-action: none }
 canvas.over-pebble { cursor: grab }
 
+/* The keyboard's aim and its instructions show only while the keyboard is on the canvas. */
+.stage { position: relative; overflow: hidden }
+.aim, #keys { position: absolute; display: none; pointer-events: none }
+canvas:focus-visible { outline-offset: -3px }
+canvas:focus-visible ~ :is(.aim, #keys) { display: block }
+
+.aim {
+  width: 1.75rem;
+  height: 1.75rem;
+  translate: -50% -50%;
+  border: 3px solid white;
+  border-radius: 50%;
+  box-shadow: 0 0 0 2px #0a171c;
+}
+
+#keys { right: 1rem; bottom: 0.5rem; margin: 0; padding: 0.2rem 0.7rem; border-radius: 1rem; background: #0a171c }
+
 .gauges, .grains { margin: 0; padding: 0; list-style: none; color: var(--faint-ink); font-size: 0.875rem }
 .gauges { position: relative; height: 2.5rem }
 

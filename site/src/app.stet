@@ -15,7 +15,7 @@ view Page() {
         <h1>"The Dancing Sand Spring"</h1>
         <p role="status">{hint_for(@moods, session.is_paused, session.strength > 0)}</p>
       </hgroup>
-      <Stage key={session.bed_number}/>
+      <div class="stage"><Stage key={session.bed_number}/></div>
       <Gauges/>
     </div>
     <footer>

@@ -196,3 +196,39 @@ test "the water's paths can be hidden and shown, even while it's paused" {
   wait(200ms)
   expect colors_across_crack(tab) == shown
 }
+
+test "the keyboard aims and presses, and a held key brings only one finger" {
+  tab = open_spring()
+  tab.press("tab")
+  expect tab.is_visible("Aim with the arrow keys, and hold Space to press.")
+  for _ in 0..8 { tab.press("left") }
+  tab.key_down("space")
+  wait(1s)
+  expect shows_finger(tab, 64) and not shows_finger(tab, 96)
+  tab.key_repeat("space")
+  tab.key_up("space")
+  wait(500ms)
+  expect not shows_finger(tab, 64)
+}
+
+test "a finger that the keyboard holds is lifted when the focus leaves" {
+  tab = open_spring()
+  tab.focus(canvas())
+  tab.key_down("space")
+  wait(700ms)
+  expect shows_finger(tab, 96)
+  tab.focus("Flow")
+  wait(700ms)
+  expect not shows_finger(tab, 96)
+}
+
+test "a finger that's down when fresh sand is poured doesn't stick" {
+  tab = open_spring()
+  tab.finger_down(canvas(), scaled(tab, 96), scaled(tab, 80))
+  wait(500ms)
+  expect shows_finger(tab, 96)
+  tab.press_in("Fresh sand", "enter")
+  tab.finger_up()
+  wait(1200ms)
+  expect not shows_finger(tab, 96)
+}

@@ -1,5 +1,6 @@
 // What the person has chosen, and what the spring has last reported.
 import ./rules/bed { Census }
+import ./touches
 import ./world/pebble { Pebble }
 import ./world/spring { Strength, usual_strength }
 import ./world/terrain { CrackCount, columns_per_crack }
@@ -36,6 +37,8 @@ pub fn show_paths(should_show: Bool) { @shows_paths = should_show }
 pub fn set_paused(should_pause: Bool) { @is_paused = should_pause }
 
 pub fn pour_fresh_sand() {
+  // The old canvas is about to go, and so it will never hear its touches end.
+  touches.release_all()
   @bed_number += 1
   @cracks = cracks_that_fit()
   @pebbles_to_drop = 0

@@ -13,6 +13,8 @@ var unfelt: List<Touch> = []
 
 pub live is_any_held = not @held.is_empty()
 
+pub fn is_held(source: Source) -> Bool { @held.has(source) }
+
 pub fn press(source: Source, at: Spot) {
   touch = Touch { id: @next_id, at }
   @next_id += 1
@@ -25,6 +27,11 @@ pub fn move(source: Source, at: Spot) {
 }
 
 pub fn release(source: Source) { _ = @held.swap_remove(source) }
+
+pub fn release_all() {
+  @held.clear()
+  @unfelt.clear()
+}
 
 // The touches for the spring's next tick.
 pub fn collect() -> List<Touch> {
@@ -41,6 +48,6 @@ pub fn collect() -> List<Touch> {
 task release_on_leaving {
   loop {
     await Window.wait_for(["blur"])
-    @held.clear()
+    release_all()
   }
 }
