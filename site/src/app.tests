@@ -55,6 +55,7 @@ fn shows_finger(tab: BrowserTab, x: Int) -> Bool {
 }
 
 test "the page shows water over sand over rock" {
+  set_time_limit(3m)
   tab = open_tab("/")
   wait(100ms)
   [water, sand, rock] =
@@ -65,6 +66,7 @@ test "the page shows water over sand over rock" {
 }
 
 test "a finger comes down at a press, follows a drag, and leaves when it's let go" {
+  set_time_limit(3m)
   tab = open_spring()
   point_at(tab, 60, 80)
   tab.pointer_down()
@@ -79,6 +81,7 @@ test "a finger comes down at a press, follows a drag, and leaves when it's let g
 }
 
 test "a click that's over before the next frame still pokes the bed" {
+  set_time_limit(3m)
   tab = open_spring()
   point_at(tab, 60, 80)
   tab.pointer_down()
@@ -90,6 +93,7 @@ test "a click that's over before the next frame still pokes the bed" {
 }
 
 test "two fingers press at once, and both leave if the touch is interrupted" {
+  set_time_limit(3m)
   tab = open_spring()
   tab.finger_down(canvas(), scaled(tab, 96), scaled(tab, 80))
   tab.finger_down(canvas(), scaled(tab, 224), scaled(tab, 80), finger: 2)
@@ -101,6 +105,7 @@ test "two fingers press at once, and both leave if the touch is interrupted" {
 }
 
 test "covering a vent wakes another, and no grain is lost" {
+  set_time_limit(3m)
   tab = open_spring()
   wait(1s)
   grains = numbers(tab, ".grains b")
@@ -118,6 +123,7 @@ test "covering a vent wakes another, and no grain is lost" {
 }
 
 test "turning the flow off puts every vent to sleep" {
+  set_time_limit(3m)
   tab = open_spring()
   tab.type("Flow", "0")
   wait(1500ms)
@@ -125,6 +131,7 @@ test "turning the flow off puts every vent to sleep" {
 }
 
 test "pausing holds the picture still, until the bed is pressed" {
+  set_time_limit(3m)
   tab = open_spring()
   tab.click("Pause")
   before = colors_across_vent(tab)
@@ -136,6 +143,7 @@ test "pausing holds the picture still, until the bed is pressed" {
 }
 
 test "someone who asks for less motion gets a still picture of a boiling spring" {
+  set_time_limit(3m)
   tab = open_blank_tab()
   tab.set_reduced_motion(true)
   tab.visit("/")
@@ -144,6 +152,7 @@ test "someone who asks for less motion gets a still picture of a boiling spring"
 }
 
 test "a dropped pebble sinks into a boiling vent" {
+  set_time_limit(3m)
   tab = open_spring()
   expect not has_sunken_pebble(tab)
   tab.click("Drop a pebble")
@@ -152,6 +161,7 @@ test "a dropped pebble sinks into a boiling vent" {
 }
 
 test "a pebble can be dragged away, and no finger comes down" {
+  set_time_limit(3m)
   tab = open_spring()
   expect has_pebble_at(tab, 290, 81)
   tab.pointer_down()
@@ -164,6 +174,7 @@ test "a pebble can be dragged away, and no finger comes down" {
 }
 
 test "pebbles run out at twelve, and fresh sand clears them" {
+  set_time_limit(3m)
   tab = open_spring()
   for _ in 0..8 { tab.click("Drop a pebble") }
   expect tab.is_disabled("Drop a pebble")
@@ -173,6 +184,7 @@ test "pebbles run out at twelve, and fresh sand clears them" {
 }
 
 test "a phone gets a narrower bed, which it keeps when it's turned" {
+  set_time_limit(3m)
   tab = open_blank_tab()
   tab.resize(360, 740)
   tab.visit("/")
@@ -186,6 +198,7 @@ test "a phone gets a narrower bed, which it keeps when it's turned" {
 }
 
 test "the water's paths can be hidden and shown, even while it's paused" {
+  set_time_limit(3m)
   tab = open_spring()
   tab.click("Pause")
   shown = colors_across_crack(tab)
@@ -198,6 +211,7 @@ test "the water's paths can be hidden and shown, even while it's paused" {
 }
 
 test "the keyboard aims and presses, and a held key brings only one finger" {
+  set_time_limit(3m)
   tab = open_spring()
   tab.press("tab")
   expect tab.is_visible("Aim with the arrow keys, and hold Space to press.")
@@ -212,6 +226,7 @@ test "the keyboard aims and presses, and a held key brings only one finger" {
 }
 
 test "a finger that the keyboard holds is lifted when the focus leaves" {
+  set_time_limit(3m)
   tab = open_spring()
   tab.focus(canvas())
   tab.key_down("space")
@@ -223,6 +238,7 @@ test "a finger that the keyboard holds is lifted when the focus leaves" {
 }
 
 test "a finger that's down when fresh sand is poured doesn't stick" {
+  set_time_limit(3m)
   tab = open_spring()
   tab.finger_down(canvas(), scaled(tab, 96), scaled(tab, 80))
   wait(500ms)

@@ -11,6 +11,9 @@ fn small_bed() -> Bed {
 
 expect small_bed().census() == Census { fine: 1, medium: 0, coarse: 0, grit: 2 }
 
+expect Grade.all.map(grade => Census { fine: 1, medium: 2, coarse: 3, grit: 4 }.count(grade))
+  == [1, 2, 3, 4]
+
 test "a grain moves aside to make room for a solid" {
   var bed = small_bed()
   bed.swap(corner, corner.moved(1, 0))

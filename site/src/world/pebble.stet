@@ -43,9 +43,10 @@ fn Pebble.sink(edit self, edit bed: Bed, water: Water, edit rng: Rng) {
   is_borne = water.obstacles(bed, @body.cells_ahead(0, 1)).firm * 3 >= @body.half_width * 2
   if not is_borne and @body.push(0, 1, edit bed, water, edit rng) { return }
 
-  // It rolls off a ledge or another pebble, if no firm sand is in the way.
+  // It rolls off a ledge or another pebble, and tips toward sand that's mostly loose.
   side = if rng.chance(0.5) { -1 } else { 1 }
-  if rng.chance(0.3) and water.obstacles(bed, @body.cells_ahead(side, 1)).firm == 0 {
+  downhill = water.obstacles(bed, @body.cells_ahead(side, 1))
+  if downhill.firm <= downhill.loose and rng.chance(0.3) {
     _ = @body.push(side, 1, edit bed, water, edit rng)
   }
 }

@@ -107,3 +107,12 @@ test "a spring that's turned off is asleep, and not plugged" {
   spring.tick(0)
   expect spring.vents() == [Vent { mood: :asleep, share: 0 }]
 }
+
+test "a pebble at the edge of a new vent sinks too" {
+  set_time_limit(2m)
+  var spring = Spring(1, each(1, 2, 3))
+  spring.drop_pebble(terrain.crack_x(0) - 10)
+  spring.run(3, strength: 0)
+  spring.run(8, strength: 70)
+  expect spring.pebbles[0].body.center.y > terrain.sand_top + 10
+}

@@ -160,13 +160,15 @@ pub fn Water.obstacles(self, bed: Bed, spots: [Spot]) -> Obstacles {
 // or beside it.
 fn Water.is_undermined(self, spot: Spot) -> Bool {
   (column, row) = (spot.x / patch_side, spot.y / patch_side)
-  for x in max(column - 1, 0)..min(column + 2, @patches.size) {
-    for y in row..min(row + 4, patch_rows) {
-      if @looseness[x][y] >= loose_enough { return true }
+  var loose_patches = 0
+  for x in max(column - 2, 0)..min(column + 3, @patches.size) {
+    for y in row..min(row + 5, patch_rows) {
+      if @looseness[x][y] >= loose_enough { loose_patches += 1 }
     }
   }
 
-  false
+  // A stray patch or two isn't enough.
+  loose_patches >= 3
 }
 
 pub fn Water.packing_at(self, spot: Spot) -> F64 {
