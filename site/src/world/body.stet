@@ -1,6 +1,7 @@
 // Solid things that move through the bed, pushing grains out of their way.
 import random { Rng }
 import ../rules/bed { Bed, Spot, rows }
+import ./obstacles { obstacles_in }
 import ./water { Water }
 
 // A step through water takes 1 effort, and each grain in the way adds to that.
@@ -60,7 +61,7 @@ pub fn Body.pull_toward(edit self, goal: Spot, edit bed: Bed, water: Water, edit
 
 // Takes a step if it can, and pays for it.
 pub fn Body.push(edit self, dx: Int, dy: Int, edit bed: Bed, water: Water, edit rng: Rng) -> Bool {
-  grains = water.obstacles(bed, @cells_ahead(dx, dy))
+  grains = obstacles_in(bed, water, @cells_ahead(dx, dy))
   if not @step(edit bed, dx, dy, edit rng) { return false }
   @effort -= 1.0
     + effort_per_loose_grain * F64(grains.loose)

@@ -2,6 +2,7 @@
 import random { Rng }
 import ../rules/bed { Bed, Spot }
 import ./body { Body }
+import ./obstacles { obstacles_in }
 import ./terrain
 import ./water { Water }
 
@@ -50,7 +51,8 @@ fn Finger.goal(self, bed: Bed, water: Water) -> Spot {
   // To go far, it climbs out of firm sand, since plowing through is slow.
   if (wanted.x - here.x).abs() > half_width {
     beside = @body.cells_ahead((wanted.x - here.x).clamp(-1, 1), 0)
-    is_walled_in = water.obstacles(bed, beside).firm > 1 or beside.any(spot => bed.is_solid(spot))
+    is_walled_in =
+      obstacles_in(bed, water, beside).firm > 1 or beside.any(spot => bed.is_solid(spot))
     return if is_walled_in {
       here.moved(0, -4)
     } else {
@@ -59,6 +61,6 @@ fn Finger.goal(self, bed: Bed, water: Water) -> Spot {
   }
 
   // The tip goes to the pointer, and on down from there until it rests on firm sand.
-  is_resting = water.obstacles(bed, @body.cells_ahead(0, 1)).firm > half_width
+  is_resting = obstacles_in(bed, water, @body.cells_ahead(0, 1)).firm > half_width
   Spot { x: wanted.x, y: (here.y + if is_resting { 0 } else { 5 }).clamp(wanted.y, lowest) }
 }

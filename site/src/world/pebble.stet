@@ -3,6 +3,7 @@ import random { Rng }
 import ../rules/bed { Bed, Spot }
 import ./body { Body }
 import ./finger { Touch }
+import ./obstacles { obstacles_in }
 import ./water { Water }
 
 // The effort that a pebble's weight gives in each tick.
@@ -40,12 +41,12 @@ fn Pebble.sink(edit self, edit bed: Bed, water: Water, edit rng: Rng) {
   if @body.effort <= 0.0 { return }
 
   // Firm sand under a third of its width is enough to bear it.
-  is_borne = water.obstacles(bed, @body.cells_ahead(0, 1)).firm * 3 >= @body.half_width * 2
+  is_borne = obstacles_in(bed, water, @body.cells_ahead(0, 1)).firm * 3 >= @body.half_width * 2
   if not is_borne and @body.push(0, 1, edit bed, water, edit rng) { return }
 
   // It rolls off a ledge or another pebble, and tips toward sand that's mostly loose.
   side = if rng.chance(0.5) { -1 } else { 1 }
-  downhill = water.obstacles(bed, @body.cells_ahead(side, 1))
+  downhill = obstacles_in(bed, water, @body.cells_ahead(side, 1))
   if downhill.firm <= downhill.loose and rng.chance(0.3) {
     _ = @body.push(side, 1, edit bed, water, edit rng)
   }

@@ -147,30 +147,6 @@ pub fn Water.looseness_at(self, spot: Spot) -> Looseness {
 
 pub fn Water.is_loose(self, spot: Spot) -> Bool { @looseness_at(spot) >= loose_enough }
 
-// The grains that a body would have to push aside.
-pub data Obstacles { firm: Int, loose: Int }
-
-pub fn Water.obstacles(self, bed: Bed, spots: [Spot]) -> Obstacles {
-  sandy = spots.filter(spot => bed.grain(spot) is not none)
-  loose = sandy.count(spot => @is_undermined(spot))
-  Obstacles { firm: sandy.size - loose, loose }
-}
-
-// A body shelters a crust of sand from the flow, which gives way if there's loose sand just under
-// or beside it.
-fn Water.is_undermined(self, spot: Spot) -> Bool {
-  (column, row) = (spot.x / patch_side, spot.y / patch_side)
-  var loose_patches = 0
-  for x in max(column - 2, 0)..min(column + 3, @patches.size) {
-    for y in row..min(row + 5, patch_rows) {
-      if @looseness[x][y] >= loose_enough { loose_patches += 1 }
-    }
-  }
-
-  // A stray patch or two isn't enough.
-  loose_patches >= 3
-}
-
 pub fn Water.packing_at(self, spot: Spot) -> F64 {
   packing_of(@patches[spot.x / patch_side][spot.y / patch_side])
 }
