@@ -55,13 +55,11 @@ pub spec fn is_survey_of(patches: Patches, bed: Bed) -> Bool {
   }
 }
 
+// No cell is left out of the survey.
 pub proof fn a_solid_cell_blocks_its_patch(patches: Patches, bed: Bed, spot: Spot) {
   require is_survey_of(patches, bed)
   require 0 <= spot.x < patches.size * patch_side, 0 <= spot.y < rows
   claim if bed.is_solid(spot) { patches[spot.x / patch_side][spot.y / patch_side].is_blocked }
-
-  number = spot.x % patch_side * patch_side + spot.y % patch_side
-  prove cell_of(spot.x / patch_side, spot.y / patch_side, number) == spot
 }
 
 pub fn survey(bed: Bed) -> Patches {

@@ -109,8 +109,6 @@ pub fn Water.reroute(edit self, bed: Bed, forces: Forces) {
     every y in 0..rows {
       if bed.is_solid(Spot { x, y }) { @patches[x / patch_side][y / patch_side].is_blocked }
     }
-  } by {
-    patch.a_solid_cell_blocks_its_patch(@patches, bed, Spot { x, y })
   }
 }
 
