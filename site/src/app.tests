@@ -248,3 +248,35 @@ test "a finger that's down when fresh sand is poured doesn't stick" {
   wait(1200ms)
   expect not shows_finger(tab, 96)
 }
+
+test "each gauge sits under its own crack" {
+  set_time_limit(3m)
+  tab = open_spring()
+  left = tab.bounding_box(canvas()).x
+  gauges = tab.bounding_boxes(css(".gauges li"))
+  for i, crack_x in [40, 96, 156, 224, 280] {
+    expect (gauges[i].x + gauges[i].width / 2.0).is_near(left + scaled(tab, crack_x), 4.0)
+  }
+}
+
+test "a finger is lifted if the person goes to another tab" {
+  set_time_limit(3m)
+  tab = open_spring()
+  point_at(tab, 60, 80)
+  tab.pointer_down()
+  wait(700ms)
+  expect shows_finger(tab, 60)
+  tab.hide()
+  tab.show()
+  wait(700ms)
+  expect not shows_finger(tab, 60)
+}
+
+test "a right click doesn't press" {
+  set_time_limit(3m)
+  tab = open_spring()
+  point_at(tab, 60, 80)
+  tab.right_click(canvas())
+  wait(400ms)
+  expect not shows_finger(tab, 60)
+}
