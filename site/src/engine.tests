@@ -1,5 +1,6 @@
 import random
-import ./rules/bed { Spot, rows }
+import ./rules/bed { Bed, Spot, rows }
+import ./world/spring { ticks_a_second, usual_strength }
 import ./world/terrain
 
 // The proofs keep water out of solid cells, and this checks that those are the right cells.
@@ -40,4 +41,59 @@ test "several rough hands at once leave every solid in its place, and never two 
   expect paint_sand(engine).width == 512 and paint_floor(engine).width == 256
   advance(edit engine, 90, 50, [])
   expect scene(engine).fingers.is_empty()
+}
+
+// The weights of the grains in the bed that `is_wanted` picks.
+fn weights_where(bed: Bed, is_wanted: fn(Spot) -> Bool) -> List<Int> {
+  var weights = List<Int>()
+  for x in 0..bed.columns {
+    for y in 0..rows {
+      spot = Spot { x, y }
+      if is_wanted(spot) and bed.grain(spot) is some(grain) { weights.push(grain.grade.weight) }
+    }
+  }
+
+  weights
+}
+
+fn mean(numbers: [Int]) -> Int { numbers.sum() / numbers.size }
+
+// The row of the highest grain in each of these columns.
+fn surface(bed: Bed, from: Int, to: Int) -> List<Int> {
+  var levels = List<Int>()
+  for x in from..to {
+    var y = 0
+    while y < rows and bed.grain(Spot { x, y }) is none { y += 1 }
+    levels.push(y)
+  }
+
+  levels
+}
+
+fn weight_in_throat(bed: Bed, x: Int) -> Int {
+  mean(weights_where(bed, spot => (spot.x - x).abs() <= 8 and spot.y >= terrain.crack_top))
+}
+
+test "on the page's beds, each vent heaps a ring of fine sand round a hollow with a coarse throat" {
+  set_time_limit(3m)
+  (cracks, seed) = each((3, 1), (3, 2), (3, 3), (5, 4), (5, 5), (5, 6))
+  var engine = start(cracks, seed)
+  fresh = engine.spring.bed
+  advance(edit engine, 20 * ticks_a_second, usual_strength, [])
+  vent_columns = engine.spring.boiling_columns()
+  expect vent_columns == if cracks == 3 { [96] } else { [96, 224] }
+  expect engine.relief.craters.map(crater => crater.x.to_int_clamped()).sorted() == vent_columns
+
+  advance(edit engine, 3 * ticks_a_second, 0, [])
+  bed = engine.spring.bed
+  for x in vent_columns {
+    hollow = mean(surface(bed, x - 2, x + 2))
+    for (from, to) in [(x - 30, x - 8), (x + 8, x + 30)] {
+      rim = weights_where(bed, spot => from <= spot.x < to and fresh.is_water(spot))
+      expect rim.size > 30 and mean(rim) < 130
+      expect surface(bed, from, to).any(level => level <= hollow - 2)
+    }
+
+    expect weight_in_throat(fresh, x) < 130 and weight_in_throat(bed, x) > 180
+  }
 }
