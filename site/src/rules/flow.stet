@@ -6,6 +6,7 @@
 // The flow is stored as a stream function: each corner of a patch has a whole number, which is how
 // much water is rising to the left of it. What crosses a side is the difference between its two
 // ends. So no choice of numbers can lose any water, and a patch is watertight if its corners agree.
+import ./barrier { Corners }
 import ./patch { Patches, patch_rows }
 
 pub const corner_rows = patch_rows + 1
@@ -50,14 +51,26 @@ pub spec fn Flow.avoids(self, patches: Patches) -> Bool {
 // Makes a flow from a solver's proposal, whose rounding may have left a trickle through a stone.
 // If stones reach from wall to wall, there's no path left, and the water stands still.
 pub fn Flow.around(patches: Patches, take proposal: Stream, supply: Int) -> Flow {
-  require proposal.size == patches.size + 1
+  require proposal.size == patches.size + 1, supply >= 0
   claim result.columns() == patches.size
   claim result.avoids(patches)
   claim result.total == supply or identical(result, Flow.still(patches.size))
 
+  joined = barrier.joined_to_right_wall(patches)
+  if joined[0].has(true) { return Flow.still(patches.size) }
+  pin_to_walls(edit proposal, joined, supply)
   while plug_leaks(edit proposal, patches) {}
-  if not spans(proposal, supply) { return Flow.still(patches.size) }
   Flow { stream: proposal, total: supply }
+}
+
+// Plugging a leak lowers corners. It can't lower the right wall if all that's joined to that has
+// the whole supply already, or the left if no corner is below nothing.
+fn pin_to_walls(edit stream: Stream, joined: Corners, supply: Int) {
+  for x in 0..stream.size {
+    for y in 0..corner_rows {
+      stream[x][y] = if joined[x][y] { supply } else if x == 0 { 0 } else { max(stream[x][y], 0) }
+    }
+  }
 }
 
 // Returns whether it found a leak. Plugging one can open another in the next patch, but corners

@@ -1,3 +1,4 @@
+import random
 import ../rules/patch { Patch }
 
 type Column = Int where 0 <= it < 5
@@ -46,4 +47,31 @@ test "a shelf right across the bed sends it all through one gap, or stops it if 
   for x in 0..80 { patches[x][30].is_blocked = x != gap }
   flow = route(patches, 9000, (_, _) => Resistance.even(400.0))
   if gap < 0 { expect flow.total == 0 } else { expect flow.upflow(gap, 30) == 9000 }
+}
+
+// The pressure is so great that the solver lets a drop through the stones, which once stopped it
+// all.
+test "the whole supply winds back and forth between shelves of stone, through packed sand" {
+  shelves = each(2, 10)
+  var patches = open_patches(80)
+  for shelf in 0..shelves {
+    for x in 0..80 { patches[x][30 - 2 * shelf].is_blocked = x != shelf % 2 * 79 }
+  }
+
+  flow = route(patches, 10000, (_, _) => Resistance.even(200.0))
+  expect (flow.upflow(0, 30), flow.right(40, 29), flow.upflow(79, 28)) == (10000, 10000, 10000)
+}
+
+test "an open way gets the whole supply, whatever the solver proposes" (
+  stones: [(Column, Row)],
+  seed: u8,
+) {
+  var patches = open_patches(5), rng = random.new(seed)
+  for (x, y) in stones { patches[x][y + Int(seed) % 37].is_blocked = true }
+  var nonsense = List.filled(6, [0; corner_rows])
+  for edit column in nonsense {
+    for edit value in column { value = rng.between(-100, 200) }
+  }
+
+  expect Flow.around(patches, nonsense, 100).total == if has_way_up(patches) { 100 } else { 0 }
 }
