@@ -8,6 +8,7 @@
 // ends. So no choice of numbers can lose any water, and a patch is watertight if its corners agree.
 import ./barrier { Corners }
 import ./patch { Patches, patch_rows }
+import ./way { is_sealed }
 
 pub const corner_rows = patch_rows + 1
 
@@ -22,6 +23,8 @@ fn spans(stream: Stream, total: Int) -> Bool {
 }
 
 pub fn Flow.still(columns: Size) -> Flow {
+  claim result.total == 0
+
   Flow { stream: List.filled(columns + 1, [0; corner_rows]), total: 0 }
 }
 
@@ -54,18 +57,35 @@ pub fn Flow.around(patches: Patches, take proposal: Stream, supply: Int) -> Flow
   require proposal.size == patches.size + 1, supply >= 0
   claim result.columns() == patches.size
   claim result.avoids(patches)
-  claim result.total == supply or identical(result, Flow.still(patches.size))
+  claim result.total == supply
+    or (is_sealed(patches) and identical(result, Flow.still(patches.size)))
 
   joined = barrier.joined_to_right_wall(patches)
   if joined[0].has(true) { return Flow.still(patches.size) }
   pin_to_walls(edit proposal, joined, supply)
-  while plug_leaks(edit proposal, patches) {}
+  while plug_leaks(edit proposal, patches) {
+    invariant is_pinned(proposal, joined, supply)
+  }
+
   Flow { stream: proposal, total: supply }
 }
 
 // Plugging a leak lowers corners. It can't lower the right wall if all that's joined to that has
 // the whole supply already, or the left if no corner is below nothing.
+spec fn is_pinned(stream: Stream, joined: Corners, supply: Int) -> Bool {
+  stream.size == joined.size and every x in 0..stream.size {
+    every y in 0..corner_rows {
+      stream[x][y] >= 0
+        and (if x == 0 { stream[x][y] == 0 })
+        and if joined[x][y] { stream[x][y] == supply }
+    }
+  }
+}
+
 fn pin_to_walls(edit stream: Stream, joined: Corners, supply: Int) {
+  proved require stream.size == joined.size, joined.size > 0, not joined[0].has(true), supply >= 0
+  claim is_pinned(stream, joined, supply)
+
   for x in 0..stream.size {
     for y in 0..corner_rows {
       stream[x][y] = if joined[x][y] { supply } else if x == 0 { 0 } else { max(stream[x][y], 0) }
@@ -76,14 +96,21 @@ fn pin_to_walls(edit stream: Stream, joined: Corners, supply: Int) {
 // Returns whether it found a leak. Plugging one can open another in the next patch, but corners
 // only ever drop to a value that's already there, so repeating this comes to an end.
 fn plug_leaks(edit stream: Stream, patches: Patches) -> Bool {
+  proved require stream.size == patches.size + 1
   claim stream.size == old stream.size
   claim result or every x in 0..patches.size {
     every y in 0..patch_rows { not is_leaking(stream, patches, x, y) }
   }
 
+  claim stays_pinned(old stream, stream, patches)
+
   var found_leak = false
   for x in 0..patches.size {
+    invariant stays_pinned(old stream, stream, patches)
+
     for y in 0..patch_rows {
+      invariant stays_pinned(old stream, stream, patches)
+
       if is_leaking(stream, patches, x, y) {
         level_corners(edit stream, x, y)
         found_leak = true
@@ -92,6 +119,16 @@ fn plug_leaks(edit stream: Stream, patches: Patches) -> Bool {
   }
 
   found_leak
+}
+
+spec fn stays_pinned(before: Stream, after: Stream, patches: Patches) -> Bool {
+  every joined: Corners {
+    every supply: Int {
+      if barrier.holds_together(joined, patches) and is_pinned(before, joined, supply) {
+        is_pinned(after, joined, supply)
+      }
+    }
+  }
 }
 
 fn is_leaking(stream: Stream, patches: Patches, x: Int, y: Int) -> Bool {

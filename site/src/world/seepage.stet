@@ -2,6 +2,7 @@
 // the one that meets the least resistance. That's Darcy's law.
 import ../rules/flow { Flow, Stream, corner_rows }
 import ../rules/patch { Patches, patch_rows }
+import ../rules/way { is_sealed }
 import ./banded { Equations }
 
 // How hard it is to push water through a patch, in each direction.
@@ -17,6 +18,7 @@ const wall_stiffness = 1e14
 pub fn route(patches: Patches, supply: Int, resistance_at: fn(Int, Int) -> Resistance) -> Flow {
   claim result.columns() == patches.size
   claim result.avoids(patches)
+  claim result.total == supply or is_sealed(patches)
 
   Flow.around(patches, propose(patches, supply, resistance_at), supply)
 }

@@ -1,6 +1,8 @@
 // The whole spring, which moves on one tick at a time.
 import random { Rng }
 import ../rules/bed { Bed }
+import ../rules/patch { is_survey_of }
+import ../rules/way { is_sealed }
 import ./finger { Finger, Touch }
 import ./pebble { Pebble }
 import ./stirring
@@ -59,6 +61,14 @@ pub fn Spring.tick(edit self, strength: Strength, touches: [Touch] = []) {
   claim @bed.census() == old @bed.census()
   claim @water.has_loosened_fairly(old @water.looseness, @bed)
   claim @water.is_kept_out_of(@bed)
+
+  // Every fourth tick, the whole supply is sent by whatever ways are open then.
+  claim @ticks == old @ticks + 1
+  claim if old @ticks % 4 == 0 {
+    is_survey_of(@water.patches, @bed)
+      and (@water.flow.total == @cracks * strength * supply_per_percent
+        or is_sealed(@water.patches))
+  }
 
   for touch in touches { @notice(touch) }
   for edit finger in @fingers { finger.follow(touches, edit @bed, @water, edit @rng) }

@@ -4,6 +4,7 @@ import ../rules/bed { Bed, Spot, rows }
 import ../rules/flow { Flow }
 import ../rules/grain { Grade }
 import ../rules/patch { Looseness, Patch, Patches, fully_loose, patch_area, patch_rows, patch_side }
+import ../rules/way { is_sealed }
 import ./crack { patches_per_crack }
 import ./seepage { Resistance }
 import ./terrain
@@ -44,6 +45,7 @@ pub type Water {
 }
   claim @looseness.size == @patches.size and @flow.columns() == @patches.size
   claim @flow.avoids(@patches)
+  claim @flow.total == @forces.supply or is_sealed(@patches)
 
 pub fn Water.new(bed: Bed) -> Water {
   patches = patch.survey(bed)
@@ -98,13 +100,13 @@ spec fn is_fair(after: Loosenesses, before: Loosenesses, patches: Patches, flow:
 pub fn Water.reroute(edit self, bed: Bed, forces: Forces) {
   require bed.columns / patch_side == @patches.size
   claim @is_kept_out_of(bed)
-  claim patch.is_survey_of(@patches, bed)
+  claim patch.is_survey_of(@patches, bed) and @forces == forces
   claim identical(@looseness, old @looseness)
 
-  @forces = forces
   patches = patch.survey(bed)
-  @flow = seepage.route(patches, forces.supply, (x, y) => @resistance(patches[x][y], x, y))
+  @flow = seepage.route(patches, forces.supply, (x, y) => @resistance(patches[x][y], forces, x, y))
   @patches = patches
+  @forces = forces
   prove every x in 0..@patches.size * patch_side {
     every y in 0..rows {
       if bed.is_solid(Spot { x, y }) { @patches[x / patch_side][y / patch_side].is_blocked }
@@ -115,6 +117,7 @@ pub fn Water.reroute(edit self, bed: Bed, forces: Forces) {
 // Finds the route again, and then loosens or settles every patch by one step.
 pub fn Water.seep(edit self, bed: Bed, forces: Forces) {
   claim @is_kept_out_of(bed)
+  claim patch.is_survey_of(@patches, bed) and @forces == forces
   claim @has_loosened_fairly(old @looseness, bed)
 
   for i in 0..@crack_resistances.size {
@@ -171,8 +174,8 @@ fn Water.boiling(self, x: Int, y: Int) -> Looseness {
 // The part of a patch that's sand.
 fn packing_of(here: Patch) -> F64 { F64(here.grains) / F64(patch_area) }
 
-fn Water.resistance(self, here: Patch, x: Int, y: Int) -> Resistance {
-  if here.grains > 0 and @forces.is_pressed(x, y) { return Resistance.even(pressed_resistance) }
+fn Water.resistance(self, here: Patch, forces: Forces, x: Int, y: Int) -> Resistance {
+  if here.grains > 0 and forces.is_pressed(x, y) { return Resistance.even(pressed_resistance) }
   if y * patch_side >= terrain.crack_top {
     return Resistance.even(@crack_resistances[x / patches_per_crack])
   }
