@@ -1,5 +1,6 @@
 import random
 import ./rules/bed { Bed, Spot, rows }
+import ./rules/gap { sure_gap }
 import ./world/spring { ticks_a_second, usual_strength }
 import ./world/terrain
 
@@ -41,6 +42,64 @@ test "several rough hands at once leave every solid in its place, and never two 
   expect paint_sand(engine).width == 512 and paint_floor(engine).width == 256
   advance(edit engine, 90, 50, [])
   expect scene(engine).fingers.is_empty()
+}
+
+fn has_room_for_square(bed: Bed, corner: Spot, side: Int) -> Bool {
+  for dx in 0..side {
+    for dy in 0..side {
+      if bed.is_solid(corner.moved(dx, dy)) { return false }
+    }
+  }
+
+  true
+}
+
+// Whether a square can slide from the foot of a crack to the top of the bed. This is a flood fill
+// by cells, which knows nothing of patches.
+fn can_rise(bed: Bed, crack: Int, side: Int) -> Bool {
+  var seen = Set<Spot>()
+  var waiting = List.filled_by(16, i => Spot { x: terrain.crack_x(crack) - 8 + i, y: rows - side })
+  while waiting.pop() is some(corner) {
+    if seen.has(corner) or not has_room_for_square(bed, corner, side) { continue }
+    if corner.y == 0 { return true }
+    seen.add(corner)
+    for (dx, dy) in [(0, 1), (-1, 0), (1, 0), (0, -1)] { waiting.push(corner.moved(dx, dy)) }
+  }
+
+  false
+}
+
+fn cracks_open_to(engine: Engine, side: Int) -> List<Bool> {
+  List.filled_by(engine.spring.cracks, crack => can_rise(engine.spring.bed, crack, side))
+}
+
+// Otherwise the claim about a wide way up would say nothing of a real bed.
+expect cracks_open_to(start(5, 1), sure_gap) == [true, true, true, true, true]
+
+test "pebbles that leave only narrow chinks stop the spring, and it runs again when one is lifted" {
+  set_time_limit(3m)
+  var engine = start(3, 2)
+  advance(edit engine, 300, usual_strength, [])
+  for _ in 0..5 {
+    toss_pebble(edit engine)
+    for _ in 0..6 {
+      advance(edit engine, 60, usual_strength, [])
+      if cracks_open_to(engine, sure_gap).has(true) {
+        expect engine.spring.water.flow.total == 3000
+      }
+    }
+  }
+
+  advance(edit engine, 300, usual_strength, [])
+  expect vents(engine) == List.filled(3, Vent { mood: :plugged, share: 0 })
+  expect cracks_open_to(engine, 1) == [true, true, true]
+  expect cracks_open_to(engine, sure_gap) == [false, false, false]
+
+  deepest = engine.spring.pebbles.max_by(pebble => pebble.body.center.y) else panic("some fell")
+  at = deepest.body.center
+  advance(edit engine, 1, usual_strength, [Touch { id: 1, at }])
+  advance(edit engine, 240, usual_strength, [Touch { id: 1, at: Spot { x: at.x, y: 10 } }])
+  expect cracks_open_to(engine, sure_gap).has(true) and engine.spring.water.flow.total == 3000
 }
 
 // The weights of the grains in the bed that `is_wanted` picks.

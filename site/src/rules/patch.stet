@@ -62,6 +62,13 @@ pub proof fn a_solid_cell_blocks_its_patch(patches: Patches, bed: Bed, spot: Spo
   claim if bed.is_solid(spot) { patches[spot.x / patch_side][spot.y / patch_side].is_blocked }
 }
 
+pub proof fn a_blocked_patch_has_a_solid_cell(patches: Patches, bed: Bed, x: Int, y: Int) {
+  require is_survey_of(patches, bed), 0 <= x < patches.size, 0 <= y < patch_rows
+  claim if patches[x][y].is_blocked {
+    any n in 0..patch_area { bed.is_solid(cell_of(x, y, n)) }
+  }
+}
+
 pub fn survey(bed: Bed) -> Patches {
   claim is_survey_of(result, bed)
 

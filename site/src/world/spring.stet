@@ -1,6 +1,7 @@
 // The whole spring, which moves on one tick at a time.
 import random { Rng }
 import ../rules/bed { Bed }
+import ../rules/gap { has_wide_way_up }
 import ../rules/patch { is_survey_of }
 import ../rules/way { is_sealed }
 import ./finger { Finger, Touch }
@@ -63,12 +64,11 @@ pub fn Spring.tick(edit self, strength: Strength, touches: [Touch] = []) {
   claim @water.is_kept_out_of(@bed)
 
   // Every fourth tick, the whole supply is sent by whatever ways are open then.
+  spec is_fourth = old @ticks % 4 == 0
   claim @ticks == old @ticks + 1
-  claim if old @ticks % 4 == 0 {
-    is_survey_of(@water.patches, @bed)
-      and (@water.flow.total == @cracks * strength * supply_per_percent
-        or is_sealed(@water.patches))
-  }
+  claim if is_fourth { is_survey_of(@water.patches, @bed) }
+  claim if is_fourth and not is_sealed(@water.patches) { @is_flowing_at(strength) }
+  claim if is_fourth and has_wide_way_up(@bed) { @is_flowing_at(strength) }
 
   for touch in touches { @notice(touch) }
   for edit finger in @fingers { finger.follow(touches, edit @bed, @water, edit @rng) }
@@ -85,6 +85,11 @@ pub fn Spring.tick(edit self, strength: Strength, touches: [Touch] = []) {
   }
 
   @ticks += 1
+  proof gap.a_wide_way_is_never_sealed(@water.patches, @bed)
+}
+
+spec fn Spring.is_flowing_at(self, strength: Strength) -> Bool {
+  @water.flow.total == @cracks * strength * supply_per_percent
 }
 
 // A new touch picks up the pebble that it's on, or else brings down a finger.

@@ -1,3 +1,5 @@
+import ../rules/gap { sure_gap }
+
 fn after_seeping(bed: Bed, supply: Int, steps: Int) -> Water {
   var water = Water(bed)
   for _ in 0..steps { water.seep(bed, Forces { supply }) }
@@ -26,4 +28,21 @@ test "a strong flow digs up to the surface, and the sand settles when it stops" 
   expect is_loose_at_depth(water, 8)
   for _ in 0..fully_loose { water.seep(bed, Forces { supply: 0 }) }
   expect water.looseness.all(column => column.all(looseness => looseness == 0))
+}
+
+// How much of a supply of 500 gets through a slot in a shelf of stone.
+fn through_slot(left: Int, width: Int) -> Int {
+  bed = Bed(32, spot => {
+    if 100 <= spot.y < 110 and not (left <= spot.x < left + width) { :solid } else { :water }
+  })
+
+  after_seeping(bed, 500, 1).flow.total
+}
+
+test "a gap of 7 cells always lets the water by, one of 4 to 6 may, and one of 3 never does" {
+  lefts = [8, 9, 10, 11]
+  expect lefts.map(left => through_slot(left, sure_gap)) == [500, 500, 500, 500]
+  expect lefts.map(left => through_slot(left, sure_gap - 1)) == [500, 0, 500, 500]
+  expect lefts.map(left => through_slot(left, 4)) == [500, 0, 0, 0]
+  expect lefts.map(left => through_slot(left, 3)) == [0, 0, 0, 0]
 }
