@@ -44,6 +44,7 @@ pub type Bed { pub readonly columns: Size, cells: List<Cell>, pub readonly poure
   claim @cells.size == @columns * rows
   // A bed always holds just the grains that it was made with.
   claim census_of(@cells) == @poured
+  claim every method { @columns == old @columns and @poured == old @poured }
 
 pub fn Bed.new(columns: Size, cell_at: fn(Spot) -> Cell) -> Bed {
   claim result.columns == columns
@@ -58,22 +59,47 @@ pub fn Bed.census(self) -> Census { census_of(@cells) }
 pub fn Bed.has(self, spot: Spot) -> Bool { 0 <= spot.x < @columns and 0 <= spot.y < rows }
 
 // Everything beyond the edges is solid, so nothing can wander out.
-pub fn Bed.is_solid(self, spot: Spot) -> Bool { not @has(spot) or @cells[spot.index()] is :solid }
+pub spec fn Bed.cell(self, spot: Spot) -> Cell {
+  opaque
 
-pub fn Bed.is_water(self, spot: Spot) -> Bool { @has(spot) and @cells[spot.index()] is :water }
+  claim @has(spot) or result is :solid
+
+  if @has(spot) { @cells[spot.x * rows + spot.y] } else { :solid }
+}
+
+pub fn Bed.is_solid(self, spot: Spot) -> Bool {
+  claim result == (@cell(spot) is :solid)
+
+  not @has(spot) or @cells[spot.index()] is :solid
+}
+
+pub fn Bed.is_water(self, spot: Spot) -> Bool {
+  claim result == (@cell(spot) is :water)
+
+  @has(spot) and @cells[spot.index()] is :water
+}
 
 pub fn Bed.grain(self, spot: Spot) -> Grain? {
+  claim if @cell(spot) is :sand(grain) { identical(result, some(grain)) } else { result is none }
+
   if @has(spot) and @cells[spot.index()] is :sand(grain) { grain } else { none }
 }
 
 // This is the only way that a grain gets from one cell to another.
 pub fn Bed.swap(edit self, a: Spot, b: Spot) {
   require @has(a), @has(b)
+  claim identical(@cell(a), old @cell(b)) and identical(@cell(b), old @cell(a))
+  claim every other: Spot {
+    other == a or other == b or identical(@cell(other), (old self).cell(other))
+  }
 
   @cells.swap(a.index(), b.index())
 }
 
 pub fn Bed.set_motion(edit self, spot: Spot, motion: Motion) {
+  claim old @cell(spot) is :sand(_) and @cell(spot) is :sand(_)
+  claim @differs_only_at(spot, old self)
+
   grain = @grain(spot) else panic("only a grain has a motion")
   @cells[spot.index()] = :sand(Grain { ..grain, motion })
 }
@@ -81,12 +107,18 @@ pub fn Bed.set_motion(edit self, spot: Spot, motion: Motion) {
 // A solid can only take the place of water, so any grain has to be moved out of its way first.
 pub fn Bed.fill(edit self, spot: Spot) {
   require @is_water(spot)
+  claim @cell(spot) is :solid and @differs_only_at(spot, old self)
 
   @cells[spot.index()] = :solid
 }
 
 pub fn Bed.vacate(edit self, spot: Spot) {
   require @has(spot), @is_solid(spot)
+  claim @cell(spot) is :water and @differs_only_at(spot, old self)
 
   @cells[spot.index()] = :water
+}
+
+pub spec fn Bed.differs_only_at(self, spot: Spot, before: Bed) -> Bool {
+  every other: Spot { other == spot or identical(@cell(other), before.cell(other)) }
 }

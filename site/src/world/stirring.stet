@@ -3,6 +3,7 @@
 import random { Rng }
 import ../rules/bed { Bed, Spot, rows }
 import ../rules/grain { Grain, Motion }
+import ../rules/patch { fully_loose, patch_rows, patch_side }
 import ../rules/vector { Vector }
 import ./current { speed_of_flow }
 import ./water { Water }
@@ -21,11 +22,16 @@ const slumping = 0.7
 const sorting_chance = 0.12
 
 pub fn stir(edit bed: Bed, water: Water, ticks: Int, edit rng: Rng) {
+  claim before Bed.swap(sand, from, to) { is_fair_move(sand, water, from, to) }
+  claim leaves_firm_sand_alone(old bed, bed, water)
+
   var spots = restless_spots(bed, water)
 
   // Any fixed order would make the sand drift to one side.
   rng.shuffle(edit spots)
   for spot in spots {
+    invariant leaves_firm_sand_alone(old bed, bed, water)
+
     grain = bed.grain(spot) else continue
     if is_afloat(bed, water, spot) {
       drift(edit bed, water, spot, carried(grain, water, spot, ticks, edit rng), edit rng)
@@ -35,7 +41,59 @@ pub fn stir(edit bed: Bed, water: Water, ticks: Int, edit rng: Rng) {
   }
 }
 
+// Whether a cell's patch is at least half loose. This doesn't call the code's own `is_loose`, so
+// that a slip there breaks the claims.
+spec fn is_liquid(water: Water, spot: Spot) -> Bool {
+  (x, y) = (spot.x / patch_side, spot.y / patch_side)
+  0 <= x < water.looseness.size and 0 <= y < patch_rows and water.looseness[x][y] * 2 >= fully_loose
+}
+
+// A grain moves one cell at a time, and trades places with another only if both are in loose
+// patches. In a firm patch it needs water under it, or else rolls, never upward, to a side that's
+// open.
+spec fn is_fair_move(bed: Bed, water: Water, from: Spot, to: Spot) -> Bool {
+  if to == from { return true }
+  if bed.grain(from) is none or (to.x - from.x).abs() > 1 or (to.y - from.y).abs() > 1 {
+    return false
+  }
+
+  if not bed.is_water(to) {
+    return bed.grain(to) is not none and is_liquid(water, from) and is_liquid(water, to)
+  }
+
+  is_liquid(water, from)
+    or bed.is_water(from.moved(0, 1))
+    or (to.y >= from.y and bed.is_water(Spot { x: to.x, y: from.y }))
+}
+
+// Whether a grain is at rest in a firm patch, with no water under or beside it.
+spec fn is_embedded(bed: Bed, water: Water, spot: Spot) -> Bool {
+  bed.grain(spot) is some(grain)
+    and not grain.is_moving()
+    and not is_liquid(water, spot)
+    and not bed.is_water(spot.moved(0, 1))
+    and not bed.is_water(spot.moved(-1, 0))
+    and not bed.is_water(spot.moved(1, 0))
+}
+
+spec fn leaves_firm_sand_alone(before: Bed, after: Bed, water: Water) -> Bool {
+  every spot: Spot {
+    if is_embedded(before, water, spot) { identical(after.grain(spot), before.grain(spot)) }
+  }
+}
+
+// Whether every grain in a firm patch is as it was, except perhaps the one at `mover`.
+spec fn disturbs_only(mover: Spot, before: Bed, after: Bed, water: Water) -> Bool {
+  every spot: Spot {
+    if spot != mover and before.grain(spot) is not none and not is_liquid(water, spot) {
+      identical(after.grain(spot), before.grain(spot))
+    }
+  }
+}
+
 fn restless_spots(bed: Bed, water: Water) -> List<Spot> {
+  claim every spot in result { not is_embedded(bed, water, spot) }
+
   var spots = List<Spot>()
   for x in 0..bed.columns {
     for y in 0..rows {
@@ -67,6 +125,8 @@ fn carried(grain: Grain, water: Water, spot: Spot, ticks: Int, edit rng: Rng) ->
 
 // Takes a grain into the next cell once it has crossed the edge of its own, if there's room.
 fn drift(edit bed: Bed, water: Water, spot: Spot, motion: Motion, edit rng: Rng) {
+  claim disturbs_only(spot, old bed, bed, water)
+
   dx = motion.offset.x.round().to_int_clamped(-1, 1)
   dy = motion.offset.y.round().to_int_clamped(-1, 1)
   var to = spot

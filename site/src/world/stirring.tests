@@ -51,6 +51,17 @@ test "a flow that carries them all turns the grit to the bottom" {
   expect mean_row(after, :fine) < mean_row(after, :grit) - 4
 }
 
+test "sand that boils under a firm lid of grit takes none of the lid's grains" {
+  tube = top_heavy_tube()
+  after = stirred(tube, 2 * 180, 300)
+  for x in 0..8 {
+    expect after.grain(Spot { x, y: 152 })?.is_moving() == true
+    for y in 144..152 {
+      expect after.grain(Spot { x, y }) == tube.grain(Spot { x, y })
+    }
+  }
+}
+
 test "a tower of sand slumps into a heap" {
   tower = Bed(64, spot => {
     if 30 <= spot.x < 34 and spot.y >= 128 { :sand(Grain { grade: :medium }) } else { :water }
