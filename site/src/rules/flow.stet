@@ -37,7 +37,11 @@ pub fn Flow.up(self, x: Int, y: Int) -> Int { @stream[x + 1][y] - @stream[x][y] 
 pub fn Flow.right(self, x: Int, y: Int) -> Int { @stream[x][y + 1] - @stream[x][y] }
 
 // The upward flow at the middle of a patch.
-pub fn Flow.upflow(self, x: Int, y: Int) -> Int { (@up(x, y) + @up(x, y + 1)).floor_div(2) }
+pub fn Flow.upflow(self, x: Int, y: Int) -> Int {
+  claim 0 <= @up(x, y) + @up(x, y + 1) - 2 * result <= 1
+
+  (@up(x, y) + @up(x, y + 1)).floor_div(2)
+}
 
 pub spec fn Flow.is_still_at(self, x: Int, y: Int) -> Bool {
   @up(x, y) == 0 and @up(x, y + 1) == 0 and @right(x, y) == 0 and @right(x + 1, y) == 0

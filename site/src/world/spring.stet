@@ -4,6 +4,7 @@ import ../rules/bed { Bed }
 import ../rules/gap { has_wide_way_up }
 import ../rules/patch { is_survey_of }
 import ../rules/way { is_sealed }
+import ./body
 import ./finger { Finger, Touch }
 import ./pebble { Pebble }
 import ./stirring
@@ -30,6 +31,10 @@ pub type Spring {
   pub readonly ticks: Int = 0,
   rng: Rng,
 }
+  // Nothing that's done to a spring changes its grains' counts, and only a tick changes its bed or
+  // its water.
+  claim every method { @bed.census() == old @bed.census() }
+  claim every method except [tick] { identical(@water, old @water) and identical(@bed, old @bed) }
 
 pub fn Spring.new(cracks: CrackCount, seed: Int) -> Spring {
   bed = terrain.lay_bed(cracks, seed)
@@ -69,6 +74,17 @@ pub fn Spring.tick(edit self, strength: Strength, touches: [Touch] = []) {
   claim if is_fourth { is_survey_of(@water.patches, @bed) }
   claim if is_fourth and not is_sealed(@water.patches) { @is_flowing_at(strength) }
   claim if is_fourth and has_wide_way_up(@bed) { @is_flowing_at(strength) }
+
+  // Those are the ticks in which each patch loosens or settles.
+  claim if is_fourth {
+    @water.is_a_step_on(old @water.looseness, @water.looseness)
+  } else {
+    identical(@water.looseness, old @water.looseness)
+  }
+
+  // Grains are stirred by the spring's own water, and otherwise move only to make way for a body.
+  claim before stirring.stir(_, stirrer, _, _) { identical(stirrer, old @water) }
+  claim never uses Bed.swap except [stirring.stir, body.clear]
 
   for touch in touches { @notice(touch) }
   for edit finger in @fingers { finger.follow(touches, edit @bed, @water, edit @rng) }

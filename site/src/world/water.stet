@@ -48,6 +48,8 @@ pub type Water {
   claim @flow.total == @forces.supply or is_sealed(@patches)
 
 pub fn Water.new(bed: Bed) -> Water {
+  claim every column in result.looseness { column.all(looseness => looseness == 0) }
+
   patches = patch.survey(bed)
   firm: [Looseness; patch_rows] = [0; patch_rows]
   Water {
@@ -96,6 +98,21 @@ spec fn is_fair(after: Loosenesses, before: Loosenesses, patches: Patches, flow:
   }
 }
 
+// Whether each patch that the flow can't carry has settled, and each patch of sand that it can
+// carry has loosened by a step, unless that has a solid in it or is packed down by a finger.
+pub spec fn Water.is_a_step_on(self, before: Loosenesses, after: Loosenesses) -> Bool {
+  after.size == @patches.size and before.size == @patches.size and every x in 0..@patches.size {
+    every y in 0..patch_rows {
+      here = @patches[x][y]
+      if not here.is_carried_by(@flow.upflow(x, y)) {
+        after[x][y] <= max(before[x][y] - 1, 0)
+      } else if here.grains > 0 and not here.is_blocked and not @forces.is_pressed(x, y) {
+        after[x][y] == min(before[x][y] + 1, fully_loose)
+      }
+    }
+  }
+}
+
 // Finds the route again, as it must whenever something solid has moved.
 pub fn Water.reroute(edit self, bed: Bed, forces: Forces) {
   require bed.columns / patch_side == @patches.size
@@ -119,6 +136,7 @@ pub fn Water.seep(edit self, bed: Bed, forces: Forces) {
   claim @is_kept_out_of(bed)
   claim patch.is_survey_of(@patches, bed) and @forces == forces
   claim @has_loosened_fairly(old @looseness, bed)
+  claim @is_a_step_on(old @looseness, @looseness)
 
   for i in 0..@crack_resistances.size {
     @crack_resistances[i] = crack.next_resistance(@crack_resistances[i], @flow, i)
@@ -130,6 +148,7 @@ pub fn Water.seep(edit self, bed: Bed, forces: Forces) {
 
 fn Water.next_looseness(self) -> Loosenesses {
   claim is_fair(result, @looseness, @patches, @flow)
+  claim @is_a_step_on(@looseness, result)
 
   var next = @looseness
   for x in 0..@patches.size {
