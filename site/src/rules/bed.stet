@@ -122,3 +122,10 @@ pub fn Bed.vacate(edit self, spot: Spot) {
 pub spec fn Bed.differs_only_at(self, spot: Spot, before: Bed) -> Bool {
   every other: Spot { other == spot or identical(@cell(other), before.cell(other)) }
 }
+
+// 1 for a solid cell and 0 for any other, so that claims can add them up.
+pub spec fn Bed.solidity(self, spot: Spot) -> Int { Int(@cell(spot) is :solid) }
+
+pub spec fn Bed.has_solids_of(self, other: Bed) -> Bool {
+  @columns == other.columns and every spot: Spot { @solidity(spot) == other.solidity(spot) }
+}

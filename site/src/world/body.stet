@@ -17,11 +17,46 @@ pub type Kind = pebble | finger
 // A body moves while it has `effort` left. A hard step leaves it in debt, and so it has to wait.
 pub data Body { kind: Kind, center: Spot, half_width: Int, half_height: Int, effort: F64 = 0.0 }
 
+// Whether the middle of a cell is in the body's shape.
+pub spec fn Body.encloses(self, spot: Spot) -> Bool {
+  opaque
+
+  claim if result {
+    (spot.x - @center.x).abs() <= @half_width and spot.y <= @center.y + @half_height
+  }
+
+  claim if result and @kind == :pebble { spot.y >= @center.y - @half_height }
+
+  dx = spot.x - @center.x
+  dy = if @kind == :finger and spot.y < @center.y { 0 } else { spot.y - @center.y }
+  (width, height) = (2 * @half_width + 1, 2 * @half_height + 1)
+  (across, down, radius) = (2 * dx * height, 2 * dy * width, width * height)
+  dx.abs() <= @half_width
+    and dy.abs() <= @half_height
+    and across * across + down * down <= radius * radius
+}
+
 pub fn Body.covers(self, spot: Spot) -> Bool {
+  claim result == @encloses(spot)
+
+  dx = spot.x - @center.x
   dy = if @kind == :finger { max(spot.y - @center.y, 0) } else { spot.y - @center.y }
-  across = F64(spot.x - @center.x) / (F64(@half_width) + 0.5)
-  down = F64(dy) / (F64(@half_height) + 0.5)
-  across * across + down * down <= 1.0
+  if dx.abs() > @half_width or dy.abs() > @half_height { return false }
+
+  // This stretches the oval into a circle, in whole numbers.
+  (width, height) = (2 * @half_width + 1, 2 * @half_height + 1)
+  (across, down, radius) = (2 * dx * height, 2 * dy * width, width * height)
+  across * across + down * down <= radius * radius
+}
+
+// Whether the cells that it has entered have turned solid, those that it has left have stopped
+// being solid, and no others have done either.
+pub spec fn Body.has_brought_its_cells(self, bed: Bed, was: Body, bed_was: Bed) -> Bool {
+  bed.columns == bed_was.columns and every spot: Spot {
+    if bed.has(spot) {
+      bed.solidity(spot) - bed_was.solidity(spot) == Int(@encloses(spot)) - Int(was.encloses(spot))
+    }
+  }
 }
 
 pub fn Body.bottom(self) -> Int { @center.y + @half_height }
@@ -30,10 +65,19 @@ pub fn Body.moved(self, dx: Int, dy: Int) -> Body { Body { ..self, center: @cent
 
 // The cells that it covers and `other` doesn't. Whatever is above the picture is left out.
 fn Body.cells_outside(self, other: Body) -> List<Spot> {
+  claim every spot: Spot { result.has(spot) == @has_alone(spot, other) }
+
   top = if @kind == :finger { 0 } else { max(@center.y - @half_height, 0) }
   var spots = List<Spot>()
-  for x in @center.x - @half_width..=@center.x + @half_width {
-    for y in top..=@bottom() {
+  for x in @center.x - @half_width..@center.x + @half_width + 1 {
+    invariant every cell: Spot { spots.has(cell) == (cell.x < x and @has_alone(cell, other)) }
+
+    for y in top..@bottom() + 1 {
+      invariant every cell: Spot {
+        spots.has(cell)
+          == ((cell.x < x or (cell.x == x and cell.y < y)) and @has_alone(cell, other))
+      }
+
       spot = Spot { x, y }
       if @covers(spot) and not other.covers(spot) { spots.push(spot) }
     }
@@ -42,13 +86,21 @@ fn Body.cells_outside(self, other: Body) -> List<Spot> {
   spots
 }
 
+spec fn Body.has_alone(self, spot: Spot, other: Body) -> Bool {
+  spot.y >= 0 and @encloses(spot) and not other.encloses(spot)
+}
+
 // The cells that a step would take it into.
 pub fn Body.cells_ahead(self, dx: Int, dy: Int) -> List<Spot> { @moved(dx, dy).cells_outside(self) }
 
 // Moves for one tick as a hand would move it: fast through water, and slowly through firm sand.
 pub fn Body.pull_toward(edit self, goal: Spot, edit bed: Bed, water: Water, edit rng: Rng) {
+  claim @has_brought_its_cells(bed, old self, old bed)
+
   @effort = min(@effort, 0.0) + strength_of_hand
   while @effort > 0.0 and @center != goal {
+    invariant @has_brought_its_cells(bed, old self, old bed)
+
     (dx, dy) = ((goal.x - @center.x).clamp(-1, 1), (goal.y - @center.y).clamp(-1, 1))
     if @push(dx, dy, edit bed, water, edit rng) { continue }
 
@@ -61,6 +113,8 @@ pub fn Body.pull_toward(edit self, goal: Spot, edit bed: Bed, water: Water, edit
 
 // Takes a step if it can, and pays for it.
 pub fn Body.push(edit self, dx: Int, dy: Int, edit bed: Bed, water: Water, edit rng: Rng) -> Bool {
+  claim @has_brought_its_cells(bed, old self, old bed)
+
   grains = obstacles_in(bed, water, @cells_ahead(dx, dy))
   if not @step(edit bed, dx, dy, edit rng) { return false }
   @effort -= 1.0
@@ -71,24 +125,62 @@ pub fn Body.push(edit self, dx: Int, dy: Int, edit bed: Bed, water: Water, edit 
 
 // Returns false, and stays where it is, if something solid is in the way.
 fn Body.step(edit self, edit bed: Bed, dx: Int, dy: Int, edit rng: Rng) -> Bool {
+  claim @has_brought_its_cells(bed, old self, old bed)
+
   after = @moved(dx, dy)
   ahead = @cells_ahead(dx, dy)
   if ahead.any(spot => bed.is_solid(spot)) { return false }
   for spot in ahead {
+    invariant bed.has_solids_of(old bed)
+
     if not clear(edit bed, spot, after, edit rng) { return false }
   }
 
-  for spot in ahead { bed.fill(spot) }
-  for spot in @cells_outside(after) { bed.vacate(spot) }
+  fill_all(edit bed, ahead)
+  vacate_all(edit bed, @cells_outside(after))
   self = after
   true
 }
 
+fn fill_all(edit bed: Bed, spots: [Spot]) {
+  claim bed.columns == old bed.columns
+  claim every cell: Spot {
+    bed.solidity(cell) == (old bed).solidity(cell) + Int(spots.has(cell))
+  }
+
+  for done, spot in spots {
+    invariant every cell: Spot {
+      bed.solidity(cell) == (old bed).solidity(cell) + Int(spots[..done].has(cell))
+    }
+
+    bed.fill(spot)
+  }
+}
+
+fn vacate_all(edit bed: Bed, spots: [Spot]) {
+  claim bed.columns == old bed.columns
+  claim every cell: Spot {
+    bed.solidity(cell) == (old bed).solidity(cell) - Int(spots.has(cell))
+  }
+
+  for done, spot in spots {
+    invariant every cell: Spot {
+      bed.solidity(cell) == (old bed).solidity(cell) - Int(spots[..done].has(cell))
+    }
+
+    bed.vacate(spot)
+  }
+}
+
 // Squeezes any grain at `spot` into a column beside the body. Returns false if no column has room.
 fn clear(edit bed: Bed, spot: Spot, body: Body, edit rng: Rng) -> Bool {
+  claim (old bed).is_solid(spot) or bed.has_solids_of(old bed)
+
   side = if spot.x + rng.below(2) > body.center.x { 1 } else { -1 }
   nearest = body.half_width + 1 + rng.below(6)
   for distance in nearest..nearest + bed.columns {
+    invariant (old bed).is_solid(spot) or bed.has_solids_of(old bed)
+
     if bed.is_water(spot) { return true }
     heave(edit bed, spot, body.center.x + side * distance)
     heave(edit bed, spot, body.center.x - side * distance)
@@ -99,7 +191,11 @@ fn clear(edit bed: Bed, spot: Spot, body: Body, edit rng: Rng) -> Bool {
 
 // Passes a grain up a column, in which each takes the place of the next, until one reaches water.
 fn heave(edit bed: Bed, spot: Spot, x: Int) {
+  claim (old bed).is_solid(spot) or bed.has_solids_of(old bed)
+
   for y in reverse 0..spot.y + 1 {
+    invariant (old bed).is_solid(spot) or bed.has_solids_of(old bed)
+
     if bed.is_water(spot) { return }
     if not bed.is_solid(Spot { x, y }) { bed.swap(spot, Spot { x, y }) }
   }

@@ -31,3 +31,20 @@ test "a body can't enter a bed that has no room for the grains that it would mov
   expect not body.step(edit bed, 0, 1, edit rng)
   expect body == stone
 }
+
+fn sketch(body: Body) -> List<Text> {
+  List.filled_by(
+    7,
+    y => List.filled_by(9, x => if body.covers(Spot { x, y }) { "#" } else { "." }).join(""),
+  )
+}
+
+test "a pebble is an oval, and a finger goes on up from its tip" {
+  pebble = Body { kind: :pebble, center: Spot { x: 4, y: 3 }, half_width: 3, half_height: 2 }
+  tip: List<Text> = [".#######.", ".#######.", "..#####..", "........."]
+  expect sketch(pebble)[..3] == [".........", "..#####..", ".#######."]
+  expect sketch(pebble)[3..] == tip
+  finger = Body { ..pebble, kind: :finger }
+  expect sketch(finger)[..3] == [".#######.", ".#######.", ".#######."]
+  expect sketch(finger)[3..] == tip
+}

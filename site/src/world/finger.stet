@@ -32,6 +32,8 @@ pub fn Finger.is_pressing(self) -> Bool {
 pub fn Finger.is_gone(self) -> Bool { @is_lifting and @body.bottom() < 0 }
 
 pub fn Finger.follow(edit self, touches: [Touch], edit bed: Bed, water: Water, edit rng: Rng) {
+  claim @body.has_brought_its_cells(bed, old @body, old bed)
+
   @age += 1
   if touches.first_where(touch => touch.id == @touch.id) is some(touch) {
     @touch = touch

@@ -28,6 +28,8 @@ pub fn Pebble.is_near(self, spot: Spot) -> Bool {
 }
 
 pub fn Pebble.move(edit self, touches: [Touch], edit bed: Bed, water: Water, edit rng: Rng) {
+  claim @body.has_brought_its_cells(bed, old @body, old bed)
+
   if touches.first_where(touch => touch.id == @held_by) is some(touch) {
     @body.pull_toward(touch.at, edit bed, water, edit rng)
   } else {
@@ -37,6 +39,8 @@ pub fn Pebble.move(edit self, touches: [Touch], edit bed: Bed, water: Water, edi
 }
 
 fn Pebble.sink(edit self, edit bed: Bed, water: Water, edit rng: Rng) {
+  claim @body.has_brought_its_cells(bed, old @body, old bed)
+
   @body.effort = min(@body.effort, 0.0) + pull_of_gravity
   if @body.effort <= 0.0 { return }
 

@@ -24,6 +24,7 @@ const sorting_chance = 0.12
 pub fn stir(edit bed: Bed, water: Water, ticks: Int, edit rng: Rng) {
   claim before Bed.swap(sand, from, to) { is_fair_move(sand, water, from, to) }
   claim leaves_firm_sand_alone(old bed, bed, water)
+  claim bed.has_solids_of(old bed)
 
   var spots = restless_spots(bed, water)
 
@@ -31,6 +32,7 @@ pub fn stir(edit bed: Bed, water: Water, ticks: Int, edit rng: Rng) {
   rng.shuffle(edit spots)
   for spot in spots {
     invariant leaves_firm_sand_alone(old bed, bed, water)
+    invariant bed.has_solids_of(old bed)
 
     grain = bed.grain(spot) else continue
     if is_afloat(bed, water, spot) {
@@ -126,6 +128,7 @@ fn carried(grain: Grain, water: Water, spot: Spot, ticks: Int, edit rng: Rng) ->
 // Takes a grain into the next cell once it has crossed the edge of its own, if there's room.
 fn drift(edit bed: Bed, water: Water, spot: Spot, motion: Motion, edit rng: Rng) {
   claim disturbs_only(spot, old bed, bed, water)
+  claim bed.has_solids_of(old bed)
 
   dx = motion.offset.x.round().to_int_clamped(-1, 1)
   dy = motion.offset.y.round().to_int_clamped(-1, 1)
@@ -155,6 +158,8 @@ fn is_top_heavy(bed: Bed, water: Water, a: Spot, b: Spot) -> Bool {
 
 // Brings a grain to rest, and rolls it downhill if the ground drops away within two cells.
 fn settle(edit bed: Bed, spot: Spot, edit rng: Rng) {
+  claim bed.has_solids_of(old bed)
+
   bed.set_motion(spot, Motion {})
   side = either_side(edit rng)
   if not bed.is_water(spot.moved(side, 0)) or not rng.chance(0.4) { return }
