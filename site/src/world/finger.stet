@@ -29,9 +29,9 @@ pub fn Finger.is_pressing(self) -> Bool {
   not @is_lifting and @body.bottom() > terrain.sand_top - 12
 }
 
-pub fn Finger.is_gone(self) -> Bool { @is_lifting and @body.bottom() < 0 }
+fn Finger.is_gone(self) -> Bool { @is_lifting and @body.bottom() < 0 }
 
-pub fn Finger.follow(edit self, touches: [Touch], edit bed: Bed, water: Water, edit rng: Rng) {
+fn Finger.follow(edit self, touches: [Touch], edit bed: Bed, water: Water, edit rng: Rng) {
   claim @body.has_brought_its_cells(bed, old @body, old bed)
 
   @age += 1
@@ -65,4 +65,40 @@ fn Finger.goal(self, bed: Bed, water: Water) -> Spot {
   // The tip goes to the pointer, and on down from there until it rests on firm sand.
   is_resting = obstacles_in(bed, water, @body.cells_ahead(0, 1)).firm > half_width
   Spot { x: wanted.x, y: (here.y + if is_resting { 0 } else { 5 }).clamp(wanted.y, lowest) }
+}
+
+pub spec fn fingers_at(fingers: [Finger], spot: Spot) -> Int {
+  fingers.count(finger => finger.body.encloses(spot))
+}
+
+pub fn move_fingers(
+  edit fingers: List<Finger>,
+  touches: [Touch],
+  edit bed: Bed,
+  water: Water,
+  edit rng: Rng,
+) {
+  claim have_brought_their_cells(fingers, bed, old fingers, old bed)
+
+  for i in 0..fingers.size {
+    invariant have_brought_their_cells(fingers, bed, old fingers, old bed)
+
+    fingers[i].follow(touches, edit bed, water, edit rng)
+  }
+
+  fingers.retain(finger => not finger.is_gone())
+}
+
+spec fn have_brought_their_cells(
+  fingers: [Finger],
+  bed: Bed,
+  were: [Finger],
+  bed_was: Bed,
+) -> Bool {
+  bed.columns == bed_was.columns and every spot: Spot {
+    if bed.has(spot) {
+      bed.solidity(spot) - bed_was.solidity(spot)
+        == fingers_at(fingers, spot) - fingers_at(were, spot)
+    }
+  }
 }

@@ -27,7 +27,7 @@ pub fn Pebble.is_near(self, spot: Spot) -> Bool {
   )
 }
 
-pub fn Pebble.move(edit self, touches: [Touch], edit bed: Bed, water: Water, edit rng: Rng) {
+fn Pebble.move(edit self, touches: [Touch], edit bed: Bed, water: Water, edit rng: Rng) {
   claim @body.has_brought_its_cells(bed, old @body, old bed)
 
   if touches.first_where(touch => touch.id == @held_by) is some(touch) {
@@ -53,5 +53,39 @@ fn Pebble.sink(edit self, edit bed: Bed, water: Water, edit rng: Rng) {
   downhill = obstacles_in(bed, water, @body.cells_ahead(side, 1))
   if downhill.firm <= downhill.loose and rng.chance(0.3) {
     _ = @body.push(side, 1, edit bed, water, edit rng)
+  }
+}
+
+pub spec fn pebbles_at(pebbles: [Pebble], spot: Spot) -> Int {
+  pebbles.count(pebble => pebble.body.encloses(spot))
+}
+
+pub fn move_pebbles(
+  edit pebbles: List<Pebble>,
+  touches: [Touch],
+  edit bed: Bed,
+  water: Water,
+  edit rng: Rng,
+) {
+  claim have_brought_their_cells(pebbles, bed, old pebbles, old bed)
+
+  for i in 0..pebbles.size {
+    invariant have_brought_their_cells(pebbles, bed, old pebbles, old bed)
+
+    pebbles[i].move(touches, edit bed, water, edit rng)
+  }
+}
+
+spec fn have_brought_their_cells(
+  pebbles: [Pebble],
+  bed: Bed,
+  were: [Pebble],
+  bed_was: Bed,
+) -> Bool {
+  bed.columns == bed_was.columns and every spot: Spot {
+    if bed.has(spot) {
+      bed.solidity(spot) - bed_was.solidity(spot)
+        == pebbles_at(pebbles, spot) - pebbles_at(were, spot)
+    }
   }
 }

@@ -1,12 +1,12 @@
 // The whole spring, which moves on one tick at a time.
 import random { Rng }
-import ../rules/bed { Bed }
+import ../rules/bed { Bed, Spot }
 import ../rules/gap { has_wide_way_up }
-import ../rules/patch { is_survey_of }
+import ../rules/patch { is_survey_of, patch_side }
 import ../rules/way { is_sealed }
 import ./body
-import ./finger { Finger, Touch }
-import ./pebble { Pebble }
+import ./finger { Finger, Touch, fingers_at, move_fingers }
+import ./pebble { Pebble, move_pebbles, pebbles_at }
 import ./stirring
 import ./terrain { CrackCount }
 import ./vent { Vent }
@@ -30,15 +30,48 @@ pub type Spring {
   pub readonly fingers: List<Finger> = [],
   pub readonly ticks: Int = 0,
   rng: Rng,
+  // The bed as it was laid, when nothing in it was solid but the bedrock.
+  as_laid: ProofOnly<Bed>,
 }
+  claim @bed.columns == @cracks * terrain.columns_per_crack
+  // Each solid cell belongs to the bedrock, or to one pebble or finger, and all of theirs are
+  // solid.
+  claim every spot: Spot {
+    if @bed.has(spot) {
+      @bed.solidity(spot)
+        == @as_laid.solidity(spot) + pebbles_at(@pebbles, spot) + fingers_at(@fingers, spot)
+    }
+  }
+  claim @water.is_kept_out_of(@bed)
+  claim every method { identical(@as_laid, old @as_laid) }
   // Nothing that's done to a spring changes its grains' counts, and only a tick changes its bed or
   // its water.
   claim every method { @bed.census() == old @bed.census() }
   claim every method except [tick] { identical(@water, old @water) and identical(@bed, old @bed) }
 
+// This is the third rule in the spec's own words, and holds for every spring at every moment.
+pub proof fn no_water_passes_through_a_stone_or_a_finger(spring: Spring, spot: Spot) {
+  require spring.bed.has(spot)
+
+  spec is_still = spring.water.flow.is_still_at(spot.x / patch_side, spot.y / patch_side)
+  claim every stone in spring.pebbles {
+    if stone.body.encloses(spot) { is_still }
+  }
+
+  claim every digit in spring.fingers {
+    if digit.body.encloses(spot) { is_still }
+  }
+
+  claim if spring.as_laid.is_solid(spot) { is_still }
+
+  prove if spring.bed.is_solid(Spot { x: spot.x, y: spot.y }) { is_still }
+}
+
 pub fn Spring.new(cracks: CrackCount, seed: Int) -> Spring {
+  claim identical(result.as_laid, result.bed)
+
   bed = terrain.lay_bed(cracks, seed)
-  Spring { cracks, water: Water(bed), bed, rng: random.new(seed) }
+  Spring { cracks, water: Water(bed), as_laid: proof_only(bed), bed, rng: random.new(seed) }
 }
 
 pub fn Spring.vents(self) -> List<Vent> { vent.read_vents(@water, @cracks) }
@@ -87,9 +120,8 @@ pub fn Spring.tick(edit self, strength: Strength, touches: [Touch] = []) {
   claim never uses Bed.swap except [stirring.stir, body.clear]
 
   for touch in touches { @notice(touch) }
-  for edit finger in @fingers { finger.follow(touches, edit @bed, @water, edit @rng) }
-  @fingers.retain(finger => not finger.is_gone())
-  for edit pebble in @pebbles { pebble.move(touches, edit @bed, @water, edit @rng) }
+  move_fingers(edit @fingers, touches, edit @bed, @water, edit @rng)
+  move_pebbles(edit @pebbles, touches, edit @bed, @water, edit @rng)
   stirring.stir(edit @bed, @water, @ticks, edit @rng)
 
   presses = @fingers.filter(finger => finger.is_pressing()).map(finger => finger.body.center)
