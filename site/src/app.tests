@@ -1,30 +1,7 @@
 import test_tabs { BrowserTab, TestColor, becomes_true, css, open_blank_tab, open_tab, role, wait }
+import ./page_helpers { canvas, has_pebble_at, open_spring, point_at, scaled }
 
 with test_tabs
-
-fn canvas() -> Text { css("canvas") }
-
-// Fewer frames make a test quicker, and the spring runs no slower.
-fn open_spring() -> BrowserTab {
-  tab = open_tab("/")
-  tab.set_frame_rate(15)
-  tab
-}
-
-// Converts cells to the pixels that a tab's steps take.
-fn scaled(tab: BrowserTab, cells: Int) -> F64 {
-  (F64(cells) + 0.5) * tab.bounding_box(canvas()).height / 160.0
-}
-
-fn point_at(tab: BrowserTab, x: Int, y: Int) {
-  tab.point_at(canvas(), scaled(tab, x), scaled(tab, y))
-}
-
-// The pointer turns into a hand over a pebble.
-fn has_pebble_at(tab: BrowserTab, x: Int, y: Int) -> Bool {
-  point_at(tab, x, y)
-  tab.count(css("canvas.over-pebble")) == 1
-}
 
 fn has_sunken_pebble(tab: BrowserTab) -> Bool {
   [96, 224].any(x => [105, 114, 123, 132, 141].any(y => has_pebble_at(tab, x, y)))
