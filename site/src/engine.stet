@@ -32,6 +32,9 @@ export fn start(cracks: CrackCount, seed: Int) -> Engine {
 }
 
 export fn scene(engine: Engine) -> Scene {
+  claim identical(result.pebbles, engine.spring.pebbles)
+  claim identical(result.fingers, engine.spring.fingers.map(finger => finger.body))
+
   Scene {
     ticks: engine.spring.ticks,
     pebbles: engine.spring.pebbles,
@@ -40,6 +43,9 @@ export fn scene(engine: Engine) -> Scene {
 }
 
 export fn advance(edit engine: Engine, ticks: Int, strength: Strength, touches: [Touch]) {
+  claim engine.spring.bed.census() == old engine.spring.bed.census()
+  claim engine.spring.ticks == old engine.spring.ticks + max(ticks, 0)
+
   for _ in 0..ticks {
     engine.spring.tick(strength, touches)
     engine.motes.drift(engine.spring.water)
@@ -48,7 +54,11 @@ export fn advance(edit engine: Engine, ticks: Int, strength: Strength, touches: 
   }
 }
 
-export fn toss_pebble(edit engine: Engine) { engine.spring.toss_pebble() }
+export fn toss_pebble(edit engine: Engine) {
+  claim identical(engine.spring.bed, old engine.spring.bed)
+
+  engine.spring.toss_pebble()
+}
 
 export fn trails(engine: Engine) -> List<List<Vector>> { engine.motes.trails(engine.spring.water) }
 

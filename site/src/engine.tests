@@ -1,6 +1,8 @@
 import random
 import ./rules/bed { Bed, Spot, rows }
 import ./rules/gap { sure_gap }
+import ./rules/grain { Grade }
+import ./world/current
 import ./world/spring { ticks_a_second, usual_strength }
 import ./world/terrain
 
@@ -20,10 +22,35 @@ fn has_solids_where_it_shows_them(engine: Engine) -> Bool {
   true
 }
 
+// The proofs are about the sides of patches, and this checks the current and the trails between
+// them.
+fn has_still_water_in_solids(engine: Engine) -> Bool {
+  bed = engine.spring.bed
+  for x in 0..bed.columns {
+    for y in 0..rows {
+      spot = Spot { x, y }
+      if not bed.is_solid(spot) { continue }
+      velocity = current.churning(engine.spring.water.flow, spot.middle(), engine.spring.ticks)
+      if velocity.length() > 0.0 { return false }
+    }
+  }
+
+  trails(engine).all(trail => {
+    not trail.any(at => bed.is_solid(Spot { x: at.x.to_int_clamped(), y: at.y.to_int_clamped() }))
+  })
+}
+
+// This counts cell by cell, without the census that the claims use.
+fn counted_by_hand(engine: Engine) -> List<Int> {
+  weights = weights_where(engine.spring.bed, _ => true)
+  Grade.all.map(grade => Int(weights.count(weight => weight == grade.weight)))
+}
+
 test "several rough hands at once leave every solid in its place, and never two in one cell" {
   set_time_limit(3m)
   seed = each(0..6)
   var engine = start(2, seed), rng = random.new(seed), touches = List<Touch>()
+  poured = counted_by_hand(engine)
   for id in 0..40 {
     touches.retain(_ => rng.chance(0.8))
     for edit touch in touches {
@@ -36,7 +63,11 @@ test "several rough hands at once leave every solid in its place, and never two 
     touches.push(Touch { id, at: if id % 3 == 0 { on_pebble } else { anywhere } })
     advance(edit engine, 15, rng.below(101), touches)
     expect has_solids_where_it_shows_them(engine)
+    expect has_still_water_in_solids(engine)
   }
+
+  expect counted_by_hand(engine) == poured
+  expect Grade.all.map(grade => census(engine).count(grade)) == poured
 
   // Whatever shape the bed is left in, it can be painted, and every finger gets out.
   expect paint_sand(engine).width == 512 and paint_floor(engine).width == 256

@@ -1,4 +1,5 @@
 import ../rules/gap { sure_gap }
+import ../rules/grain { Grain }
 
 fn after_seeping(bed: Bed, supply: Int, steps: Int) -> Water {
   var water = Water(bed)
@@ -45,4 +46,16 @@ test "a gap of 7 cells always lets the water by, one of 4 to 6 may, and one of 3
   expect lefts.map(left => through_slot(left, sure_gap - 1)) == [500, 0, 500, 500]
   expect lefts.map(left => through_slot(left, 4)) == [500, 0, 0, 0]
   expect lefts.map(left => through_slot(left, 3)) == [0, 0, 0, 0]
+}
+
+test "in sand that's all alike, most of the water keeps to the side that it has loosened" {
+  loose_side = each(0, 1)
+  var bed = Bed(8, spot => {
+    if spot.x / patch_side == loose_side { :sand(Grain { grade: :fine }) } else { :solid }
+  })
+
+  var water = after_seeping(bed, 200, fully_loose)
+  bed = Bed(8, _ => :sand(Grain { grade: :fine }))
+  water.reroute(bed, Forces { supply: 200 })
+  expect 190 < water.flow.upflow(loose_side, 20) < 200
 }
