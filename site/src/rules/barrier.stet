@@ -18,9 +18,7 @@ pub fn joined_to_right_wall(patches: Patches) -> Corners {
     sides.the_right_wall_is_right_of_every_way(patches, y)
   }
 
-  while spread(edit joined, patches) {
-    invariant are_right_of_every_way(joined, patches)
-  }
+  while spread(edit joined, patches) {}
 
   prove every y in 0..corner_rows {
     if joined[0][y] { is_sealed(patches) }
@@ -58,11 +56,7 @@ fn spread(edit joined: Corners, patches: Patches) -> Bool {
 
   var has_spread = false
   for x in reverse 0..patches.size {
-    invariant are_right_of_every_way(joined, patches)
-
     for y in 0..patch_rows {
-      invariant are_right_of_every_way(joined, patches)
-
       if patches[x][y].is_blocked and is_partly_joined(joined, x, y) {
         proof sides.a_blocked_patch_is_all_on_one_side(patches, x, y)
         join_corners(edit joined, x, y)

@@ -113,8 +113,6 @@ fn plug_leaks(edit stream: Stream, patches: Patches) -> Bool {
     invariant stays_pinned(old stream, stream, patches)
 
     for y in 0..patch_rows {
-      invariant stays_pinned(old stream, stream, patches)
-
       if is_leaking(stream, patches, x, y) {
         level_corners(edit stream, x, y)
         found_leak = true

@@ -52,6 +52,7 @@ proof fn open_patches_follow_the_square(patches: Patches, bed: Bed, corners: Lis
   require is_survey_of(patches, bed), is_wide_way_up(bed, corners)
   claim not is_sealed(patches)
 
+  // The square always holds an open patch, which shifts by one at most as the square slides a cell.
   prove every i in 0..corners.size { is_open(patches, patch_within(corners[i])) } by {
     the_square_holds_an_open_patch(patches, bed, corners[i])
   }

@@ -25,6 +25,7 @@ pub proof fn the_right_wall_is_right_of_every_way(patches: Patches, y: Int) {
 pub proof fn the_left_wall_is_right_of_no_way(patches: Patches, y: Int) {
   claim if is_right_of_every_way(patches, 0, y) { is_sealed(patches) }
 
+  // No way passes to the left of the left wall, so there can't be any.
   prove every way: List<Stop> {
     if is_way_up(patches, way) { passes(way, 0, y) == 0 }
   } by {

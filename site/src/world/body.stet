@@ -70,8 +70,6 @@ fn Body.cells_outside(self, other: Body) -> List<Spot> {
   top = if @kind == :finger { 0 } else { max(@center.y - @half_height, 0) }
   var spots = List<Spot>()
   for x in @center.x - @half_width..@center.x + @half_width + 1 {
-    invariant every cell: Spot { spots.has(cell) == (cell.x < x and @has_alone(cell, other)) }
-
     for y in top..@bottom() + 1 {
       invariant every cell: Spot {
         spots.has(cell)
@@ -99,8 +97,6 @@ pub fn Body.pull_toward(edit self, goal: Spot, edit bed: Bed, water: Water, edit
 
   @effort = min(@effort, 0.0) + strength_of_hand
   while @effort > 0.0 and @center != goal {
-    invariant @has_brought_its_cells(bed, old self, old bed)
-
     (dx, dy) = ((goal.x - @center.x).clamp(-1, 1), (goal.y - @center.y).clamp(-1, 1))
     if @push(dx, dy, edit bed, water, edit rng) { continue }
 
@@ -131,8 +127,6 @@ fn Body.step(edit self, edit bed: Bed, dx: Int, dy: Int, edit rng: Rng) -> Bool 
   ahead = @cells_ahead(dx, dy)
   if ahead.any(spot => bed.is_solid(spot)) { return false }
   for spot in ahead {
-    invariant bed.has_solids_of(old bed)
-
     if not clear(edit bed, spot, after, edit rng) { return false }
   }
 
@@ -148,13 +142,7 @@ fn fill_all(edit bed: Bed, spots: [Spot]) {
     bed.solidity(cell) == (old bed).solidity(cell) + Int(spots.has(cell))
   }
 
-  for done, spot in spots {
-    invariant every cell: Spot {
-      bed.solidity(cell) == (old bed).solidity(cell) + Int(spots[..done].has(cell))
-    }
-
-    bed.fill(spot)
-  }
+  for spot in spots { bed.fill(spot) }
 }
 
 fn vacate_all(edit bed: Bed, spots: [Spot]) {
@@ -163,13 +151,7 @@ fn vacate_all(edit bed: Bed, spots: [Spot]) {
     bed.solidity(cell) == (old bed).solidity(cell) - Int(spots.has(cell))
   }
 
-  for done, spot in spots {
-    invariant every cell: Spot {
-      bed.solidity(cell) == (old bed).solidity(cell) - Int(spots[..done].has(cell))
-    }
-
-    bed.vacate(spot)
-  }
+  for spot in spots { bed.vacate(spot) }
 }
 
 // Squeezes any grain at `spot` into a column beside the body. Returns false if no column has room.
@@ -179,8 +161,6 @@ fn clear(edit bed: Bed, spot: Spot, body: Body, edit rng: Rng) -> Bool {
   side = if spot.x + rng.below(2) > body.center.x { 1 } else { -1 }
   nearest = body.half_width + 1 + rng.below(6)
   for distance in nearest..nearest + bed.columns {
-    invariant (old bed).is_solid(spot) or bed.has_solids_of(old bed)
-
     if bed.is_water(spot) { return true }
     heave(edit bed, spot, body.center.x + side * distance)
     heave(edit bed, spot, body.center.x - side * distance)
@@ -194,8 +174,6 @@ fn heave(edit bed: Bed, spot: Spot, x: Int) {
   claim (old bed).is_solid(spot) or bed.has_solids_of(old bed)
 
   for y in reverse 0..spot.y + 1 {
-    invariant (old bed).is_solid(spot) or bed.has_solids_of(old bed)
-
     if bed.is_water(spot) { return }
     if not bed.is_solid(Spot { x, y }) { bed.swap(spot, Spot { x, y }) }
   }

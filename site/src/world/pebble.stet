@@ -69,11 +69,7 @@ pub fn move_pebbles(
 ) {
   claim have_brought_their_cells(pebbles, bed, old pebbles, old bed)
 
-  for i in 0..pebbles.size {
-    invariant have_brought_their_cells(pebbles, bed, old pebbles, old bed)
-
-    pebbles[i].move(touches, edit bed, water, edit rng)
-  }
+  for i in 0..pebbles.size { pebbles[i].move(touches, edit bed, water, edit rng) }
 }
 
 spec fn have_brought_their_cells(

@@ -32,7 +32,6 @@ pub fn stir(edit bed: Bed, water: Water, ticks: Int, edit rng: Rng) {
   rng.shuffle(edit spots)
   for spot in spots {
     invariant leaves_firm_sand_alone(old bed, bed, water)
-    invariant bed.has_solids_of(old bed)
 
     grain = bed.grain(spot) else continue
     if is_afloat(bed, water, spot) {
