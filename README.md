@@ -17,25 +17,67 @@ It's written in Stet, whose pages are experimental, and has been tried only in C
 
 ## The rules
 
-The three rules are claims on `Spring.tick`, in site/src/world/spring.stet. A proof covers every tick that finishes. That none panics or hangs is only tested.
+The three rules are claims on `Spring` and its `tick`, in site/src/world/spring.stet. There are 60 ticks a second, and a patch is 4 cells by 4. A proof covers every call that finishes. That none panics or hangs is only tested.
 
-**The number of grains of each size never changes.** This is proved, whatever the water, the pebbles and the fingers do. "Fresh sand" makes a new bed, with counts of its own.
+### The number of grains of each size never changes
 
-**A patch loosens only when the upward flow is enough for the grains that it holds.** A patch is 4 cells by 4. It's proved that one gets looser only if the water in it is rising, at least as strongly as the mean weight of its grains. Sand takes up to 0.8 seconds to settle once the flow drops. How grains move in loose and firm sand is only tested.
+This is proved for everything that can be done to a spring, whatever the water, the pebbles and the fingers do. "Fresh sand" makes a new bed, with counts of its own.
 
-**Water never passes through a stone or a finger, and blocked flow takes the remaining paths.** It's proved that after each tick no water crosses any side of a patch that has a solid cell in it, that all the water that enters a patch leaves it, and that the same total passes every depth. The solver's route is checked on every call, and if it can't be made watertight with the whole supply, the water stands still. These are only tested:
+It's only tested that the census counts each size rightly, and that the page shows those counts and those grains.
 
-- That the water stands still only when stones leave no way up. The test compares it with a flood fill.
-- That it favors the loosest route.
-- That the solid cells are exactly those of the bedrock, the pebbles and the fingers.
+### A patch loosens only when the upward flow is enough for the grains that it holds
 
-Everything else is only tested, including that covering a vent wakes another, that pebbles sink, that grains sort themselves, and what the page shows. Waking takes enough water: if the flow is low, or several vents are open already, those may just boil harder.
+These are proved:
+
+- A patch gets looser only if the water in it is rising, at least as strongly as the mean weight of its grains.
+- Every fourth tick, a patch that the flow can't carry gets firmer by at least one of 12 steps, so sand settles within 0.8 seconds. Sand that it can carry gets a step looser, unless its patch has a solid cell or is packed down by a finger.
+- The water moves a grain one cell at a time, and makes two trade places only if both their patches are at least half loose. A grain in a firmer patch moves only into open water, and only if there's water under it, or beside it to roll into.
+- The water leaves a grain just as it is if it's at rest in a firm patch, with no water under or beside it.
+- Nothing else moves a grain, except a pebble or a finger that's making room for itself. That can shove firm sand too.
+
+It's only tested that loose grains do boil, and where they go.
+
+### Water never passes through a stone or a finger
+
+These are proved:
+
+- The solid cells are exactly those that the bed was laid with, and those whose middles are in a pebble or a finger. No two of them share a cell.
+- No water crosses any side of a patch that has a solid cell in it.
+
+These are only tested:
+
+- That a bed is laid with just the bedrock solid.
+- That each pebble, finger and rock is drawn over all of its solid cells, and at most one cell beyond them. The tests read the pixel at the middle of each cell. The overhang hides the cells' square corners, and water may pass behind it.
+- That the eddies and the trails keep out of solid cells too.
+
+### Blocked flow takes the remaining paths
+
+The route is found afresh every fourth tick, and sooner if a solid gets in its way. So a path that opens, or a change of flow, can wait three ticks. These are proved, whatever numbers the solver comes up with:
+
+- All the water that enters a patch leaves it, and the same total passes every depth.
+- That total is the whole supply whenever patches with no solid cell lead from the bottom to the top, joined by their sides.
+- **A gap 7 cells wide always lets the water by.** That is, the whole supply flows if a square of 7 cells by 7 could slide from the bottom to the top, going up, down or sideways.
+
+A narrower chink may count as sealed, since one solid cell blocks its whole patch. So a few pebbles can stop the spring while slivers of sand still show between them. For scale, a pebble is 11 to 15 cells wide.
+
+These are only tested:
+
+- That a gap of 4 to 6 cells lets water by only if it lines up with a patch, and that one of 3 never does.
+- That each crack of a fresh bed has room for that square.
+- That the water favors the loosest route, and is shared between those that are open.
+
+### Everything else
+
+The rest is only tested, on a few fixed seeds. That includes that covering a vent wakes another, that pebbles sink, and what the page shows. Waking takes enough water: if the flow is low, or several vents are open already, those may just boil harder.
+
+Sorting is tested on six of the page's own beds, with three cracks and with five, at the flow that it starts with. After 20 seconds, each boiling vent has left a rim of fine sand on both sides, a hollow between them, and a coarse throat.
 
 ## Liberties that it takes
 
 - Only the cut is simulated. Each crater behind it is drawn by turning the cut's own surface about the vent. The light and the eelgrass are decoration.
 - Every grain fills one cell, whatever its size. The eddies and spurts that toss the grains are added to the steady flow that the rules speak of, in proportion to it.
 - A finger blocks the water, and also packs down the sand beneath it. Otherwise the water would just slip round it.
+- A body shelters a crust of sand from the flow. That crust is firm, but gives way to the body if there's loose sand just under or beside it.
 
 ## The code
 
@@ -43,7 +85,7 @@ All of it is in site/src.
 
 | Where | What |
 |-|-|
-| rules/ | The bed, its patches and the flow, with the claims that the rules rest on |
+| rules/ | The bed, its patches and the flow, with the claims that the rules rest on. way.stet, sides.stet and gap.stet are only for proofs |
 | world/ | The simulation: the water's route, the grains' motion, the pebbles and the fingers |
 | picture/ | The sand, the floor and the bedrock, painted as pixels |
 | engine.stet | The way in to those three, which run as Wasm |
