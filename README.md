@@ -41,7 +41,7 @@ It's only tested that loose grains do boil, and where they go.
 
 These are proved:
 
-- The solid cells are exactly those that the bed was laid with, and those whose middles are in a pebble or a finger. No two of them share a cell.
+- The solid cells are exactly those that the bed was laid with, and those whose middles are in a pebble or a finger. No cell belongs to two of those at once.
 - No water crosses any side of a patch that has a solid cell in it.
 
 These are only tested:

@@ -74,9 +74,9 @@ test "a finger is drawn over all of its solid cells, and at most one cell beyond
 
   // A frame is four ticks. The tip passes through the corner in the first, and then the shaft.
   var twin = Spring(1, 1)
-  for _ in 0..3 {
-    wait(67ms)
-    for _ in 0..4 { twin.tick(0, [Touch { id: 1, at }]) }
+  for frames in [1, 1, 1, 15, 45] {
+    wait(67ms * frames)
+    for _ in 0..4 * frames { twin.tick(0, [Touch { id: 1, at }]) }
     marks = compare_with_canvas(tab, twin.fingers[0].body)
     expect marks.has('#') and not marks.has('!')
   }
