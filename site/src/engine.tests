@@ -187,3 +187,16 @@ test "on the page's beds, each vent heaps a ring of fine sand round a hollow wit
     expect weight_in_throat(fresh, x) < 130 and weight_in_throat(bed, x) > 180
   }
 }
+
+test "pebbles that are dropped in quick succession all reach the sand" {
+  set_time_limit(3m)
+  var engine = start(3, 3)
+  advance(edit engine, 300, usual_strength, [])
+  for _ in 0..8 {
+    toss_pebble(edit engine)
+    advance(edit engine, 8, usual_strength, [])
+  }
+
+  advance(edit engine, 300, usual_strength, [])
+  expect scene(engine).pebbles.count(pebble => pebble.body.center.y < 20) == 0
+}

@@ -116,3 +116,9 @@ test "a pebble at the edge of a new vent sinks too" {
   spring.run(8, strength: 70)
   expect spring.pebbles[0].body.center.y > terrain.sand_top + 10
 }
+
+test "of two fingers that are too close to fit side by side, the first reaches the sand" {
+  var spring = Spring(1, 1)
+  spring.run(1, strength: 0, touches: [touch_at(20, 80), touch_at(35, 80, id: 2)])
+  expect (spring.fingers[0].body.bottom() - terrain.sand_top).abs() <= 4
+}
