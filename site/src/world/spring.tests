@@ -122,3 +122,40 @@ test "of two fingers that are too close to fit side by side, the first reaches t
   spring.run(1, strength: 0, touches: [touch_at(20, 80), touch_at(35, 80, id: 2)])
   expect (spring.fingers[0].body.bottom() - terrain.sand_top).abs() <= 4
 }
+
+// Whether a body has got through the open water to the sand, or is on top of one that's lower.
+fn Spring.has_landed(self, found: body.Body) -> Bool {
+  found.bottom() >= terrain.sand_top - 6 or @pebbles.any(other => {
+    other.body.center.y > max(found.center.y, 0)
+      and found.cells_ahead(0, 1).any(spot => other.body.covers(spot))
+  })
+}
+
+test "however bodies crowd in at the top, none is left hanging in the water" {
+  set_time_limit(3m)
+  seed = each(0..24)
+  var spring = Spring(1, seed), rng = random.new(seed), touches = List<Touch>()
+  for id in 0..6 {
+    x = rng.below(spring.bed.columns)
+    if rng.chance(0.7) { spring.drop_pebble(x) } else { touches.push(touch_at(x, 0, id: id)) }
+    for _ in 0..rng.below(6) {
+      spring.tick(0, touches)
+      for edit touch in touches {
+        if rng.chance(0.2) { touch.at.x = rng.below(spring.bed.columns) }
+      }
+    }
+  }
+
+  // A touch may have caught a pebble as it came in, and that one lets go.
+  spring.tick(0, touches)
+  touches.retain(touch => spring.pebbles.all(pebble => pebble.held_by != touch.id))
+
+  // A finger may have to wait for another to leave, but not all of them for each other.
+  spring.run(4, strength: 0, touches: touches)
+  pressing = spring.fingers.map(finger => finger.body)
+  expect pressing.is_empty() or pressing.any(finger => spring.has_landed(finger))
+
+  spring.run(4, strength: 0)
+  expect spring.fingers.is_empty()
+  expect spring.pebbles.all(pebble => spring.has_landed(pebble.body))
+}
