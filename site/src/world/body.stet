@@ -91,26 +91,57 @@ spec fn Body.has_alone(self, spot: Spot, other: Body) -> Bool {
 // The cells that a step would take it into.
 pub fn Body.cells_ahead(self, dx: Int, dy: Int) -> List<Spot> { @moved(dx, dy).cells_outside(self) }
 
+// Whether it's partly in the picture and partly above it.
+fn Body.is_across_top(self) -> Bool {
+  @bottom() >= 0 and (@kind == :finger or @center.y < @half_height)
+}
+
+// There are no cells above the picture to keep bodies apart, or between the walls, and one that
+// strayed there could be wedged on its way in. So a body that's across the top edge needs its whole
+// width to itself, and any that's behind it waits out of sight.
+pub fn Body.has_headroom(self, bed: Bed, others: [Body]) -> Bool {
+  if not (@half_width <= @center.x < bed.columns - @half_width) { return false }
+  not @is_across_top() or not others.any(other => {
+    other.is_across_top() and (other.center.x - @center.x).abs() <= other.half_width + @half_width
+  })
+}
+
 // Moves for one tick as a hand would move it: fast through water, and slowly through firm sand.
-pub fn Body.pull_toward(edit self, goal: Spot, edit bed: Bed, water: Water, edit rng: Rng) {
+pub fn Body.pull_toward(
+  edit self,
+  goal: Spot,
+  edit bed: Bed,
+  others: [Body],
+  water: Water,
+  edit rng: Rng,
+) {
   claim @has_brought_its_cells(bed, old self, old bed)
 
   @effort = min(@effort, 0.0) + strength_of_hand
   while @effort > 0.0 and @center != goal {
     (dx, dy) = ((goal.x - @center.x).clamp(-1, 1), (goal.y - @center.y).clamp(-1, 1))
-    if @push(dx, dy, edit bed, water, edit rng) { continue }
+    if @push(dx, dy, edit bed, others, water, edit rng) { continue }
 
     // It slides along whatever is in its way.
     if dx == 0 or dy == 0 { return }
-    if @push(dx, 0, edit bed, water, edit rng) { continue }
-    if not @push(0, dy, edit bed, water, edit rng) { return }
+    if @push(dx, 0, edit bed, others, water, edit rng) { continue }
+    if not @push(0, dy, edit bed, others, water, edit rng) { return }
   }
 }
 
 // Takes a step if it can, and pays for it.
-pub fn Body.push(edit self, dx: Int, dy: Int, edit bed: Bed, water: Water, edit rng: Rng) -> Bool {
+pub fn Body.push(
+  edit self,
+  dx: Int,
+  dy: Int,
+  edit bed: Bed,
+  others: [Body],
+  water: Water,
+  edit rng: Rng,
+) -> Bool {
   claim @has_brought_its_cells(bed, old self, old bed)
 
+  if not @moved(dx, dy).has_headroom(bed, others) { return false }
   grains = obstacles_in(bed, water, @cells_ahead(dx, dy))
   if not @step(edit bed, dx, dy, edit rng) { return false }
   @effort -= 1.0

@@ -31,7 +31,14 @@ pub fn Finger.is_pressing(self) -> Bool {
 
 fn Finger.is_gone(self) -> Bool { @is_lifting and @body.bottom() < 0 }
 
-fn Finger.follow(edit self, touches: [Touch], edit bed: Bed, water: Water, edit rng: Rng) {
+fn Finger.follow(
+  edit self,
+  touches: [Touch],
+  edit bed: Bed,
+  others: [Body],
+  water: Water,
+  edit rng: Rng,
+) {
   claim @body.has_brought_its_cells(bed, old @body, old bed)
 
   @age += 1
@@ -41,10 +48,10 @@ fn Finger.follow(edit self, touches: [Touch], edit bed: Bed, water: Water, edit 
     @is_lifting = true
   }
 
-  @body.pull_toward(@goal(bed, water), edit bed, water, edit rng)
+  @body.pull_toward(@goal(bed, others, water), edit bed, others, water, edit rng)
 }
 
-fn Finger.goal(self, bed: Bed, water: Water) -> Spot {
+fn Finger.goal(self, bed: Bed, others: [Body], water: Water) -> Spot {
   here = @body.center
   if @is_lifting { return Spot { x: here.x, y: -half_height - 1 } }
   lowest = deepest_reach - half_height
@@ -52,9 +59,11 @@ fn Finger.goal(self, bed: Bed, water: Water) -> Spot {
 
   // To go far, it climbs out of firm sand, since plowing through is slow.
   if (wanted.x - here.x).abs() > half_width {
-    beside = @body.cells_ahead((wanted.x - here.x).clamp(-1, 1), 0)
-    is_walled_in =
-      obstacles_in(bed, water, beside).firm > 1 or beside.any(spot => bed.is_solid(spot))
+    side = (wanted.x - here.x).clamp(-1, 1)
+    beside = @body.cells_ahead(side, 0)
+    is_walled_in = obstacles_in(bed, water, beside).firm > 1
+      or beside.any(spot => bed.is_solid(spot))
+      or not @body.moved(side, 0).has_headroom(bed, others)
     return if is_walled_in {
       here.moved(0, -4)
     } else {
@@ -75,6 +84,7 @@ pub fn move_fingers(
   edit fingers: List<Finger>,
   touches: [Touch],
   edit bed: Bed,
+  pebbles: [Body],
   water: Water,
   edit rng: Rng,
 ) {
@@ -83,7 +93,9 @@ pub fn move_fingers(
   for i in 0..fingers.size {
     invariant have_brought_their_cells(fingers, bed, old fingers, old bed)
 
-    fingers[i].follow(touches, edit bed, water, edit rng)
+    var others = fingers.map(finger => finger.body) + pebbles
+    _ = others.remove(i)
+    fingers[i].follow(touches, edit bed, others, water, edit rng)
   }
 
   fingers.retain(finger => not finger.is_gone())

@@ -27,18 +27,25 @@ pub fn Pebble.is_near(self, spot: Spot) -> Bool {
   )
 }
 
-fn Pebble.move(edit self, touches: [Touch], edit bed: Bed, water: Water, edit rng: Rng) {
+fn Pebble.move(
+  edit self,
+  touches: [Touch],
+  edit bed: Bed,
+  others: [Body],
+  water: Water,
+  edit rng: Rng,
+) {
   claim @body.has_brought_its_cells(bed, old @body, old bed)
 
   if touches.first_where(touch => touch.id == @held_by) is some(touch) {
-    @body.pull_toward(touch.at, edit bed, water, edit rng)
+    @body.pull_toward(touch.at, edit bed, others, water, edit rng)
   } else {
     @held_by = none
-    @sink(edit bed, water, edit rng)
+    @sink(edit bed, others, water, edit rng)
   }
 }
 
-fn Pebble.sink(edit self, edit bed: Bed, water: Water, edit rng: Rng) {
+fn Pebble.sink(edit self, edit bed: Bed, others: [Body], water: Water, edit rng: Rng) {
   claim @body.has_brought_its_cells(bed, old @body, old bed)
 
   @body.effort = min(@body.effort, 0.0) + pull_of_gravity
@@ -46,13 +53,13 @@ fn Pebble.sink(edit self, edit bed: Bed, water: Water, edit rng: Rng) {
 
   // Firm sand under a third of its width is enough to bear it.
   is_borne = obstacles_in(bed, water, @body.cells_ahead(0, 1)).firm * 3 >= @body.half_width * 2
-  if not is_borne and @body.push(0, 1, edit bed, water, edit rng) { return }
+  if not is_borne and @body.push(0, 1, edit bed, others, water, edit rng) { return }
 
   // It rolls off a ledge or another pebble, and tips toward sand that's mostly loose.
   side = if rng.chance(0.5) { -1 } else { 1 }
   downhill = obstacles_in(bed, water, @body.cells_ahead(side, 1))
   if downhill.firm <= downhill.loose and rng.chance(0.3) {
-    _ = @body.push(side, 1, edit bed, water, edit rng)
+    _ = @body.push(side, 1, edit bed, others, water, edit rng)
   }
 }
 
@@ -64,12 +71,17 @@ pub fn move_pebbles(
   edit pebbles: List<Pebble>,
   touches: [Touch],
   edit bed: Bed,
+  fingers: [Body],
   water: Water,
   edit rng: Rng,
 ) {
   claim have_brought_their_cells(pebbles, bed, old pebbles, old bed)
 
-  for i in 0..pebbles.size { pebbles[i].move(touches, edit bed, water, edit rng) }
+  for i in 0..pebbles.size {
+    var others = pebbles.map(pebble => pebble.body) + fingers
+    _ = others.remove(i)
+    pebbles[i].move(touches, edit bed, others, water, edit rng)
+  }
 }
 
 spec fn have_brought_their_cells(

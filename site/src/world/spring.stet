@@ -120,8 +120,10 @@ pub fn Spring.tick(edit self, strength: Strength, touches: [Touch] = []) {
   claim never uses Bed.swap except [stirring.stir, body.clear]
 
   for touch in touches { @notice(touch) }
-  move_fingers(edit @fingers, touches, edit @bed, @water, edit @rng)
-  move_pebbles(edit @pebbles, touches, edit @bed, @water, edit @rng)
+  stones = @pebbles.map(pebble => pebble.body)
+  move_fingers(edit @fingers, touches, edit @bed, stones, @water, edit @rng)
+  digits = @fingers.map(finger => finger.body)
+  move_pebbles(edit @pebbles, touches, edit @bed, digits, @water, edit @rng)
   stirring.stir(edit @bed, @water, @ticks, edit @rng)
 
   presses = @fingers.filter(finger => finger.is_pressing()).map(finger => finger.body.center)

@@ -159,3 +159,22 @@ test "however bodies crowd in at the top, none is left hanging in the water" {
   expect spring.fingers.is_empty()
   expect spring.pebbles.all(pebble => spring.has_landed(pebble.body))
 }
+
+test "a finger that's dragged past another climbs over it" {
+  var spring = Spring(2, 1)
+  spring.run(1, strength: 0, touches: [touch_at(20, 80), touch_at(60, 80, id: 2)])
+  spring.run(3, strength: 0, touches: [touch_at(100, 80), touch_at(60, 80, id: 2)])
+  expect spring.fingers.map(finger => finger.body.center.x) == [100, 60]
+  expect spring.fingers.all(finger => spring.has_landed(finger.body))
+}
+
+test "a pebble that's caught above the picture can't be dragged out past the wall" {
+  var spring = Spring(1, 1)
+  spring.tick(0, [touch_at(53, 80)])
+  spring.drop_pebble(53)
+  spring.tick(0, [touch_at(53, 80), touch_at(53, 0, id: 2)])
+  expect spring.pebbles[0].held_by == 2
+  spring.run(1, strength: 0, touches: [touch_at(53, 80), touch_at(63, 0, id: 2)])
+  spring.run(4, strength: 0)
+  expect spring.has_landed(spring.pebbles[0].body)
+}
