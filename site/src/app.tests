@@ -119,6 +119,18 @@ test "pausing holds the picture still, until the bed is pressed" {
   expect colors_across_vent(tab) != before and tab.is_visible("Pause")
 }
 
+// At this rate a frame is a tick and a half.
+test "pausing holds the picture still, even halfway between two ticks" {
+  set_time_limit(3m)
+  tab = open_tab("/")
+  tab.set_frame_rate(40)
+  wait(25ms * each(1, 2, 3))
+  tab.click("Pause")
+  before = colors_across_vent(tab)
+  wait(300ms)
+  expect colors_across_vent(tab) == before
+}
+
 test "someone who asks for less motion gets a still picture of a boiling spring" {
   set_time_limit(3m)
   tab = open_blank_tab()
