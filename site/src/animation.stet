@@ -2,15 +2,13 @@
 import browser
 import ./canvas/painter { Painter }
 import ./engine { Engine }
+import ./pace { Pace }
 import ./session
 import ./touches
 import ./world/spring { ticks_a_second }
 
 // The first bed is already boiling when it appears. Later ones are shown from the start.
 const head_start = 5 * ticks_a_second
-
-// A device that can't keep up gets a slower spring, and not longer and longer frames.
-const most_ticks_a_frame = 4
 
 // Figures that changed with every frame couldn't be read.
 const milliseconds_between_reports = 250.0
@@ -27,16 +25,11 @@ pub fn animate(canvas: HTMLCanvasElement) {
   report(running)
 
   var last_frame = await Window.next_frame()
-  var last_report = last_frame, ticks_owed = 0.0
+  var last_report = last_frame, pace = Pace()
   loop {
     now = await Window.next_frame()
-    if not session.is_paused {
-      ticks_owed += (now - last_frame) * F64(ticks_a_second) / 1000.0
-    }
-
+    ticks = pace.ticks_for_frame(now - last_frame, session.is_paused)
     last_frame = now
-    ticks = ticks_owed.round().to_int_clamped(0, most_ticks_a_frame)
-    ticks_owed -= ticks_owed.round()
     if ticks == 0 {
       if session.shows_paths != painter.has_drawn_paths { show(running, edit painter) }
       continue
