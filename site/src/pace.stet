@@ -12,7 +12,8 @@ pub fn Pace.ticks_for_frame(edit self, milliseconds: F64, is_paused: Bool) -> In
   // A paused spring stands still, and has nothing to catch up on afterward.
   claim if is_paused { result == 0 and identical(self, old self) }
 
-  if not is_paused { @ticks_owed += milliseconds * F64(ticks_a_second) / 1000.0 }
+  if is_paused { return 0 }
+  @ticks_owed += milliseconds * F64(ticks_a_second) / 1000.0
   ticks = @ticks_owed.round()
   @ticks_owed -= ticks
   ticks.to_int_clamped(0, most_ticks_a_frame)
