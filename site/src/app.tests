@@ -162,6 +162,16 @@ test "a pebble can be dragged away, and no finger comes down" {
   expect not has_pebble_at(tab, 290, 81)
 }
 
+test "a pebble is caught by a drag that has left it before the next frame" {
+  set_time_limit(3m)
+  tab = open_spring()
+  expect has_pebble_at(tab, 290, 81)
+  tab.pointer_down()
+  point_at(tab, 270, 50)
+  wait(1s)
+  expect has_pebble_at(tab, 270, 50) and not shows_finger(tab, 270)
+}
+
 test "pebbles run out at twelve, and fresh sand clears them" {
   set_time_limit(3m)
   tab = open_spring()
