@@ -1,10 +1,11 @@
 // The canvas, and the ways to press on it.
 import browser
 import ./animation { animate }
+import ./hands { Source }
 import ./picture/pixels { pixels_per_cell }
 import ./rules/bed { Spot, rows }
 import ./session
-import ./touches { Source }
+import ./touches
 import ./world/terrain
 
 // A drag can leave the canvas, and then it counts as being at the edge.

@@ -1,0 +1,43 @@
+// Turns presses, moves and releases into the touches that the spring feels in each frame.
+import ./rules/bed { Spot }
+import ./world/finger { Touch }
+
+pub type Source = pointer(id: Int) | keyboard
+
+pub type Hands {
+  pub readonly held: Map<Source, Touch> = Map(),
+  next_id: Int = 0,
+  // A quick click can be over before the next tick, so each press is kept until the spring has felt
+  // it.
+  unfelt: List<Touch> = [],
+}
+
+pub fn Hands.new() -> Hands { Hands {} }
+
+pub fn Hands.press(edit self, source: Source, at: Spot) {
+  touch = Touch { id: @next_id, at }
+  @next_id += 1
+  @held[source] = touch
+  @unfelt.push(touch)
+}
+
+pub fn Hands.move(edit self, source: Source, at: Spot) {
+  if edit @held.get(source) is some(touch) { touch.at = at }
+}
+
+pub fn Hands.release(edit self, source: Source) { _ = @held.swap_remove(source) }
+
+pub fn Hands.release_all(edit self) {
+  @held.clear()
+  @unfelt.clear()
+}
+
+pub fn Hands.collect(edit self) -> List<Touch> {
+  var touches = @held.values()
+  for touch in @unfelt {
+    if not touches.any(other => other.id == touch.id) { touches.push(touch) }
+  }
+
+  @unfelt.clear()
+  touches
+}
