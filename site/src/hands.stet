@@ -7,8 +7,8 @@ pub type Source = pointer(id: Int) | keyboard
 pub type Hands {
   pub readonly held: Map<Source, Touch> = Map(),
   next_id: Int = 0,
-  // A quick click can be over before the next tick, so each press is kept until the spring has felt
-  // it.
+  // A hand can move on or let go before the next tick, so each press is kept as it landed until the
+  // spring has felt it.
   unfelt: List<Touch> = [],
 }
 
@@ -33,11 +33,10 @@ pub fn Hands.release_all(edit self) {
 }
 
 pub fn Hands.collect(edit self) -> List<Touch> {
-  var touches = @held.values()
-  for touch in @unfelt {
+  var touches = replace(edit @unfelt, [])
+  for _, touch in @held {
     if not touches.any(other => other.id == touch.id) { touches.push(touch) }
   }
 
-  @unfelt.clear()
   touches
 }
