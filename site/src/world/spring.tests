@@ -178,3 +178,15 @@ test "a pebble that's caught above the picture can't be dragged out past the wal
   spring.run(4, strength: 0)
   expect spring.has_landed(spring.pebbles[0].body)
 }
+
+test "a press on the edge of a pebble picks up that one, and not its neighbor" {
+  var spring = Spring(1, 1)
+  spring.drop_pebble(20)
+  spring.drop_pebble(34)
+  spring.run(4, strength: 0)
+  second = spring.pebbles[1].body
+  edge = second.center.moved(-second.half_width, 0)
+  expect second.covers(edge)
+  spring.tick(0, [Touch { id: 1, at: edge }])
+  expect spring.pebbles.map(pebble => pebble.held_by is not none) == [false, true]
+}
