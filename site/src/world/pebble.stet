@@ -27,6 +27,20 @@ pub fn Pebble.is_near(self, spot: Spot) -> Bool {
   )
 }
 
+// The position in the list of the pebble that a press at `spot` picks up.
+pub fn picked_at(pebbles: [Pebble], spot: Spot) -> Int? {
+  claim if result is some(i) { 0 <= i < pebbles.size and pebbles[i].held_by is none }
+
+  // A press that's on a pebble never takes one that it isn't on.
+  claim every pressed in pebbles {
+    if pressed.held_by is none and pressed.body.encloses(spot) {
+      result is some(i) and pebbles[i].body.encloses(spot)
+    }
+  }
+
+  pebbles.find_where(pebble => pebble.held_by is none and pebble.is_near(spot))
+}
+
 fn Pebble.move(
   edit self,
   touches: [Touch],

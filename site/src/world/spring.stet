@@ -6,7 +6,7 @@ import ../rules/patch { is_survey_of, patch_side }
 import ../rules/way { is_sealed }
 import ./body
 import ./finger { Finger, Touch, fingers_at, move_fingers }
-import ./pebble { Pebble, move_pebbles, pebbles_at }
+import ./pebble { Pebble, move_pebbles, pebbles_at, picked_at }
 import ./stirring
 import ./terrain { CrackCount }
 import ./vent { Vent }
@@ -146,7 +146,7 @@ spec fn Spring.is_flowing_at(self, strength: Strength) -> Bool {
 fn Spring.notice(edit self, touch: Touch) {
   if @fingers.any(finger => finger.touch.id == touch.id) { return }
   if @pebbles.any(pebble => pebble.held_by == touch.id) { return }
-  if @pebbles.find_where(pebble => pebble.held_by is none and pebble.is_near(touch.at)) is some(i) {
+  if picked_at(@pebbles, touch.at) is some(i) {
     @pebbles[i].held_by = touch.id
   } else {
     @fingers.push(Finger(touch, @bed))
