@@ -20,14 +20,17 @@ pub fn Pebble.new(x: Int, bed: Bed, edit rng: Rng) -> Pebble {
   Pebble { body: Body { kind: :pebble, center, half_width, half_height }, look: rng.below(1000) }
 }
 
-// A pebble is small, so a press that's just beside it counts.
-pub fn Pebble.is_near(self, spot: Spot) -> Bool {
-  Body { ..@body, half_width: @body.half_width + 3, half_height: @body.half_height + 3 }.covers(
-    spot
-  )
+// A pebble is small, so a press that's this many cells beside it counts.
+const reach = 3
+
+pub fn Pebble.is_near(self, spot: Spot) -> Bool { @is_within(reach, spot) }
+
+fn Pebble.is_within(self, margin: Int, spot: Spot) -> Bool {
+  (half_width, half_height) = (@body.half_width + margin, @body.half_height + margin)
+  Body { ..@body, half_width, half_height }.covers(spot)
 }
 
-// The position in the list of the pebble that a press at `spot` picks up.
+// Which pebble a press at `spot` picks up: the nearest in reach that isn't held already.
 pub fn picked_at(pebbles: [Pebble], spot: Spot) -> Int? {
   claim if result is some(i) { 0 <= i < pebbles.size and pebbles[i].held_by is none }
 
@@ -38,7 +41,12 @@ pub fn picked_at(pebbles: [Pebble], spot: Spot) -> Int? {
     }
   }
 
-  pebbles.find_where(pebble => pebble.held_by is none and pebble.is_near(spot))
+  for margin in 0..=reach {
+    found = pebbles.find_where(pebble => pebble.held_by is none and pebble.is_within(margin, spot))
+    if found is not none { return found }
+  }
+
+  none
 }
 
 fn Pebble.move(
