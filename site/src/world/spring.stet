@@ -115,6 +115,11 @@ pub fn Spring.tick(edit self, strength: Strength, touches: [Touch] = []) {
     identical(@water.looseness, old @water.looseness)
   }
 
+  // Sand is let off from loosening only where a finger really is.
+  claim if is_fourth {
+    every press in @water.forces.presses { @fingers.any(digit => digit.body.center == press) }
+  }
+
   // Grains are stirred by the spring's own water, and otherwise move only to make way for a body.
   claim before stirring.stir(_, stirrer, _, _) { identical(stirrer, old @water) }
   claim never uses Bed.swap except [stirring.stir, body.clear]

@@ -30,6 +30,15 @@ pub data Forces { supply: Int, presses: List<Spot> = [] }
 const press_reach = 18
 
 pub fn Forces.is_pressed(self, x: Int, y: Int) -> Bool {
+  // A press reaches no patch that's wholly above it, or more than 18 cells to one side.
+  claim if result {
+    any press in @presses {
+      (y + 1) * patch_side > press.y
+        and x * patch_side <= press.x + 18
+        and (x + 1) * patch_side > press.x - 18
+    }
+  }
+
   middle = Spot { x: x * patch_side + patch_side / 2, y: y * patch_side + patch_side / 2 }
   @presses.any(press => (middle.x - press.x).abs() <= press_reach and middle.y >= press.y)
 }
