@@ -2,7 +2,7 @@
 
 A clear spring that you can put a finger in. Water rises from cracks in the bedrock, through a cutaway of colored sand, by the loosest route that it can find. Where it can carry the grains they boil, and in time they sort themselves into craters with pale rims and dark throats.
 
-- **Press and hold** on a boiling vent to cover it, and watch another break through. Your finger plunges into loose sand and stops on firm. On a touch screen you can use several.
+- **Press and hold** on a boiling vent to cover it, and watch another break through. Your finger plunges into loose sand and stops on firm, unless you press deeper, and then it slowly digs down to there. On a touch screen you can use several.
 - **Drop a pebble,** or drag one. It rests on firm sand and sinks in a vent, where it may plug the crack until you pull it out.
 - **Turn the flow** up to wake every vent, or off to see the craters settle.
 - **With a keyboard,** Tab to the picture, aim with the arrow keys, and hold Space.
@@ -14,6 +14,11 @@ It's written in Stet, whose pages are experimental, and has been tried only in C
     stet run --watch    # serves it at http://127.0.0.1:8080
     stet prove --thorough && stet test --thorough --scripts
     stet release        # writes the site to site/dist
+
+## Questions for the owner
+
+- **Should water get through any chink?** It goes by patches, so pebbles can stop a vent, or the whole spring, while a gap up to 6 cells wide still shows, or more on a slant. That's half a pebble's width. Smaller patches would let more by, but each frame would take longer, and pebbles would plug cracks less often.
+- **Should a finger dig into firm sand?** It does if you press below the surface, as far as 38 cells down. The alternative is that firm sand always stops it, wherever you press.
 
 ## The rules
 
@@ -30,12 +35,12 @@ It's only tested that the census counts each size rightly, and that the page sho
 These are proved:
 
 - A patch gets looser only if the water in it is rising, at least as strongly as the mean weight of its grains.
-- Every fourth tick, a patch that the flow can't carry gets firmer by at least one of 12 steps, so sand settles within 0.8 seconds. Sand that it can carry gets a step looser, unless its patch has a solid cell or is packed down by a finger.
+- Every fourth tick, a patch that the flow can't carry gets firmer by at least one of 12 steps, so it's quite firm within 0.8 seconds. Sand that it can carry gets a step looser, unless its patch has a solid cell or is packed down by a finger. A finger packs only the patches that reach below the middle of its tip, within 18 cells to either side.
 - The water moves a grain one cell at a time, and makes two trade places only if both their patches are at least half loose. A grain in a firmer patch moves only into open water, and only if there's water under it, or beside it to roll into.
 - The water leaves a grain just as it is if it's at rest in a firm patch, with no water under or beside it.
 - Nothing else moves a grain, except a pebble or a finger that's making room for itself. That can shove firm sand too.
 
-It's only tested that loose grains do boil, and where they go.
+It's only tested that loose grains do boil, where they go, and that a finger does pack the sand down.
 
 ### Water never passes through a stone or a finger
 
@@ -56,19 +61,24 @@ The route is found afresh every fourth tick, and sooner if a solid gets in its w
 
 - All the water that enters a patch leaves it, and the same total passes every depth.
 - That total is the whole supply whenever patches with no solid cell lead from the bottom to the top, joined by their sides.
-- **A gap 7 cells wide always lets the water by.** That is, the whole supply flows if a square of 7 cells by 7 could slide from the bottom to the top, going up, down or sideways.
+- **So the whole supply flows if a square of 7 cells by 7 could slide from the bottom to the top, going up, down or sideways.**
 
-A narrower chink may count as sealed, since one solid cell blocks its whole patch. So a few pebbles can stop the spring while slivers of sand still show between them. For scale, a pebble is 11 to 15 cells wide.
+A gap that's too tight for that square may count as sealed, since one solid cell blocks its whole patch. So a few pebbles can stop the spring while slivers of sand still show between them. For scale, a pebble is 11 to 15 cells wide.
 
 These are only tested:
 
-- That a gap of 4 to 6 cells lets water by only if it lines up with a patch, and that one of 3 never does.
+- That an upright gap of 4 to 6 cells lets water by only if it lines up with a patch, and that one of 3 never does. A slanting gap can be sealed at over 8.
 - That each crack of a fresh bed has room for that square.
 - That the water favors the loosest route, and is shared between those that are open.
 
 ### Everything else
 
-The rest is only tested, on a few fixed seeds. That includes that covering a vent wakes another, that pebbles sink, and what the page shows. Waking takes enough water: if the flow is low, or several vents are open already, those may just boil harder.
+Two rules of the controls are proved, though it's only tested that the page calls on them rightly:
+
+- A frame that's paused runs no ticks.
+- A press on a pebble that nobody is holding picks up that one, and never a neighbor.
+
+The rest is only tested, on a few fixed seeds. That includes that covering a vent wakes another, that pebbles sink, that none is left hanging in the water, and what the page shows. Waking takes enough water: if the flow is low, or several vents are open already, those may just boil harder.
 
 Sorting is tested on six of the page's own beds, with three cracks and with five, at the flow that it starts with. After 20 seconds, each boiling vent has left a rim of fine sand on both sides, a hollow between them, and a coarse throat.
 
@@ -77,6 +87,7 @@ Sorting is tested on six of the page's own beds, with three cracks and with five
 - Only the cut is simulated. Each crater behind it is drawn by turning the cut's own surface about the vent. The light and the eelgrass are decoration.
 - Every grain fills one cell, whatever its size. The eddies and spurts that toss the grains are added to the steady flow that the rules speak of, in proportion to it.
 - A finger blocks the water, and also packs down the sand beneath it. Otherwise the water would just slip round it.
+- Only one pebble or finger at a time crosses the top of the picture at any place. The next waits out of sight, so a pebble that's dropped on a finger, or a second finger in the same place, comes down when the first has left.
 - A body shelters a crust of sand from the flow. That crust is firm, but gives way to the body if there's loose sand just under or beside it.
 
 ## The code

@@ -56,6 +56,14 @@ test "a finger stops on firm sand, plunges into a vent, and leaves when it's let
   expect spring.fingers.is_empty()
 }
 
+test "a press that's deep in firm sand slowly works the finger down to it" {
+  var spring = Spring(1, 1)
+  spring.run(1, strength: 0, touches: [touch_at(20, 110)])
+  expect spring.fingers[0].body.bottom() < 100
+  spring.run(4, strength: 0, touches: [touch_at(20, 110)])
+  expect spring.fingers[0].body.bottom() == 113
+}
+
 test "a touch on a pebble carries it, and it falls where it's let go" {
   var spring = Spring(1, 1)
   spring.drop_pebble(12)

@@ -48,6 +48,19 @@ test "a gap of 7 cells always lets the water by, one of 4 to 6 may, and one of 3
   expect lefts.map(left => through_slot(left, 3)) == [0, 0, 0, 0]
 }
 
+test "a slanting gap can be sealed though it's over 8 cells wide" {
+  // Two ledges end 6 cells apart across, and 6 down.
+  bed = Bed(32, spot => {
+    if (spot.y == 100 and spot.x <= 12) or (spot.y == 107 and spot.x >= 19) {
+      :solid
+    } else {
+      :water
+    }
+  })
+
+  expect after_seeping(bed, 500, 1).flow.total == 0
+}
+
 test "in sand that's all alike, most of the water keeps to the side that it has loosened" {
   loose_side = each(0, 1)
   var bed = Bed(8, spot => {
