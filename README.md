@@ -15,11 +15,6 @@ It's written in Stet, whose pages are experimental, and has been tried only in C
     stet prove --thorough && stet test --thorough --scripts
     stet release        # writes the site to site/dist
 
-## Questions for the owner
-
-- **Should water get through any chink?** It goes by patches, so pebbles can stop a vent, or the whole spring, while a gap up to 6 cells wide still shows, or more on a slant. That's half a pebble's width. Smaller patches would let more by, but each frame would take longer, and pebbles would plug cracks less often.
-- **Should a finger dig into firm sand?** It does if you press below the surface, as far as 38 cells down. The alternative is that firm sand always stops it, wherever you press.
-
 ## The rules
 
 The three rules are claims on `Spring` and its `tick`, in site/src/world/spring.stet. There are 60 ticks a second, and a patch is 4 cells by 4. A proof covers every call that finishes. That none panics or hangs is only tested.
@@ -63,13 +58,17 @@ The route is found afresh every fourth tick, and sooner if a solid gets in its w
 - That total is the whole supply whenever patches with no solid cell lead from the bottom to the top, joined by their sides.
 - **So the whole supply flows if a square of 7 cells by 7 could slide from the bottom to the top, going up, down or sideways.**
 
-A gap that's too tight for that square may count as sealed, since one solid cell blocks its whole patch. So a few pebbles can stop the spring while slivers of sand still show between them. For scale, a pebble is 11 to 15 cells wide.
+**Water goes by patches, so a chink that's too tight for that square may count as sealed.** One solid cell blocks its whole patch. So pebbles can stop a vent, or the whole spring, while a gap up to 6 cells wide still shows, or more on a slant. For scale, a pebble is 11 to 15 cells wide.
 
 These are only tested:
 
 - That an upright gap of 4 to 6 cells lets water by only if it lines up with a patch, and that one of 3 never does. A slanting gap can be sealed at over 8.
 - That each crack of a fresh bed has room for that square.
 - That the water favors the loosest route, and is shared between those that are open.
+
+### A finger that's pressed deep digs slowly into firm sand
+
+Firm sand stops a finger that's pressed above it. One that's pressed below the surface works its way down, until its tip is 3 cells below the press. It never goes more than 38 cells below the level that the sand was laid to. This is only tested.
 
 ### Everything else
 

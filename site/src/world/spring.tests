@@ -64,6 +64,13 @@ test "a press that's deep in firm sand slowly works the finger down to it" {
   expect spring.fingers[0].body.bottom() == 113
 }
 
+test "a finger digs 38 cells into the sand and no further, however deep the press" {
+  set_time_limit(2m)
+  var spring = Spring(1, 1)
+  spring.run(12, strength: 0, touches: [touch_at(20, 159)])
+  expect spring.fingers[0].body.bottom() == terrain.sand_top + 38
+}
+
 test "a touch on a pebble carries it, and it falls where it's let go" {
   var spring = Spring(1, 1)
   spring.drop_pebble(12)
