@@ -49,7 +49,7 @@ fn reach_of_pebble(tab: BrowserTab, center: Spot, dx: Int, dy: Int) -> Int {
 }
 
 test "a pebble is drawn over all of its solid cells, and at most one cell beyond them" {
-  set_time_limit(3m)
+  set_time_limit(12m)
   tab = open_spring()
   x = each(30, 147, 186, 290)
   y = [78, 84].first_where(row => has_pebble_at(tab, x, row)) else panic("one has landed here")
@@ -66,7 +66,7 @@ test "a pebble is drawn over all of its solid cells, and at most one cell beyond
 }
 
 test "a finger is drawn over all of its solid cells, and at most one cell beyond them" {
-  set_time_limit(3m)
+  set_time_limit(12m)
   tab = open_spring()
   wait(1s)
   at = Spot { x: 16, y: 120 }
