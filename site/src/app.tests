@@ -1,16 +1,10 @@
 import test_tabs { BrowserTab, TestColor, becomes_true, css, open_blank_tab, open_tab, role, wait }
-import ./page_helpers { canvas, has_pebble_at, open_spring, point_at, scaled }
+import ./page_helpers { canvas, has_pebble_at, moods, numbers, open_spring, point_at, scaled, shows_finger }
 
 with test_tabs
 
 fn has_sunken_pebble(tab: BrowserTab) -> Bool {
   [96, 224].any(x => [105, 114, 123, 132, 141].any(y => has_pebble_at(tab, x, y)))
-}
-
-fn moods(tab: BrowserTab) -> List<Text> { tab.texts(css(".gauges span")) }
-
-fn numbers(tab: BrowserTab, selector: Str) -> List<Int> {
-  tab.texts(css(selector)).filter_map(text => text.replace(",", "").replace("%", "").to_int())
 }
 
 // A line of colors across the second vent.
@@ -23,12 +17,6 @@ fn colors_across_crack(tab: BrowserTab) -> List<TestColor> {
     16,
     i => tab.color_at(canvas(), scaled(tab, 92 + i / 2), scaled(tab, 148 + i % 2 * 6)),
   )
-}
-
-// High in the water, only skin is more red than blue.
-fn shows_finger(tab: BrowserTab, x: Int) -> Bool {
-  color = tab.color_at(canvas(), scaled(tab, x), scaled(tab, 25))
-  color.r > color.b
 }
 
 test "the page shows water over sand over rock" {

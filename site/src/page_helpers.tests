@@ -1,5 +1,5 @@
 // Steps that the page's tests share.
-import test_tabs { BrowserTab, css, open_tab }
+import test_tabs { BrowserTab, css, open_blank_tab, open_tab }
 
 pub fn canvas() -> Text { css("canvas") }
 
@@ -8,6 +8,22 @@ pub fn open_spring() -> BrowserTab {
   tab = open_tab("/")
   tab.set_frame_rate(15)
   tab
+}
+
+// With a touch screen, the controls are larger.
+pub fn open_phone(width: Int, height: Int) -> BrowserTab {
+  tab = open_blank_tab()
+  tab.add_touch_screen()
+  tab.resize(width, height)
+  tab.visit("/")
+  tab.set_frame_rate(15)
+  tab
+}
+
+pub fn moods(tab: BrowserTab) -> List<Text> { tab.texts(css(".gauges span")) }
+
+pub fn numbers(tab: BrowserTab, selector: Str) -> List<Int> {
+  tab.texts(css(selector)).filter_map(text => text.replace(",", "").replace("%", "").to_int())
 }
 
 // Converts cells to the pixels that a tab's steps take.
@@ -23,4 +39,10 @@ pub fn point_at(tab: BrowserTab, x: Int, y: Int) {
 pub fn has_pebble_at(tab: BrowserTab, x: Int, y: Int) -> Bool {
   point_at(tab, x, y)
   tab.count(css("canvas.over-pebble")) == 1
+}
+
+// High in the water, only skin is more red than blue.
+pub fn shows_finger(tab: BrowserTab, x: Int) -> Bool {
+  color = tab.color_at(canvas(), scaled(tab, x), scaled(tab, 25))
+  color.r > color.b
 }
