@@ -1,6 +1,9 @@
 // How the page fits windows of different sizes.
-import test_tabs { BoundingBox, BrowserTab, TestColor, css, wait }
-import ./page_helpers { canvas, moods, numbers, open_phone, point_at, scaled, shows_finger }
+import random
+import test_tabs { BoundingBox, BrowserTab, TestColor, css, open_tab, wait }
+import ./page_helpers {
+  canvas, has_pebble_at, moods, numbers, open_phone, point_at, scaled, shows_finger,
+}
 
 with test_tabs
 
@@ -22,6 +25,11 @@ fn misfits_at(tab: BrowserTab, width: Int, height: Int) -> List<Text> {
   gauges = tab.bounding_boxes(css(".gauges li"))
   controls = tab.bounding_boxes(css(".controls > *"))
   shown = [bed, hint] + gauges
+  shape = F64(gauges.size * 64) / 160.0
+
+  // A window that's nearly square may be too narrow for a bed of that height.
+  can_be_tall = width > height and F64(width) >= 0.6 * F64(height) * shape
+  is_upright_phone = width <= 576
   checks = [
     ("the bed is cut off", is_inside(bed, width, height)),
     ("the hint is cut off", is_inside(hint, width, height)),
@@ -29,6 +37,9 @@ fn misfits_at(tab: BrowserTab, width: Int, height: Int) -> List<Text> {
     ("a control is cut off", controls.count(control => is_inside(control, width, height)) == 5),
     ("a control covers something", not controls.any(a => shown.any(b => a.overlaps(b)))),
     ("the page scrolls sideways", not tab.overflows_horizontally(css("html"))),
+    ("the bed is stretched", bed.width.is_near(bed.height * shape, rounding)),
+    ("the bed is too low", not can_be_tall or bed.height >= 0.6 * F64(height) - rounding),
+    ("the bed is too narrow", not is_upright_phone or bed.width == F64(width)),
   ]
 
   checks.filter(((_, holds)) => not holds).map(((fault, _)) => "{width} by {height}: {fault}")
@@ -78,4 +89,71 @@ test "a paused picture is the same after the phone is turned, and turned back" {
   tab.resize(360, 640)
   wait(400ms)
   expect picture(tab) == before and tab.is_visible("Play")
+}
+
+// Some real screens and some at random, each both ways up. Most are small, since that's the
+// squeeze.
+fn window_sizes() -> List<(Int, Int)> {
+  var sizes: List<(Int, Int)> = [
+    (360, 640), (375, 667), (384, 640), (400, 640), (401, 640), (412, 915), (480, 640), (480, 854),
+    (540, 720), (576, 640), (640, 640), (768, 1024), (1080, 1920), (360, 2000),
+  ]
+
+  var rng = random.new(1)
+  for spread in [40, 160, 640] {
+    for _ in 0..15 {
+      sizes.push((360 + rng.below(spread), 640 + rng.below(2 * spread)))
+    }
+  }
+
+  sizes.flat_map(((short, long)) => [(short, long), (long, short)])
+}
+
+test "everything fits any window from 360 by 640 up, and no control or word shrinks for it" {
+  set_time_limit(6m)
+  tab = if each(true, false) { open_phone(1280, 800) } else { open_tab("/") }
+  targets = css(".controls :is(input, button)")
+  full_sizes = tab.bounding_boxes(targets)
+
+  // Fresh sand fills the window that it's poured in, and starts with the longest hint.
+  (first_width, first_height) = each((360, 640), (640, 360))
+  tab.resize(first_width, first_height)
+  tab.press_in("Fresh sand", "enter")
+  expect tab.has_text(css("hgroup p"), "A stronger flow")
+  grains = numbers(tab, ".grains b")
+
+  for (width, height) in window_sizes() {
+    expect misfits_at(tab, width, height) == []
+    for i, target in tab.bounding_boxes(targets) {
+      expect target.width >= full_sizes[i].width - rounding
+      expect target.height >= full_sizes[i].height - rounding
+    }
+
+    // A word in 12-pixel type is at least 14 pixels high.
+    expect tab.bounding_boxes(css("hgroup p, .gauges b, .gauges span, .grains b"))
+      .all(word => word.height >= 14.0)
+  }
+
+  wait(400ms)
+  expect numbers(tab, ".grains b") == grains
+}
+
+test "at every size, a press lands on what's drawn under it" {
+  set_time_limit(6m)
+  (first_width, first_height) = each((360, 640), (640, 360))
+  tab = open_phone(first_width, first_height)
+  for (width, height) in [(360, 640), (640, 360), (640, 480), (540, 720), (1280, 800)] {
+    tab.resize(width, height)
+
+    // This pebble lies on firm sand, so it stays where it is.
+    expect has_pebble_at(tab, 147, 82)
+    expect not has_pebble_at(tab, 147, 66) and not has_pebble_at(tab, 147, 100)
+
+    // A finger is 21 cells wide. This press is under the hint, where that's over the water.
+    tab.finger_down(canvas(), scaled(tab, 120), scaled(tab, 28))
+    wait(400ms)
+    expect [107, 112, 128, 133].map(x => shows_finger(tab, x)) == [false, true, true, false]
+    tab.finger_up()
+    wait(700ms)
+  }
 }
