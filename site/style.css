@@ -11,8 +11,12 @@
 
 html, body, main { background: #0a171c }
 
+/* The bed is as large as it can be while the gauges and the controls still fit under it. Leave room
+   for a touch screen's controls, which are larger. A window that's too low for that scrolls. */
 main {
   --bed-shape: 2;
+  --under-bed: 7.5rem;
+  --bed-width: calc(max(100dvh - var(--under-bed), 13.5rem) * var(--bed-shape));
   display: grid;
   grid-template-columns: minmax(0, 1fr);
   place-items: center;
@@ -25,10 +29,9 @@ main.upright { --bed-shape: 1.2 }
 
 b { color: var(--ink); font-weight: 600; font-variant-numeric: tabular-nums }
 
-/* The bed is as large as it can be while the controls still fit under it. */
 .spring {
   position: relative;
-  width: min(100%, max((100dvh - 7.5rem) * var(--bed-shape), 36rem));
+  width: min(100%, var(--bed-width));
   container-type: inline-size;
   user-select: none;
   -webkit-user-select: none;
@@ -118,11 +121,34 @@ footer { column-gap: 2.5rem; padding: 1.1rem 1rem }
 .grade-coarse { --size: 10px; --color: #c9654a }
 .grade-grit { --size: 12px; --color: #75639a }
 
-/* A phone has no room for words over the water, so they go above it. */
-@media (max-width: 36rem) {
+/* The controls take two rows. */
+@media (max-width: 55rem) {
+  main { --under-bed: 10rem }
+  .controls { max-width: 28rem }
+}
+
+/* An upright phone has little room for words over the water, and height to spare above it. */
+@media (max-width: 36rem) and (max-aspect-ratio: 5 / 8) {
   main { grid-template-rows: none; align-content: center }
   hgroup { position: static; padding: 1rem 1rem 0.25rem; text-align: center }
   hgroup p { min-height: 2lh }
   .controls { row-gap: 1.1rem }
   .grains { display: grid; grid-template-columns: auto auto; gap: 0.4rem 2rem; margin-top: 0.75rem }
+}
+
+/* A sideways phone has no room under the bed, so the controls go beside it. In any squarer window,
+   that would leave a bed of five cracks less than 60% of the height. */
+@media (min-width: 35rem) and (max-height: 30rem) and (min-aspect-ratio: 8 / 5) {
+  main {
+    --under-bed: 3rem;
+    grid-template: 100dvh / minmax(0, var(--bed-width)) 10rem;
+    justify-content: space-evenly;
+  }
+
+  footer { align-self: safe center; padding: 0.5rem }
+  .controls, .grains { flex-flow: column; align-items: stretch; width: 100% }
+  .controls { row-gap: 0.5rem }
+  .controls label { margin: 0 }
+  .controls .strength { flex-wrap: wrap; row-gap: 0 }
+  .grains { row-gap: 0 }
 }
