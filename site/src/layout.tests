@@ -1,6 +1,6 @@
 // How the page fits windows of different sizes.
 import random
-import test_tabs { BoundingBox, BrowserTab, TestColor, css, open_tab, wait }
+import test_tabs { BoundingBox, BrowserTab, TestColor, becomes_true, css, open_tab, wait }
 import ./page_helpers {
   canvas, has_pebble_at, moods, numbers, open_phone, point_at, scaled, shows_finger,
 }
@@ -76,6 +76,35 @@ test "a bed of five cracks fits a phone either way up" {
   expect moods(tab).size == 5 and tab.bounding_box(canvas()).height >= 216.0
   expect misfits_at(tab, 360, 640) == []
   expect moods(tab).size == 5 and tab.bounding_box(canvas()).width == 360.0
+}
+
+// Drags the four pebbles of a five-crack bed down onto every crack but the second.
+fn plug_four_cracks(tab: BrowserTab) {
+  moves = [(30, 40), (147, 156), (186, 224), (290, 280)]
+  for i, (from, _) in moves {
+    tab.finger_down(canvas(), scaled(tab, from), scaled(tab, 82), finger: i + 1)
+  }
+
+  for row in [60, 159] {
+    for i, (_, to) in moves {
+      tab.finger_move(canvas(), scaled(tab, to), scaled(tab, row), finger: i + 1)
+    }
+
+    wait(1s)
+  }
+
+  expect becomes_true(20s, () => moods(tab).count(mood => mood == "plugged") == 4)
+}
+
+test "five gauges keep apart on an upright phone, even when one vent has all the water" {
+  set_time_limit(6m)
+  tab = open_phone(640, 360)
+  plug_four_cracks(tab)
+  expect tab.texts(css(".gauges li"))
+    == ["0% plugged", "100% boiling", "0% plugged", "0% plugged", "0% plugged"]
+  tab.resize(360, 640)
+  gauges = tab.bounding_boxes(css(".gauges li"))
+  for i in 1..5 { expect not gauges[i - 1].overlaps(gauges[i]) }
 }
 
 test "a paused picture is the same after the phone is turned, and turned back" {
