@@ -17,6 +17,24 @@ fn is_inside(box: BoundingBox, width: Int, height: Int) -> Bool {
     and box.y + box.height <= F64(height) + rounding
 }
 
+fn are_under_their_cracks(gauges: [BoundingBox], bed: BoundingBox) -> Bool {
+  for i, gauge in gauges {
+    crack_x = bed.x + [40.0, 96.0, 156.0, 224.0, 280.0][i] * bed.height / 160.0
+    is_in_line = (gauge.x + gauge.width / 2.0).is_near(crack_x, 1.0)
+    if not is_in_line or gauge.y < bed.y + bed.height { return false }
+  }
+
+  true
+}
+
+fn are_apart(gauges: [BoundingBox]) -> Bool {
+  for i in 1..gauges.size {
+    if gauges[i - 1].x + gauges[i - 1].width >= gauges[i].x { return false }
+  }
+
+  true
+}
+
 // Resizes the window, and names whatever is then off the screen or in the way.
 fn misfits_at(tab: BrowserTab, width: Int, height: Int) -> List<Text> {
   tab.resize(width, height)
@@ -34,6 +52,9 @@ fn misfits_at(tab: BrowserTab, width: Int, height: Int) -> List<Text> {
     ("the bed is cut off", is_inside(bed, width, height)),
     ("the hint is cut off", is_inside(hint, width, height)),
     ("a gauge is cut off", gauges.all(gauge => is_inside(gauge, width, height))),
+    ("a gauge has strayed", are_under_their_cracks(gauges, bed)),
+    ("two gauges touch", are_apart(gauges)),
+    ("a gauge's words spill", not tab.overflows_horizontally(css(".gauges li"))),
     ("a control is cut off", controls.count(control => is_inside(control, width, height)) == 5),
     ("a control covers something", not controls.any(a => shown.any(b => a.overlaps(b)))),
     ("the page scrolls sideways", not tab.overflows_horizontally(css("html"))),
@@ -78,9 +99,9 @@ test "a bed of five cracks fits a phone either way up" {
   expect moods(tab).size == 5 and tab.bounding_box(canvas()).width == 360.0
 }
 
-// Drags the four pebbles of a five-crack bed down onto every crack but the second.
-fn plug_four_cracks(tab: BrowserTab) {
-  moves = [(30, 40), (147, 156), (186, 224), (290, 280)]
+// Drags the bed's first pebbles down onto every crack but the second.
+fn plug_other_cracks(tab: BrowserTab) {
+  moves = [(30, 40), (147, 156), (186, 224), (290, 280)][..moods(tab).size - 1]
   for i, (from, _) in moves {
     tab.finger_down(canvas(), scaled(tab, from), scaled(tab, 82), finger: i + 1)
   }
@@ -93,18 +114,16 @@ fn plug_four_cracks(tab: BrowserTab) {
     wait(1s)
   }
 
-  expect becomes_true(20s, () => moods(tab).count(mood => mood == "plugged") == 4)
+  expect becomes_true(20s, () => moods(tab).count(mood => mood == "plugged") == moves.size)
 }
 
 test "five gauges keep apart on an upright phone, even when one vent has all the water" {
   set_time_limit(6m)
   tab = open_phone(640, 360)
-  plug_four_cracks(tab)
+  plug_other_cracks(tab)
   expect tab.texts(css(".gauges li"))
     == ["0% plugged", "100% boiling", "0% plugged", "0% plugged", "0% plugged"]
-  tab.resize(360, 640)
-  gauges = tab.bounding_boxes(css(".gauges li"))
-  for i in 1..5 { expect not gauges[i - 1].overlaps(gauges[i]) }
+  expect misfits_at(tab, 360, 640) == []
 }
 
 test "a paused picture is the same after the phone is turned, and turned back" {
@@ -125,7 +144,8 @@ test "a paused picture is the same after the phone is turned, and turned back" {
 fn window_sizes() -> List<(Int, Int)> {
   var sizes: List<(Int, Int)> = [
     (360, 640), (375, 667), (384, 640), (400, 640), (401, 640), (412, 915), (480, 640), (480, 854),
-    (540, 720), (576, 640), (640, 640), (768, 1024), (1080, 1920), (360, 2000),
+    (540, 720), (576, 640), (640, 640), (672, 900), (673, 900), (768, 1024), (1080, 1920),
+    (360, 2000),
   ]
 
   var rng = random.new(1)
@@ -165,6 +185,17 @@ test "everything fits any window from 360 by 640 up, and no control or word shri
 
   wait(400ms)
   expect numbers(tab, ".grains b") == grains
+}
+
+test "the gauges fit any window when they hold the longest share and the longest words" {
+  set_time_limit(6m)
+  (first_width, first_height) = each((360, 640), (640, 360))
+  tab = open_phone(first_width, first_height)
+  plug_other_cracks(tab)
+  tab.finger_down(canvas(), scaled(tab, 96), scaled(tab, 40), finger: 5)
+  wait(1s)
+  expect tab.texts(css(".gauges li"))[..3] == ["0% plugged", "100% covered", "0% plugged"]
+  for (width, height) in window_sizes() { expect misfits_at(tab, width, height) == [] }
 }
 
 test "at every size, a press lands on what's drawn under it" {
