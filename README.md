@@ -70,6 +70,17 @@ These are only tested:
 
 Firm sand stops a finger that's pressed above it. One that's pressed below the surface works its way down, until its tip is 3 cells below the press. It never goes more than 38 cells below the level that the sand was laid to. This is only tested.
 
+### The page fits the window
+
+In any window from 360 by 640 up, either way round, the whole bed, the hint, the gauges and the five controls are on the screen at once. Only the grain counts may need a scroll. The controls and the gauges' words stay their usual size.
+
+- A bed that's poured in an upright window has three cracks, and otherwise five. Turning or resizing only scales it, and a press lands on the sand that's drawn under it.
+- The bed keeps its proportions. It's as wide as an upright phone. In a sideways window it takes at least 60% of the height, unless the window is too nearly square for five cracks to be that tall.
+- On a sideways phone, the controls go beside the bed.
+- Each gauge is under its own crack, touches no other, and shows its whole share and word. Under a small bed, those take two lines.
+
+This is only tested, at some 120 sizes, with a mouse and with a touch screen, and with one set of fonts.
+
 ### Everything else
 
 Two rules of the controls are proved, though it's only tested that the page calls on them rightly:

@@ -74,7 +74,7 @@ canvas:focus-visible ~ :is(.aim, #keys) { display: block }
 .gauges li {
   position: absolute;
   top: 0.4rem;
-  width: min(7rem, 17cqw);
+  width: 7rem;
   min-width: max-content;
   margin: 0;
   padding: 0.2rem 0.5rem;
@@ -83,6 +83,20 @@ canvas:focus-visible ~ :is(.aim, #keys) { display: block }
   border-radius: 1rem;
   text-align: center;
   transition: color 0.4s, background-color 0.4s;
+}
+
+/* A gauge has to be narrower than the 56 cells between the nearest cracks, which are 35% of the
+   bed's height. So under a small bed, the share goes above the word. */
+@container (max-width: 42rem) {
+  .gauges li {
+    top: 0.15rem;
+    width: min(4.5rem, 34cqw / var(--bed-shape));
+    padding: 0.1rem 0 0.15rem;
+    border-radius: var(--radius);
+    line-height: 1.1;
+  }
+
+  .gauges b { display: block }
 }
 
 .mood-waking { color: #f0cd85 }
