@@ -1,5 +1,6 @@
+import random
 import test_tabs { BrowserTab, becomes_true, role, wait }
-import ./page_helpers { moods, open_phone, open_spring, point_at }
+import ./page_helpers { canvas, moods, open_phone, open_spring, point_at, scaled }
 
 with test_tabs
 
@@ -56,4 +57,44 @@ test "a pause or no flow comes before a breakthrough, which is said again afterw
 
   tab.press_in("Fresh sand", "enter")
   expect shown_hint(tab).starts_with("The water is feeling")
+}
+
+// The words that the hint has to have, worked out from all that the gauges have said. It's none if
+// no vent is covered.
+fn words_due(readings: [List<Text>]) -> Str? {
+  start = (readings.find_last_where(reading => not reading.has("covered")) else panic("one")) + 1
+  latest = try readings[start..].last()
+  for reading in readings[start..] {
+    for i, mood in reading {
+      is_new = readings[start - 1][i] != "boiling" and readings[start][i] != "boiling"
+      if mood == "boiling" and is_new { return "has broken through" }
+    }
+  }
+
+  if latest.has("asleep") or latest.has("waking") { "Keep holding" } else { "no vent left to wake" }
+}
+
+test "in every frame, the hint agrees with the gauges, however fingers come and go" {
+  set_time_limit(6m)
+  tab = open_phone(360, 640)
+  var rng = random.new(each(1, 2)), readings: List<List<Text>> = [moods(tab)], is_down = [false; 3]
+  for _ in 0..10 {
+    vent = rng.below(3)
+    if is_down[vent] {
+      tab.finger_up(finger: vent + 1)
+    } else {
+      tab.finger_down(canvas(), scaled(tab, [40, 96, 156][vent]), scaled(tab, 60), finger: vent + 1)
+    }
+
+    is_down[vent] = not is_down[vent]
+    for _ in 0..rng.below(50) {
+      wait(67ms)
+      readings.push(moods(tab))
+      hint = shown_hint(tab)
+      said = ["has broken through", "Keep holding", "no vent left to wake"].first_where(
+        words => hint.contains(words)
+      )
+      expect said == words_due(readings)
+    }
+  }
 }
