@@ -81,6 +81,18 @@ In any window from 360 by 640 up, either way round, the whole bed, the hint, the
 
 This is only tested, at some 120 sizes, with a mouse and with a touch screen, and with one set of fonts.
 
+### The hint says when the water breaks through
+
+A hold lasts for as long as any vent is covered. A vent is new if it wasn't boiling in the hold's first tick, or in the tick before. So the vent that you covered while it boiled isn't new, even if it boils again while another finger keeps the hold going.
+
+These are proved, for any run of readings of the vents:
+
+- The hint says that the water has broken through exactly when a new vent has boiled at some time in this hold.
+- Until then, it says "Keep holding" if some vent is asleep or waking, and otherwise that there's no vent left to wake.
+- It says none of those while the spring is paused or has no flow. A hold goes on through both.
+
+It's only tested that the vents are read rightly in every tick, and that the page shows the hint for the latest hold. The gauges are brought up to date as soon as a hold begins, breaks through or ends.
+
 ### Everything else
 
 Two rules of the controls are proved, though it's only tested that the page calls on them rightly:
@@ -109,7 +121,8 @@ All of it is in site/src.
 | rules/ | The bed, its patches and the flow, with the claims that the rules rest on. way.stet, sides.stet and gap.stet are only for proofs |
 | world/ | The simulation: the water's route, the grains' motion, the pebbles and the fingers |
 | picture/ | The sand, the floor and the bedrock, painted as pixels |
-| engine.stet | The way in to those three, which run as Wasm |
+| hold.stet | Whether a new vent has boiled during a hold |
+| engine.stet | The way in to those four, which run as Wasm |
 | canvas/ | What's drawn with the canvas's own pen |
 | The rest | The page: its state, its frame loop and its views |
 

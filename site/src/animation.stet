@@ -38,7 +38,10 @@ pub fn animate(canvas: HTMLCanvasElement) {
     for _ in 0..session.collect_pebbles() { engine.toss_pebble(edit running) }
     engine.advance(edit running, ticks, session.strength, touches.collect())
     show(running, edit painter)
-    if now - last_report >= milliseconds_between_reports {
+
+    // News of a hold doesn't wait, so that the gauges show the vent that the hint speaks of.
+    has_news = engine.hold_progress(running) != session.hold_progress
+    if has_news or now - last_report >= milliseconds_between_reports {
       report(running)
       last_report = now
     }
@@ -52,5 +55,5 @@ fn show(running: Engine, edit painter: Painter) {
 }
 
 fn report(running: Engine) {
-  session.report(engine.vents(running), engine.census(running))
+  session.report(engine.vents(running), engine.hold_progress(running), engine.census(running))
 }

@@ -13,7 +13,9 @@ view Page() {
     <div class="spring">
       <hgroup>
         <h1>"The Dancing Sand Spring"</h1>
-        <p role="status">{hint_for(@moods, session.is_paused, session.strength > 0)}</p>
+        <p role="status">
+          {hint_for(@moods, session.hold_progress, session.is_paused, session.strength > 0)}
+        </p>
       </hgroup>
       <div class="stage"><Stage key={session.bed_number}/></div>
       <Gauges/>

@@ -1,5 +1,7 @@
 import test_tabs { BrowserTab, TestColor, becomes_true, css, open_blank_tab, open_tab, role, wait }
-import ./page_helpers { canvas, has_pebble_at, moods, numbers, open_spring, point_at, scaled, shows_finger }
+import ./page_helpers {
+  canvas, has_pebble_at, moods, numbers, open_spring, point_at, scaled, shows_finger,
+}
 
 with test_tabs
 
@@ -83,7 +85,7 @@ test "covering a vent wakes another, and no grain is lost" {
   expect becomes_true(8s, () => [0, 2, 4].any(i => moods(tab)[i] == "boiling"))
   shares = numbers(tab, ".gauges b")
   expect moods(tab)[1] == "covered" and shares[1] <= 2 and shares.sum() == 100
-  expect tab.is_visible("Keep holding. The water has to find another way up.")
+  expect tab.is_visible("The water has broken through somewhere new.")
   expect numbers(tab, ".grains b") == grains
 }
 

@@ -1,4 +1,5 @@
 // All that the page asks of the spring. This module runs as Wasm, and keeps the spring there.
+import ./hold { Hold, Progress }
 import ./picture/bedrock
 import ./picture/floor
 import ./picture/pixels { Pixels }
@@ -14,7 +15,7 @@ import ./world/spring { Spring, Strength }
 import ./world/terrain { CrackCount }
 import ./world/vent { Vent }
 
-pub unique type Engine { spring: Spring, relief: Relief, motes: Motes }
+pub unique type Engine { spring: Spring, relief: Relief, motes: Motes, hold: Hold = Hold() }
 
 // What the page draws for itself, over the engine's pictures.
 pub data Scene { ticks: Int, pebbles: List<Pebble>, fingers: List<Body> }
@@ -48,6 +49,7 @@ export fn advance(edit engine: Engine, ticks: Int, strength: Strength, touches: 
 
   for _ in 0..ticks {
     engine.spring.tick(strength, touches)
+    engine.hold.follow(engine.spring.vents().map(vent => vent.mood))
     engine.motes.drift(engine.spring.water)
     for x in engine.spring.boiling_columns() { engine.relief.open_crater(F64(x)) }
     engine.relief.follow(engine.spring.bed)
@@ -63,6 +65,8 @@ export fn toss_pebble(edit engine: Engine) {
 export fn trails(engine: Engine) -> List<List<Vector>> { engine.motes.trails(engine.spring.water) }
 
 export fn vents(engine: Engine) -> List<Vent> { engine.spring.vents() }
+
+export fn hold_progress(engine: Engine) -> Progress { engine.hold.progress }
 
 export fn census(engine: Engine) -> Census { engine.spring.bed.census() }
 

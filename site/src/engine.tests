@@ -200,3 +200,16 @@ test "pebbles that are dropped in quick succession all reach the sand" {
   advance(edit engine, 300, usual_strength, [])
   expect scene(engine).pebbles.count(pebble => pebble.body.center.y < 20) == 0
 }
+
+test "a hold that ends and begins again between two looks at it starts over" {
+  set_time_limit(3m)
+  var engine = start(3, 3)
+  at = Spot { x: terrain.crack_x(1), y: 80 }
+  advance(edit engine, 300, usual_strength, [])
+  advance(edit engine, 300, usual_strength, [Touch { id: 1, at }])
+  expect hold_progress(engine) == :broken_through
+
+  // The first finger lifts, and the second comes down when it has left.
+  advance(edit engine, 90, usual_strength, [Touch { id: 2, at }])
+  expect hold_progress(engine) == :waiting
+}

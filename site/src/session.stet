@@ -1,4 +1,5 @@
 // What the person has chosen, and what the spring has last reported.
+import ./hold { Progress }
 import ./rules/bed { Census }
 import ./touches
 import ./world/pebble { Pebble }
@@ -18,6 +19,7 @@ pub var cracks = cracks_that_fit()
 pub live columns = @cracks * columns_per_crack
 
 pub var vents: List<Vent> = []
+pub var hold_progress = Progress.released
 pub var pebbles: List<Pebble> = []
 pub var census: Census? = none
 
@@ -54,7 +56,8 @@ pub fn collect_pebbles() -> Int { replace(edit @pebbles_to_drop, 0) }
 
 pub fn report_pebbles(latest: [Pebble]) { @pebbles = latest }
 
-pub fn report(latest_vents: [Vent], latest_census: Census) {
+pub fn report(latest_vents: [Vent], latest_progress: Progress, latest_census: Census) {
   @vents = latest_vents
+  @hold_progress = latest_progress
   @census = latest_census
 }
