@@ -2,12 +2,12 @@
 
 A clear spring that you can put a finger in. Water rises from cracks in the bedrock, through a cutaway of colored sand, by the loosest route that it can find. Where it can carry the grains they boil, and in time they sort themselves into craters with pale rims and dark throats.
 
-- **Press and hold** on a boiling vent to cover it, and watch another break through. Your finger plunges into loose sand and stops on firm, unless you press deeper, and then it slowly digs down to there. On a touch screen you can use several.
-- **Drop a pebble,** or drag one. It rests on firm sand and sinks in a vent, where it may plug the crack until you pull it out.
+- **Press and hold** on a vent to cover it. Pressure builds behind it until another breaks through, or until you let go and it erupts. Your finger plunges into loose sand and stops on firm, unless you press deeper, and then it slowly digs down to there. On a touch screen you can use several.
+- **Drop a pebble,** or drag one. It rests on firm sand and sinks in a vent, where it may plug the crack until you pull it out or the pressure throws it.
 - **Turn the flow** up to wake every vent, or off to see the craters settle.
 - **With a keyboard,** Tab to the picture, aim with the arrow keys, and hold Space.
 
-Under each crack is its share of the water. The grain counts are taken afresh from the bed four times a second.
+Under each crack is its share of the water, in a gauge that fills with its pressure. The grain counts are taken afresh from the bed four times a second.
 
 It's written in Stet, whose pages are experimental, and has been tried only in Chromium. It needs Node 22.15 or later, and its tests need Chromium.
 
@@ -65,6 +65,24 @@ These are only tested:
 - That an upright gap of 4 to 6 cells lets water by only if it lines up with a patch, and that one of 3 never does. A slanting gap can be sealed at over 8.
 - That each crack of a fresh bed has room for that square.
 - That the water favors the loosest route, and is shared between those that are open.
+
+### Pressure builds behind a blocked vent, and every burst is paid for
+
+Each crack has a pressure from 0 to 100. It builds while the vent is covered or plugged, and is full in 6 seconds at Flow 50, or 3 at Flow 100. A burst spends all of it within 2 seconds, and none builds at that crack meanwhile.
+
+- The water that flows beyond the usual supply is exactly the pressure spent, at one fixed rate.
+- Pressure rises only behind a blocked vent, and falls only by being spent.
+- While the spring is paused or at Flow 0, it neither builds nor is spent. A burst that has no way up waits for one, though it may shift its plug.
+- Fresh sand clears it, and turning or resizing keeps it.
+
+### There are four ways to burst
+
+1. **Letting go.** A vent that stops being blocked erupts at once. A tap gives a puff, and a full one throws sand at least 50 cells above the level that the bed was laid to.
+2. **Waking.** At 100 under a finger, the burst goes to a vent that's asleep or waking. At Flow 50 or more, that boils.
+3. **Round the finger.** With no vent left to wake, the finger's packing gives way for the burst. The sand boils up beside it, and it sinks in. The gauge still says "covered".
+4. **Popping a plug.** At 100 behind a plug that no finger covers, the pebble is thrown up out of the sand, to land clear of the crack. At Flow 50 or more, with nobody touching, no crack stays plugged for over 20 seconds. A pebble that someone holds isn't thrown, and its crack waits at 100.
+
+Each gauge fills with its crack's pressure, and gives a screen reader the number. The crack glows brighter as it fills. The hints for a plug, and for no vent left to wake, also say that pressure is building, when it is.
 
 ### A finger that's pressed deep digs slowly into firm sand
 
