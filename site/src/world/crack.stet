@@ -20,7 +20,7 @@ pub fn intake(flow: Flow, crack: Int) -> Int {
 }
 
 // It follows the flow only gradually, or the two would swing against each other.
-pub fn next_resistance(resistance: F64, flow: Flow, crack: Int) -> F64 {
-  choking = min((F64(intake(flow, crack)) / capacity).powi(8), 60.0)
+pub fn next_resistance(resistance: F64, taken: Int, crack: Int) -> F64 {
+  choking = min((F64(taken) / capacity).powi(8), 60.0)
   resistance + 0.08 * (calm_resistances[crack] + choking - resistance)
 }

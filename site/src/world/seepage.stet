@@ -4,6 +4,7 @@ import ../rules/flow { Flow, Stream, corner_rows }
 import ../rules/patch { Patches, patch_rows }
 import ../rules/way { is_sealed }
 import ./banded { Equations }
+import ./crack { patches_per_crack }
 
 // How hard it is to push water through a patch, in each direction.
 pub data Resistance { upward: F64, sideways: F64 }
@@ -12,21 +13,43 @@ pub fn Resistance.even(amount: F64) -> Resistance {
   Resistance { upward: amount, sideways: amount }
 }
 
+// A burst's water, which comes up one crack on top of whatever share of the supply that has.
+pub data Jet { crack: Int, flow: Size }
+
+pub fn flow_of(jets: [Jet]) -> Int { jets.sum(jet => jet.flow) }
+
 const stone = Resistance.even(1e10)
 const wall_stiffness = 1e14
 
-pub fn route(patches: Patches, supply: Int, resistance_at: fn(Int, Int) -> Resistance) -> Flow {
+// This holds a jet to its crack against any sand, but not against a stone.
+const jet_stiffness = 1e7
+
+// A jet is so fast that it's this many times harder to turn aside than the rest of the water.
+const jet_momentum = 6.0
+
+pub fn route(
+  patches: Patches,
+  supply: Int,
+  resistance_at: fn(Int, Int) -> Resistance,
+  jets: [Jet] = [],
+) -> Flow {
   claim result.columns() == patches.size
   claim result.avoids(patches)
-  claim result.total == supply or is_sealed(patches)
+  claim result.total == supply + flow_of(jets) or (result.total == 0 and is_sealed(patches))
 
-  Flow.around(patches, propose(patches, supply, resistance_at), supply)
+  var stream = List.filled(patches.size + 1, [0; corner_rows])
+  add_answer(edit stream, network(patches, supply, resistance_at))
+  if flow_of(jets) > 0 {
+    add_answer(edit stream, jet_network(patches, jets, resistance_at))
+  }
+
+  Flow.around(patches, stream, supply + flow_of(jets))
 }
 
 fn corner(x: Int, y: Int) -> Int { x * corner_rows + y }
 
 // A side that resists the water draws its two corners together, so that little crosses it.
-fn propose(patches: Patches, supply: Int, resistance_at: fn(Int, Int) -> Resistance) -> Stream {
+fn network(patches: Patches, supply: Int, resistance_at: fn(Int, Int) -> Resistance) -> Equations {
   columns = patches.size
   var equations = Equations((columns + 1) * corner_rows, corner_rows)
   for x in 0..columns {
@@ -44,11 +67,31 @@ fn propose(patches: Patches, supply: Int, resistance_at: fn(Int, Int) -> Resista
     equations.anchor(corner(columns, y), F64(supply), wall_stiffness)
   }
 
-  var stream = List.filled(columns + 1, [0; corner_rows])
-  for i, value in banded.solve(equations) {
-    stream[i / corner_rows][i % corner_rows] =
-      value.round().to_int() else panic("every corner lies between the walls' values")
+  equations
+}
+
+// The rock between two cracks is drawn to the flow of all the jets that are to its left.
+fn jet_network(
+  patches: Patches,
+  jets: [Jet],
+  resistance_at: fn(Int, Int) -> Resistance,
+) -> Equations {
+  var equations = network(patches, flow_of(jets), (x, y) => {
+    usual = resistance_at(x, y)
+    Resistance { ..usual, sideways: usual.sideways * jet_momentum }
+  })
+
+  for x in patches_per_crack..patches.size by patches_per_crack {
+    to_left = flow_of(jets.filter(jet => jet.crack < x / patches_per_crack))
+    equations.anchor(corner(x, patch_rows), F64(to_left), jet_stiffness)
   }
 
-  stream
+  equations
+}
+
+fn add_answer(edit stream: Stream, take equations: Equations) {
+  for i, value in banded.solve(equations) {
+    stream[i / corner_rows][i % corner_rows] += value.round().to_int()
+      else panic("every corner lies between the walls' values")
+  }
 }

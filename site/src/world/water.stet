@@ -6,7 +6,7 @@ import ../rules/grain { Grade }
 import ../rules/patch { Looseness, Patch, Patches, fully_loose, patch_area, patch_rows, patch_side }
 import ../rules/way { is_sealed }
 import ./crack { patches_per_crack }
-import ./seepage { Resistance }
+import ./seepage { Jet, Resistance, flow_of }
 import ./terrain
 
 // Sand that's this loose behaves as a liquid.
@@ -23,8 +23,9 @@ const scouring_flow = 330
 // A jet keeps going the way that it's pointed, so open water resists spreading more than rising.
 const open_water = Resistance { upward: 0.1, sideways: 1.2 }
 
-// What acts on the bed: the water from below, and the middle of each fingertip from above.
-pub data Forces { supply: Int, presses: List<Spot> = [] }
+// What acts on the bed: the usual supply and any bursts from below, and the middle of each
+// fingertip from above.
+pub data Forces { supply: Int, jets: List<Jet> = [], presses: List<Spot> = [] }
 
 // A finger packs down the sand beneath it, as far as the bedrock and this far to each side.
 const press_reach = 18
@@ -54,7 +55,8 @@ pub type Water {
 }
   claim @looseness.size == @patches.size and @flow.columns() == @patches.size
   claim @flow.avoids(@patches)
-  claim @flow.total == @forces.supply or is_sealed(@patches)
+  claim @flow.total == @forces.supply + flow_of(@forces.jets)
+    or (@flow.total == 0 and is_sealed(@patches))
 
 pub fn Water.new(bed: Bed) -> Water {
   claim every column in result.looseness { column.all(looseness => looseness == 0) }
@@ -130,7 +132,12 @@ pub fn Water.reroute(edit self, bed: Bed, forces: Forces) {
   claim identical(@looseness, old @looseness)
 
   patches = patch.survey(bed)
-  @flow = seepage.route(patches, forces.supply, (x, y) => @resistance(patches[x][y], forces, x, y))
+  @flow = seepage.route(
+    patches,
+    forces.supply,
+    (x, y) => @resistance(patches[x][y], forces, x, y),
+    jets: forces.jets,
+  )
   @patches = patches
   @forces = forces
   prove every x in 0..@patches.size * patch_side {
@@ -148,7 +155,9 @@ pub fn Water.seep(edit self, bed: Bed, forces: Forces) {
   claim @is_a_step_on(old @looseness, @looseness)
 
   for i in 0..@crack_resistances.size {
-    @crack_resistances[i] = crack.next_resistance(@crack_resistances[i], @flow, i)
+    // A burst forces its way through, so only the usual supply can choke a crack.
+    usual = crack.intake(@flow, i) - flow_of(@forces.jets.filter(jet => jet.crack == i))
+    @crack_resistances[i] = crack.next_resistance(@crack_resistances[i], max(usual, 0), i)
   }
 
   @reroute(bed, forces)

@@ -72,3 +72,27 @@ test "in sand that's all alike, most of the water keeps to the side that it has 
   water.reroute(bed, Forces { supply: 200 })
   expect 190 < water.flow.upflow(loose_side, 20) < 200
 }
+
+fn intakes_with(bed: Bed, jets: [Jet]) -> List<Int> {
+  var water = Water(bed)
+  water.reroute(bed, Forces { supply: 3000, jets })
+  [0, 1, 2].map(i => crack.intake(water.flow, i))
+}
+
+test "each jet comes up its own crack, on top of that crack's share of the supply" {
+  bed = terrain.lay_bed(3, 1)
+  calm = intakes_with(bed, [])
+  bursting = intakes_with(bed, [Jet { crack: 0, flow: 6000 }, Jet { crack: 2, flow: 500 }])
+  expect bursting.sum() == 9500
+  for i, extra in [6000, 0, 500] { expect (bursting[i] - calm[i] - extra).abs() <= 2 }
+}
+
+test "a jet whose crack is stopped takes the remaining paths" {
+  laid = terrain.lay_bed(3, 1)
+  bed = Bed(192, spot => {
+    if laid.is_solid(spot) or (spot.y == 150 and spot.x / 64 == 1) { :solid } else { :water }
+  })
+
+  bursting = intakes_with(bed, [Jet { crack: 1, flow: 6000 }])
+  expect bursting[1] == 0 and bursting[0] > 3000 and bursting[2] > 3000 and bursting.sum() == 9000
+}
