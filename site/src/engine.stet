@@ -15,7 +15,12 @@ import ./world/spring { Spring, Strength }
 import ./world/terrain { CrackCount }
 import ./world/vent { Vent }
 
-pub unique type Engine { spring: Spring, relief: Relief, motes: Motes, hold: Hold = Hold() }
+pub unique type Engine {
+  pub readonly spring: Spring,
+  relief: Relief,
+  motes: Motes,
+  hold: Hold = Hold(),
+}
 
 // What the page draws for itself, over the engine's pictures.
 pub data Scene { ticks: Int, pebbles: List<Pebble>, fingers: List<Body> }

@@ -122,7 +122,7 @@ test "pebbles that leave only narrow chinks stop the spring, and it runs again w
   }
 
   advance(edit engine, 300, usual_strength, [])
-  expect vents(engine) == List.filled(3, Vent { mood: :plugged, share: 0 })
+  expect vents(engine) == List.filled(3, Vent { mood: :plugged, share: 0, pressure: 100 })
   expect cracks_open_to(engine, 1) == [true, true, true]
   expect cracks_open_to(engine, sure_gap) == [false, false, false]
 

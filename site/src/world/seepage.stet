@@ -24,8 +24,8 @@ const wall_stiffness = 1e14
 // This holds a jet to its crack against any sand, but not against a stone.
 const jet_stiffness = 1e7
 
-// A jet is so fast that it's this many times harder to turn aside than the rest of the water.
-const jet_momentum = 6.0
+// A jet is so fast that it drives straight up through any sand, and only a solid turns it aside.
+const against_jet = Resistance { upward: 1.0, sideways: 200.0 }
 
 pub fn route(
   patches: Patches,
@@ -39,9 +39,7 @@ pub fn route(
 
   var stream = List.filled(patches.size + 1, [0; corner_rows])
   add_answer(edit stream, network(patches, supply, resistance_at))
-  if flow_of(jets) > 0 {
-    add_answer(edit stream, jet_network(patches, jets, resistance_at))
-  }
+  if flow_of(jets) > 0 { add_answer(edit stream, jet_network(patches, jets)) }
 
   Flow.around(patches, stream, supply + flow_of(jets))
 }
@@ -71,16 +69,8 @@ fn network(patches: Patches, supply: Int, resistance_at: fn(Int, Int) -> Resista
 }
 
 // The rock between two cracks is drawn to the flow of all the jets that are to its left.
-fn jet_network(
-  patches: Patches,
-  jets: [Jet],
-  resistance_at: fn(Int, Int) -> Resistance,
-) -> Equations {
-  var equations = network(patches, flow_of(jets), (x, y) => {
-    usual = resistance_at(x, y)
-    Resistance { ..usual, sideways: usual.sideways * jet_momentum }
-  })
-
+fn jet_network(patches: Patches, jets: [Jet]) -> Equations {
+  var equations = network(patches, flow_of(jets), (_, _) => against_jet)
   for x in patches_per_crack..patches.size by patches_per_crack {
     to_left = flow_of(jets.filter(jet => jet.crack < x / patches_per_crack))
     equations.anchor(corner(x, patch_rows), F64(to_left), jet_stiffness)

@@ -7,6 +7,8 @@ import ../rules/way { is_sealed }
 import ./body
 import ./finger { Finger, Touch, fingers_at, move_fingers }
 import ./pebble { Pebble, move_pebbles, pebbles_at, picked_at }
+import ./pressure { Pressure }
+import ./seepage { Jet }
 import ./stirring
 import ./terrain { CrackCount }
 import ./vent { Vent }
@@ -26,6 +28,7 @@ pub type Spring {
   pub readonly cracks: CrackCount,
   pub readonly bed: Bed,
   pub readonly water: Water,
+  pub readonly pressures: List<Pressure>,
   pub readonly pebbles: List<Pebble> = [],
   pub readonly fingers: List<Finger> = [],
   pub readonly ticks: Int = 0,
@@ -71,10 +74,18 @@ pub fn Spring.new(cracks: CrackCount, seed: Int) -> Spring {
   claim identical(result.as_laid, result.bed)
 
   bed = terrain.lay_bed(cracks, seed)
-  Spring { cracks, water: Water(bed), as_laid: proof_only(bed), bed, rng: random.new(seed) }
+  pressures = List.filled(cracks, Pressure())
+  Spring {
+    cracks,
+    water: Water(bed),
+    pressures,
+    as_laid: proof_only(bed),
+    bed,
+    rng: random.new(seed),
+  }
 }
 
-pub fn Spring.vents(self) -> List<Vent> { vent.read_vents(@water, @cracks) }
+pub fn Spring.vents(self) -> List<Vent> { vent.read_vents(@water, @pressures) }
 
 pub fn Spring.drop_pebble(edit self, x: Int) { @pebbles.push(Pebble(x, @bed, edit @rng)) }
 
@@ -131,12 +142,28 @@ pub fn Spring.tick(edit self, strength: Strength, touches: [Touch] = []) {
   move_pebbles(edit @pebbles, touches, edit @bed, digits, @water, edit @rng)
   stirring.stir(edit @bed, @water, @ticks, edit @rng)
 
+  // A plug can't be told until there's been water for it to stop.
+  is_running = strength > 0 and @water.forces.supply > 0
+  var jets = List<Jet>()
+  if is_running {
+    moods = @vents().map(found => found.mood)
+    for i in 0..@cracks {
+      @pressures[i].follow(strength, moods, i)
+      jet = @pressures[i].jet(i)
+      if jet.flow > 0 { jets.push(jet) }
+    }
+  }
+
   presses = @fingers.filter(finger => finger.is_pressing()).map(finger => finger.body.center)
-  forces = Forces { supply: @cracks * strength * supply_per_percent, presses }
+  forces = Forces { supply: @cracks * strength * supply_per_percent, jets, presses }
   if @ticks % ticks_between_seeps == 0 {
     @water.seep(@bed, forces)
-  } else if not @water.avoids_solids(@bed) {
+  } else if jets != @water.forces.jets or not @water.avoids_solids(@bed) {
     @water.reroute(@bed, forces)
+  }
+
+  if is_running and @water.flow.total > 0 {
+    for edit pressure in @pressures { pressure.spend() }
   }
 
   @ticks += 1

@@ -111,7 +111,7 @@ test "a pebble on the only crack stops the spring until it's lifted off" {
   x = terrain.crack_x(0)
   spring.drop_pebble(x)
   spring.run(15, strength: 80)
-  expect spring.vents() == [Vent { mood: :plugged, share: 0 }]
+  expect spring.vents() == [Vent { mood: :plugged, share: 0, pressure: 100 }]
   spring.tick(80, [Touch { id: 1, at: spring.pebbles[0].body.center }])
   spring.run(8, strength: 80, touches: [touch_at(x, 10)])
   expect spring.vents() == [Vent { mood: :boiling, share: 100 }]

@@ -115,7 +115,7 @@ fn is_afloat(bed: Bed, water: Water, spot: Spot) -> Bool {
 // A grain's motion after another tick of being pulled by the water and by its own weight.
 fn carried(grain: Grain, water: Water, spot: Spot, ticks: Int, edit rng: Rng) -> Motion {
   Motion { offset, velocity } = grain.motion
-  stream = current.churning(water.flow, spot.middle(), ticks)
+  stream = current.churning(water.flow, spot.middle(), ticks, is_in_jet: water.is_in_jet(spot))
   freedom = 1.0 + (free_fall - 1.0) * (1.0 - water.packing_at(spot))
   sinking = Vector { y: F64(grain.grade.weight) * speed_of_flow * freedom }
   slump = Vector { x: -slumping * water.packing_slope(spot) }

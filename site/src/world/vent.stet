@@ -1,17 +1,24 @@
 // What's happening above each crack, for the page to report.
 import ../rules/patch { patch_side }
 import ./crack { patches_per_crack }
+import ./pressure { Pressure }
 import ./terrain
 import ./water { Water, loose_enough }
 
 pub type Mood = asleep | waking | boiling | covered | plugged
 
-// `share` is how much of the water comes through this crack, in percent.
-pub data Vent { mood: Mood, share: Int }
+// `share` is how much of the water comes through this crack, in percent. `pressure` runs from 0 to
+// 100 too.
+pub data Vent { mood: Mood, share: Int, pressure: Int = 0 }
 
-pub fn read_vents(water: Water, cracks: Size) -> List<Vent> {
+pub fn read_vents(water: Water, pressures: [Pressure]) -> List<Vent> {
+  cracks = pressures.size
   shares = percentages(List.filled_by(cracks, i => max(crack.intake(water.flow, i), 0)))
-  List.filled_by(cracks, i => Vent { mood: mood_of(water, i), share: shares[i] })
+  List.filled_by(cracks, i => Vent {
+    mood: mood_of(water, i),
+    share: shares[i],
+    pressure: pressures[i].percent(),
+  })
 }
 
 fn mood_of(water: Water, number: Int) -> Mood {

@@ -185,6 +185,10 @@ pub fn Water.looseness_at(self, spot: Spot) -> Looseness {
 
 pub fn Water.is_loose(self, spot: Spot) -> Bool { @looseness_at(spot) >= loose_enough }
 
+pub fn Water.is_in_jet(self, spot: Spot) -> Bool {
+  @forces.jets.any(jet => jet.crack == spot.x / terrain.columns_per_crack)
+}
+
 pub fn Water.packing_at(self, spot: Spot) -> F64 {
   packing_of(@patches[spot.x / patch_side][spot.y / patch_side])
 }

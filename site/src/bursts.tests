@@ -1,0 +1,160 @@
+// Pressure and bursts, on the beds that the page starts with.
+import ./engine { Engine, advance, census, start, vents }
+import ./rules/bed { Spot }
+import ./world/finger { Touch }
+import ./world/spring { Strength, ticks_a_second, usual_strength }
+import ./world/terrain { CrackCount, crack_x, sand_top }
+import ./world/vent { Mood }
+
+const second = ticks_a_second
+
+fn running_bed(cracks: CrackCount, seed: Int) -> Engine {
+  var engine = start(cracks, seed)
+  advance(edit engine, 6 * second, usual_strength, [])
+  engine
+}
+
+// A press in the water over a crack.
+fn over(crack: Int) -> Touch { Touch { id: crack, at: Spot { x: crack_x(crack), y: 60 } } }
+
+fn mood(engine: Engine, crack: Int) -> Mood { vents(engine)[crack].mood }
+
+fn pressures(engine: Engine) -> List<Int> { vents(engine).map(vent => vent.pressure) }
+
+// Runs a tick at a time, and returns false if the seconds run out before `is_done`.
+fn runs_until(
+  edit engine: Engine,
+  seconds: Int,
+  touches: [Touch],
+  is_done: fn(Engine) -> Bool,
+  strength: Strength = usual_strength,
+) -> Bool {
+  for _ in 0..seconds * second {
+    advance(edit engine, 1, strength, touches)
+    if is_done(engine) { return true }
+  }
+
+  false
+}
+
+fn cover_until(edit engine: Engine, crack: Int, pressure: Int) {
+  expect runs_until(edit engine, 7, [over(crack)], now => pressures(now)[crack] >= pressure)
+}
+
+// The flow beyond the usual supply at Flow 50.
+fn extra_flow(engine: Engine) -> Int {
+  engine.spring.water.flow.total - 1000 * engine.spring.cracks
+}
+
+// How far above the laid level the 20 highest grains over a crack all are.
+fn plume_height(engine: Engine, crack: Int) -> Int {
+  var grains = 0
+  for y in 0..sand_top {
+    for x in crack_x(crack) - 26..crack_x(crack) + 26 {
+      if engine.spring.bed.grain(Spot { x, y }) is not none { grains += 1 }
+    }
+
+    if grains >= 20 { return sand_top - y }
+  }
+
+  0
+}
+
+data Eruption { height: Int, extra_water: Int }
+
+// Lets go, and watches for 2 seconds from when the vent is uncovered.
+fn let_go(edit engine: Engine, crack: Int, strength: Strength = usual_strength) -> Eruption {
+  expect runs_until(edit engine, 1, [], now => mood(now, crack) != :covered, strength: strength)
+  var seen = Eruption { height: 0, extra_water: 0 }
+  for _ in 0..2 * second {
+    advance(edit engine, 1, strength, [])
+    seen.height = max(seen.height, plume_height(engine, crack))
+    seen.extra_water += extra_flow(engine)
+    expect vents(engine).sum(vent => vent.share) == 100
+  }
+
+  expect pressures(engine)[crack] == 0
+  seen
+}
+
+test "a covered vent's pressure is 50 after 3 seconds and 100 after 6, and no other has any" {
+  set_time_limit(3m)
+  var engine = running_bed(5, 1)
+  expect runs_until(edit engine, 1, [over(1)], now => mood(now, 1) == :covered)
+  for due in [50, 100] {
+    expect not runs_until(edit engine, 3, [over(1)], now => extra_flow(now) != 0)
+    expect pressures(engine) == [0, due, 0, 0, 0]
+  }
+}
+
+test "pressure builds in proportion to the flow" {
+  set_time_limit(3m)
+  flow: Strength = each(25, 100)
+  var engine = running_bed(3, 1)
+  expect runs_until(edit engine, 1, [over(1)], now => mood(now, 1) == :covered, strength: flow)
+  advance(edit engine, 3 * second, flow, [over(1)])
+  expect pressures(engine)[1] == flow
+}
+
+test "letting go erupts, higher for more pressure, and with water in proportion to it" {
+  set_time_limit(3m)
+  (cracks, seed) = each((3, 1), (5, 2))
+  var heights = List<Int>()
+  for pressure in [30, 60, 95] {
+    var engine = running_bed(cracks, seed)
+    poured = census(engine)
+    cover_until(edit engine, 1, pressure)
+    eruption = let_go(edit engine, 1)
+    heights.push(eruption.height)
+
+    // It builds by up to one more while the finger lifts.
+    expect 9000 * pressure <= eruption.extra_water <= 9000 * (pressure + 2)
+    expect census(engine) == poured
+  }
+
+  expect heights[0] + 5 < heights[1] and heights[1] < heights[2] and heights[2] >= 50
+}
+
+test "a sleeping vent that's covered for 5 seconds boils within 2 of being let go" {
+  set_time_limit(3m)
+  (cracks, seed) = each((3, 1), (5, 2))
+  var engine = running_bed(cracks, seed)
+  expect mood(engine, 0) == :asleep
+  advance(edit engine, 5 * second, usual_strength, [over(0)])
+  expect runs_until(edit engine, 1, [], now => mood(now, 0) != :covered)
+  expect runs_until(edit engine, 2, [], now => mood(now, 0) == :boiling)
+}
+
+test "a full geyser is 50 cells high from a sleeping vent too, whatever the flow is by then" {
+  set_time_limit(3m)
+  var engine = running_bed(3, each(1, 2))
+  cover_until(edit engine, 0, 98)
+  expect let_go(edit engine, 0, strength: each(5, 50)).height >= 50
+}
+
+test "a tap on a sleeping vent gives a puff" {
+  set_time_limit(3m)
+  var engine = running_bed(5, 1)
+  advance(edit engine, 1, usual_strength, [over(4)])
+  expect runs_until(edit engine, 1, [], now => mood(now, 4) == :covered)
+  puff = let_go(edit engine, 4)
+  expect puff.extra_water > 0 and 8 <= puff.height <= 25
+}
+
+test "at Flow 0 pressure neither builds nor is spent, and the vent erupts when the flow is back" {
+  set_time_limit(3m)
+  var engine = running_bed(3, 1)
+  cover_until(edit engine, 1, 50)
+  advance(edit engine, second, 0, [over(1)])
+  advance(edit engine, 5 * second, 0, [])
+  expect pressures(engine) == [0, 50, 0] and engine.spring.water.flow.total == 0
+
+  // A burst that's under way stops with the flow too.
+  advance(edit engine, second / 2, usual_strength, [])
+  left = pressures(engine)
+  expect 0 < left[1] < 50 and extra_flow(engine) > 0
+  advance(edit engine, 1, 0, [])
+  expect not runs_until(edit engine, 2, [], now => now.spring.water.flow.total > 0, strength: 0)
+  expect pressures(engine) == left
+  expect runs_until(edit engine, 2, [], now => pressures(now) == [0, 0, 0])
+}
