@@ -1,5 +1,5 @@
 // Pressure and bursts, on the beds that the page starts with.
-import ./engine { Engine, advance, census, start, vents }
+import ./engine { Engine, advance, census, has_still_water_in_solids, hold_progress, start, vents }
 import ./rules/bed { Spot }
 import ./world/finger { Touch }
 import ./world/spring { Strength, ticks_a_second, usual_strength }
@@ -157,4 +157,61 @@ test "at Flow 0 pressure neither builds nor is spent, and the vent erupts when t
   expect not runs_until(edit engine, 2, [], now => now.spring.water.flow.total > 0, strength: 0)
   expect pressures(engine) == left
   expect runs_until(edit engine, 2, [], now => pressures(now) == [0, 0, 0])
+}
+
+fn moods(engine: Engine) -> List<Mood> { vents(engine).map(vent => vent.mood) }
+
+fn has_sleeper(engine: Engine) -> Bool { moods(engine).any(found => found is :asleep | :waking) }
+
+test "a second hold breaks through too, unless no vent is left to wake" {
+  set_time_limit(6m)
+  var engine = running_bed(5, each(1..=8))
+  advance(edit engine, 5 * second, usual_strength, [over(1)])
+  advance(edit engine, 10 * second, usual_strength, [])
+  leftmost = moods(engine).find(:boiling) else panic("some vent boils")
+  expect has_sleeper(engine)
+  expect runs_until(edit engine, 9, [over(leftmost)], now => {
+    hold_progress(now) == :broken_through or not has_sleeper(now)
+  })
+}
+
+test "a burst under a finger wakes a vent that the supply alone doesn't, and stays covered" {
+  set_time_limit(3m)
+  var engine = running_bed(5, 1)
+  cover_until(edit engine, 0, 100)
+  expect moods(engine) == [:covered, :boiling, :asleep, :boiling, :asleep]
+  expect runs_until(edit engine, 1, [over(0)], now => mood(now, 2) == :boiling)
+  expect hold_progress(engine) == :broken_through
+  expect mood(engine, 0) == :covered and vents(engine)[0].share <= 2
+  expect runs_until(edit engine, 2, [over(0)], now => pressures(now) == [0, 0, 0, 0, 0])
+}
+
+// Whether the sand is liquid `depth` cells below the level that it was laid to.
+fn is_liquid(engine: Engine, x: Int, depth: Int) -> Bool {
+  engine.spring.water.is_loose(Spot { x, y: sand_top + depth })
+}
+
+test "with every vent covered, the sand boils round a finger and it sinks in, again and again" {
+  set_time_limit(3m)
+  var engine = running_bed(3, each(1, 2, 3))
+  touches = [over(0), over(1), over(2)]
+  poured = census(engine)
+  advance(edit engine, 5 * second, usual_strength, touches)
+  (x, rested_at) = (crack_x(2), engine.spring.fingers[2].body.bottom())
+  expect rested_at < sand_top + 5
+    and not is_liquid(engine, x, 12)
+    and not is_liquid(engine, x + 14, 4)
+
+  var has_boiled = false
+  for _ in 0..4 * second {
+    advance(edit engine, 1, usual_strength, touches)
+    has_boiled = has_boiled or (is_liquid(engine, x, 12) and is_liquid(engine, x + 14, 4))
+    expect moods(engine) == [:covered, :covered, :covered] and has_still_water_in_solids(engine)
+  }
+
+  expect has_boiled and engine.spring.fingers[2].body.bottom() > rested_at + 10
+  expect runs_until(edit engine, 7, touches, now => pressures(now)[2] == 100)
+  expect not is_liquid(engine, x, 44)
+  expect runs_until(edit engine, 2, touches, now => pressures(now)[2] == 0)
+  expect census(engine) == poured
 }

@@ -24,7 +24,7 @@ fn has_solids_where_it_shows_them(engine: Engine) -> Bool {
 
 // The proofs are about the sides of patches, and this checks the current and the trails between
 // them.
-fn has_still_water_in_solids(engine: Engine) -> Bool {
+pub fn has_still_water_in_solids(engine: Engine) -> Bool {
   bed = engine.spring.bed
   for x in 0..bed.columns {
     for y in 0..rows {

@@ -17,23 +17,48 @@ type BurstTicks = Int where 1 <= it <= 100
 // A small burst is shorter than a large one, so that even a tap's is strong enough for a puff.
 fn length_of_burst(stored: Stored) -> BurstTicks { min(30 + stored / 100, 100) }
 
-data Burst { ticks_left: BurstTicks }
+// A crack that has filled holds for a quarter of a second, so that its gauge is seen to reach 100.
+const ticks_at_full = 15
 
-pub type Pressure { pub readonly stored: Stored = 0, burst: Burst? = none }
+// `outlet` is the crack that its water comes up.
+data Burst { outlet: Int, ticks_left: BurstTicks }
+
+pub type Pressure { pub readonly stored: Stored = 0, ticks_full: Int = 0, burst: Burst? = none }
 
 pub fn Pressure.new() -> Pressure { Pressure {} }
 
 pub fn Pressure.percent(self) -> Int { @stored * 100 / full }
 
-// Builds for a tick, or begins a burst. `moods` has every vent's, and `crack` says which is its
-// own.
+// Builds for a tick, or begins or steers a burst. `moods` has every vent's, and `crack` says which
+// is its own.
 pub fn Pressure.follow(edit self, strength: Strength, moods: [Mood], crack: Int) {
-  if @burst is not none { return }
-  if moods[crack] is :covered | :plugged {
+  mood = moods[crack]
+  if edit @burst is some(burst) {
+    if mood != :covered or (burst.outlet != crack and moods[burst.outlet].is_blocked()) {
+      burst.outlet = outlet_for(moods, crack)
+    }
+  } else if not mood.is_blocked() {
+    if @stored > 0 { @begin_burst(crack) }
+  } else if @stored < full {
     @stored = min(@stored + strength, full)
-  } else if @stored > 0 {
-    @burst = Burst { ticks_left: length_of_burst(@stored) }
+  } else if @ticks_full < ticks_at_full {
+    @ticks_full += 1
+  } else if mood == :covered {
+    @begin_burst(outlet_for(moods, crack))
   }
+}
+
+fn Pressure.begin_burst(edit self, outlet: Int) {
+  @burst = Burst { outlet, ticks_left: length_of_burst(@stored) }
+  @ticks_full = 0
+}
+
+// A burst under a finger goes to the nearest vent that's asleep, or else to the nearest that's
+// waking. Any other comes up its own crack.
+fn outlet_for(moods: [Mood], crack: Int) -> Int {
+  if moods[crack] != :covered { return crack }
+  sleepers = List.filled_by(moods.size, i => Int(i)).filter(i => moods[i] is :asleep | :waking)
+  sleepers.min_by(i => (moods[i] == :waking, (i - crack).abs())) else crack
 }
 
 // What a burst spends in its next tick.
@@ -42,7 +67,9 @@ fn Pressure.due(self) -> Stored {
   @stored.ceil_div(burst.ticks_left)
 }
 
-pub fn Pressure.jet(self, crack: Int) -> Jet { Jet { crack, flow: @due() * flow_per_unit } }
+pub fn Pressure.jet(self) -> Jet? {
+  Jet { crack: try @burst?.outlet, flow: @due() * flow_per_unit }
+}
 
 // Pays for a tick of its jet.
 pub fn Pressure.spend(edit self) {

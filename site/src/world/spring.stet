@@ -147,11 +147,8 @@ pub fn Spring.tick(edit self, strength: Strength, touches: [Touch] = []) {
   var jets = List<Jet>()
   if is_running {
     moods = @vents().map(found => found.mood)
-    for i in 0..@cracks {
-      @pressures[i].follow(strength, moods, i)
-      jet = @pressures[i].jet(i)
-      if jet.flow > 0 { jets.push(jet) }
-    }
+    for i in 0..@cracks { @pressures[i].follow(strength, moods, i) }
+    jets = @pressures.filter_map(pressure => pressure.jet())
   }
 
   presses = @fingers.filter(finger => finger.is_pressing()).map(finger => finger.body.center)

@@ -7,6 +7,8 @@ import ./water { Water, loose_enough }
 
 pub type Mood = asleep | waking | boiling | covered | plugged
 
+pub fn Mood.is_blocked(self) -> Bool { self is :covered | :plugged }
+
 // `share` is how much of the water comes through this crack, in percent. `pressure` runs from 0 to
 // 100 too.
 pub data Vent { mood: Mood, share: Int, pressure: Int = 0 }
@@ -22,10 +24,7 @@ pub fn read_vents(water: Water, pressures: [Pressure]) -> List<Vent> {
 }
 
 fn mood_of(water: Water, number: Int) -> Mood {
-  if water.forces.is_pressed(terrain.crack_x(number) / patch_side, terrain.crack_top / patch_side) {
-    return :covered
-  }
-
+  if water.forces.covers(number) { return :covered }
   if is_plugged(water, number) { return :plugged }
 
   // Even a sleeping vent has some loose sand just above its crack.

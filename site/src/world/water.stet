@@ -40,8 +40,19 @@ pub fn Forces.is_pressed(self, x: Int, y: Int) -> Bool {
     }
   }
 
+  // A finger's packing gives way to a jet that comes up under it.
+  @presses.any(press => reaches(press, x, y) and not @jets.any(jet => is_over(press, jet.crack)))
+}
+
+pub fn Forces.covers(self, crack: Int) -> Bool { @presses.any(press => is_over(press, crack)) }
+
+fn is_over(press: Spot, crack: Int) -> Bool {
+  reaches(press, terrain.crack_x(crack) / patch_side, terrain.crack_top / patch_side)
+}
+
+fn reaches(press: Spot, x: Int, y: Int) -> Bool {
   middle = Spot { x: x * patch_side + patch_side / 2, y: y * patch_side + patch_side / 2 }
-  @presses.any(press => (middle.x - press.x).abs() <= press_reach and middle.y >= press.y)
+  (middle.x - press.x).abs() <= press_reach and middle.y >= press.y
 }
 
 pub type Loosenesses = List<[Looseness; patch_rows]>
