@@ -1,6 +1,10 @@
 // Pressure and bursts, on the beds that the page starts with.
-import ./engine { Engine, advance, census, has_still_water_in_solids, hold_progress, start, vents }
+import ./engine {
+  Engine, advance, census, has_solids_where_it_shows_them, has_still_water_in_solids, hold_progress,
+  start, toss_pebble, vents,
+}
 import ./rules/bed { Spot }
+import ./world/body { Body }
 import ./world/finger { Touch }
 import ./world/spring { Strength, ticks_a_second, usual_strength }
 import ./world/terrain { CrackCount, crack_x, sand_top }
@@ -214,4 +218,115 @@ test "with every vent covered, the sand boils round a finger and it sinks in, ag
   expect not is_liquid(engine, x, 44)
   expect runs_until(edit engine, 2, touches, now => pressures(now)[2] == 0)
   expect census(engine) == poured
+}
+
+// Runs with nobody touching, and returns the most ticks in a row for which any crack was plugged.
+// `stretches` has each crack's count so far.
+fn longest_plug(edit engine: Engine, edit stretches: [Int; 3], ticks: Int) -> Int {
+  var longest = 0
+  for _ in 0..ticks {
+    advance(edit engine, 1, usual_strength, [])
+    for i, found in moods(engine) {
+      stretches[i] = if found == :plugged { stretches[i] + 1 } else { 0 }
+      longest = max(longest, stretches[i])
+    }
+  }
+
+  longest
+}
+
+fn pebbles_in_bed(engine: Engine) -> Int {
+  engine.spring.pebbles.count(pebble => {
+    Body { center, half_width, half_height, .. } = pebble.body
+    [-1, 1].all(way => engine.spring.bed.has(center.moved(way * half_width, way * half_height)))
+  })
+}
+
+test "five dropped pebbles plug no crack for over 20 seconds, and all stay in the bed" {
+  set_time_limit(10m)
+  var engine = running_bed(3, each(1..=8)), stretches = [0; 3], longest = 0
+  for seconds in [8, 8, 8, 8, 60] {
+    toss_pebble(edit engine)
+    longest = max(longest, longest_plug(edit engine, edit stretches, seconds * second))
+  }
+
+  expect 6 * second <= longest <= 20 * second
+  expect pebbles_in_bed(engine) == 8 and has_solids_where_it_shows_them(engine)
+}
+
+test "a plug is popped from under a heap of pebbles" {
+  set_time_limit(6m)
+  var engine = running_bed(3, each(1, 2)), stretches = [0; 3]
+  poured = census(engine)
+  for _ in 0..9 {
+    toss_pebble(edit engine)
+    advance(edit engine, second / 3, usual_strength, [])
+  }
+
+  expect 6 * second <= longest_plug(edit engine, edit stretches, 30 * second) <= 7 * second
+  expect pebbles_in_bed(engine) == 12 and has_solids_where_it_shows_them(engine)
+  expect census(engine) == poured
+}
+
+// Drags one of the first pebbles down onto a crack, and returns the touch that still holds it.
+fn hold_plug(edit engine: Engine, pebble: Int, crack: Int, others: [Touch] = []) -> Touch {
+  id = 10 + pebble
+  for at in [engine.spring.pebbles[pebble].body.center, Spot { x: crack_x(crack), y: 60 }] {
+    advance(edit engine, second / 2, usual_strength, others + [Touch { id, at }])
+  }
+
+  hand = Touch { id, at: Spot { x: crack_x(crack), y: 159 } }
+  expect runs_until(edit engine, 15, others + [hand], now => mood(now, crack) == :plugged)
+  hand
+}
+
+test "a plug that's held keeps its crack at 100, and is thrown clear when it's let go" {
+  set_time_limit(3m)
+  crack = each(0, 1)
+  var engine = running_bed(3, each(1, 2))
+  hand = hold_plug(edit engine, 0, crack)
+  expect runs_until(edit engine, 9, [hand], now => pressures(now)[crack] == 100)
+  plug = engine.spring.pebbles[0].body.center
+  expect not runs_until(edit engine, 9, [hand], now => pressures(now)[crack] != 100)
+  expect engine.spring.pebbles[0].body.center == plug
+
+  var highest = plug.y
+  expect runs_until(edit engine, 2, [], now => {
+    highest = min(highest, now.spring.pebbles[0].body.bottom())
+    pressures(now)[crack] == 0
+  })
+
+  expect highest < sand_top - 20
+  advance(edit engine, 2 * second, usual_strength, [])
+  landed = engine.spring.pebbles[0].body
+  expect (landed.center.x - crack_x(crack)).abs() > 20 and landed.bottom() > sand_top - 20
+  expect mood(engine, crack) != :plugged
+}
+
+test "a thrown pebble turns back from a finger, and passes through nothing" {
+  set_time_limit(3m)
+  var engine = running_bed(3, 1)
+  hand = hold_plug(edit engine, 0, 1)
+  side = if engine.spring.pebbles[0].body.center.x < crack_x(1) { -1 } else { 1 }
+  finger = Touch { id: 1, at: Spot { x: crack_x(1) + side * 26, y: 60 } }
+  expect runs_until(edit engine, 9, [hand, finger], now => pressures(now)[1] == 100)
+  expect not runs_until(edit engine, 2, [finger], now => not has_solids_where_it_shows_them(now))
+  expect (engine.spring.pebbles[0].body.center.x - crack_x(1)) * side < -20
+}
+
+test "a plug under a finger is only shifted, and the sand boils round the finger" {
+  set_time_limit(3m)
+  var engine = running_bed(3, 1)
+  hand = hold_plug(edit engine, 0, 1)
+  advance(edit engine, 2 * second, usual_strength, [hand])
+  touches = [over(0), over(1), over(2)]
+  expect runs_until(edit engine, 7, touches, now => pressures(now)[1] == 100)
+  var has_boiled = false
+  expect runs_until(edit engine, 2, touches, now => {
+    has_boiled = has_boiled or (is_liquid(now, crack_x(1) - 16, 14) and vents(now)[1].share > 30)
+    expect now.spring.pebbles[0].body.center.y > sand_top + 30
+    pressures(now)[1] == 0
+  })
+
+  expect has_boiled
 }

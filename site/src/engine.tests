@@ -7,7 +7,7 @@ import ./world/spring { ticks_a_second, usual_strength }
 import ./world/terrain
 
 // The proofs keep water out of solid cells, and this checks that those are the right cells.
-fn has_solids_where_it_shows_them(engine: Engine) -> Bool {
+pub fn has_solids_where_it_shows_them(engine: Engine) -> Bool {
   shown = scene(engine)
   bodies = shown.fingers + shown.pebbles.map(pebble => pebble.body)
   for x in 0..engine.spring.bed.columns {
@@ -116,20 +116,37 @@ test "pebbles that leave only narrow chinks stop the spring, and it runs again w
     for _ in 0..6 {
       advance(edit engine, 60, usual_strength, [])
       if cracks_open_to(engine, sure_gap).has(true) {
-        expect engine.spring.water.flow.total == 3000
+        water = engine.spring.water
+        expect water.flow.total == 3000 + water.forces.jets.sum(jet => jet.flow)
       }
     }
   }
 
-  advance(edit engine, 300, usual_strength, [])
+  // Each plug is caught as it forms, or it would be thrown before the last had formed.
+  var hands = List<Touch>()
+  while hands.size < 3 {
+    expect engine.spring.ticks < 120 * ticks_a_second
+    advance(edit engine, ticks_a_second, usual_strength, hands)
+    for crack, vent in vents(engine) {
+      if vent.pressure < 20 or vent.mood != :plugged or hands.any(hand => hand.id == crack) {
+        continue
+      }
+
+      foot = Spot { x: terrain.crack_x(crack), y: rows }
+      plug = engine.spring.pebbles
+        .map(pebble => pebble.body.center)
+        .min_by(at => (at.x - foot.x).abs() + foot.y - at.y)
+      hands.push(Touch { id: crack, at: plug else panic("some fell") })
+    }
+  }
+
+  advance(edit engine, 420, usual_strength, hands)
   expect vents(engine) == List.filled(3, Vent { mood: :plugged, share: 0, pressure: 100 })
   expect cracks_open_to(engine, 1) == [true, true, true]
   expect cracks_open_to(engine, sure_gap) == [false, false, false]
 
-  deepest = engine.spring.pebbles.max_by(pebble => pebble.body.center.y) else panic("some fell")
-  at = deepest.body.center
-  advance(edit engine, 1, usual_strength, [Touch { id: 1, at }])
-  advance(edit engine, 240, usual_strength, [Touch { id: 1, at: Spot { x: at.x, y: 10 } }])
+  hands[0].at.y = 10
+  advance(edit engine, 420, usual_strength, hands)
   expect cracks_open_to(engine, sure_gap).has(true) and engine.spring.water.flow.total == 3000
 }
 

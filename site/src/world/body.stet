@@ -91,6 +91,11 @@ spec fn Body.has_alone(self, spot: Spot, other: Body) -> Bool {
 // The cells that a step would take it into.
 pub fn Body.cells_ahead(self, dx: Int, dy: Int) -> List<Spot> { @moved(dx, dy).cells_outside(self) }
 
+// Whether a step would take it into another body.
+pub fn Body.bumps(self, other: Body, dx: Int, dy: Int) -> Bool {
+  @cells_ahead(dx, dy).any(spot => other.covers(spot))
+}
+
 // Whether it's partly in the picture and partly above it.
 fn Body.is_across_top(self) -> Bool {
   @bottom() >= 0 and (@kind == :finger or @center.y < @half_height)

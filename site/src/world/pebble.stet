@@ -1,16 +1,18 @@
-// Pebbles, which rest on firm sand and sink through loose sand.
+// Pebbles, which rest on firm sand and sink through loose sand, until a burst throws them out.
 import random { Rng }
 import ../rules/bed { Bed, Spot }
 import ./body { Body }
 import ./finger { Touch }
+import ./flight { Flight, Shove }
 import ./obstacles { obstacles_in }
+import ./terrain
 import ./water { Water }
 
 // The effort that a pebble's weight gives in each tick.
 const pull_of_gravity = 0.8
 
 // `look` chooses its color and its markings, and `held_by` is the id of a touch.
-pub data Pebble { body: Body, look: Int, held_by: Int? = none }
+pub data Pebble { body: Body, look: Int, held_by: Int? = none, flight: Flight? = none }
 
 // It starts just above the picture, and falls in.
 pub fn Pebble.new(x: Int, bed: Bed, edit rng: Rng) -> Pebble {
@@ -60,10 +62,49 @@ fn Pebble.move(
   claim @body.has_brought_its_cells(bed, old @body, old bed)
 
   if touches.first_where(touch => touch.id == @held_by) is some(touch) {
+    @flight = none
     @body.pull_toward(touch.at, edit bed, others, water, edit rng)
+    return
+  }
+
+  @held_by = none
+  if edit @flight is some(flight) {
+    flight.carry(edit @body, edit bed, others, water, edit rng)
+    if flight.is_over(@body) { @flight = none }
   } else {
-    @held_by = none
     @sink(edit bed, others, water, edit rng)
+  }
+}
+
+// Whether it's in the way of a crack's water, and lower than `row`.
+fn Pebble.is_over(self, crack: Int, row: Int) -> Bool {
+  (@body.center.x - terrain.crack_x(crack)).abs() <= @body.half_width + 8 and @body.center.y > row
+}
+
+// Whether someone holds a pebble that's on a crack, or right on top of one that is.
+pub fn is_plug_held(pebbles: [Pebble], crack: Int) -> Bool {
+  pebbles.any(
+    pebble => pebble.held_by is not none and pebble.is_over(crack, terrain.crack_top - 24)
+  )
+}
+
+fn Pebble.launch(edit self, from: Int, ticks: Int) {
+  if @held_by is none and @flight is none { @flight = Flight(@body, from, ticks) }
+}
+
+// Several pebbles can make one plug, so this shoves all that are buried over the crack.
+pub fn shove_plug(edit pebbles: List<Pebble>, crack: Int, shove: Shove) {
+  for edit pebble in pebbles {
+    if pebble.is_over(crack, terrain.sand_top) {
+      pebble.launch(terrain.crack_x(crack), shove.ticks)
+    }
+  }
+}
+
+// A pebble that's rising through the sand takes with it any that lie on it.
+fn pass_on_shove(edit pebbles: List<Pebble>, stone: Body, flight: Flight) {
+  for edit pebble in pebbles {
+    if stone.bumps(pebble.body, 0, -1) { pebble.launch(flight.from, flight.ticks_left) }
   }
 }
 
@@ -103,6 +144,10 @@ pub fn move_pebbles(
     var others = pebbles.map(pebble => pebble.body) + fingers
     _ = others.remove(i)
     pebbles[i].move(touches, edit bed, others, water, edit rng)
+    mover = pebbles[i]
+    if mover.flight is some(flight) and flight.is_in_sand() {
+      pass_on_shove(edit pebbles, mover.body, flight)
+    }
   }
 }
 

@@ -1,4 +1,5 @@
 // The pressure behind a blocked vent, and the bursts that spend it.
+import ./flight { Shove }
 import ./seepage { Jet }
 import ./spring { Strength }
 import ./vent { Mood }
@@ -20,8 +21,9 @@ fn length_of_burst(stored: Stored) -> BurstTicks { min(30 + stored / 100, 100) }
 // A crack that has filled holds for a quarter of a second, so that its gauge is seen to reach 100.
 const ticks_at_full = 15
 
-// `outlet` is the crack that its water comes up.
-data Burst { outlet: Int, ticks_left: BurstTicks }
+// `outlet` is the crack that its water comes up. A burst pops its plug if that's what it built
+// behind.
+data Burst { outlet: Int, pops: Bool, ticks_left: BurstTicks }
 
 pub type Pressure { pub readonly stored: Stored = 0, ticks_full: Int = 0, burst: Burst? = none }
 
@@ -31,25 +33,32 @@ pub fn Pressure.percent(self) -> Int { @stored * 100 / full }
 
 // Builds for a tick, or begins or steers a burst. `moods` has every vent's, and `crack` says which
 // is its own.
-pub fn Pressure.follow(edit self, strength: Strength, moods: [Mood], crack: Int) {
+pub fn Pressure.follow(
+  edit self,
+  strength: Strength,
+  moods: [Mood],
+  crack: Int,
+  is_plug_held: Bool = false,
+) {
   mood = moods[crack]
   if edit @burst is some(burst) {
     if mood != :covered or (burst.outlet != crack and moods[burst.outlet].is_blocked()) {
       burst.outlet = outlet_for(moods, crack)
     }
   } else if not mood.is_blocked() {
-    if @stored > 0 { @begin_burst(crack) }
+    if @stored > 0 { @begin_burst(crack, false) }
   } else if @stored < full {
     @stored = min(@stored + strength, full)
   } else if @ticks_full < ticks_at_full {
     @ticks_full += 1
-  } else if mood == :covered {
-    @begin_burst(outlet_for(moods, crack))
+  } else {
+    outlet = outlet_for(moods, crack)
+    if outlet != crack or not is_plug_held { @begin_burst(outlet, mood == :plugged) }
   }
 }
 
-fn Pressure.begin_burst(edit self, outlet: Int) {
-  @burst = Burst { outlet, ticks_left: length_of_burst(@stored) }
+fn Pressure.begin_burst(edit self, outlet: Int, pops: Bool) {
+  @burst = Burst { outlet, pops, ticks_left: length_of_burst(@stored) }
   @ticks_full = 0
 }
 
@@ -59,6 +68,14 @@ fn outlet_for(moods: [Mood], crack: Int) -> Int {
   if moods[crack] != :covered { return crack }
   sleepers = List.filled_by(moods.size, i => Int(i)).filter(i => moods[i] is :asleep | :waking)
   sleepers.min_by(i => (moods[i] == :waking, (i - crack).abs())) else crack
+}
+
+// What its burst does to a plug in its own crack. One that isn't a pop leaves the plug alone and
+// takes the remaining paths, unless it has to boil up round a finger, or there are none.
+pub fn Pressure.shove(self, mood: Mood, crack: Int, is_sealed: Bool) -> Shove? {
+  burst = try @burst
+  if burst.pops and mood == :plugged { return :throw }
+  if is_sealed or (mood == :covered and burst.outlet == crack) { :shift } else { none }
 }
 
 // What a burst spends in its next tick.

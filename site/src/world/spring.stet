@@ -6,9 +6,8 @@ import ../rules/patch { is_survey_of, patch_side }
 import ../rules/way { is_sealed }
 import ./body
 import ./finger { Finger, Touch, fingers_at, move_fingers }
-import ./pebble { Pebble, move_pebbles, pebbles_at, picked_at }
+import ./pebble { Pebble, is_plug_held, move_pebbles, pebbles_at, picked_at, shove_plug }
 import ./pressure { Pressure }
-import ./seepage { Jet }
 import ./stirring
 import ./terrain { CrackCount }
 import ./vent { Vent }
@@ -136,20 +135,17 @@ pub fn Spring.tick(edit self, strength: Strength, touches: [Touch] = []) {
   claim never uses Bed.swap except [stirring.stir, body.clear]
 
   for touch in touches { @notice(touch) }
+
+  // A plug can't be told until there's been water for it to stop.
+  is_running = strength > 0 and @water.forces.supply > 0
+  if is_running { @follow_pressures(strength) }
+  jets = if is_running { @pressures.filter_map(pressure => pressure.jet()) } else { [] }
+
   stones = @pebbles.map(pebble => pebble.body)
   move_fingers(edit @fingers, touches, edit @bed, stones, @water, edit @rng)
   digits = @fingers.map(finger => finger.body)
   move_pebbles(edit @pebbles, touches, edit @bed, digits, @water, edit @rng)
   stirring.stir(edit @bed, @water, @ticks, edit @rng)
-
-  // A plug can't be told until there's been water for it to stop.
-  is_running = strength > 0 and @water.forces.supply > 0
-  var jets = List<Jet>()
-  if is_running {
-    moods = @vents().map(found => found.mood)
-    for i in 0..@cracks { @pressures[i].follow(strength, moods, i) }
-    jets = @pressures.filter_map(pressure => pressure.jet())
-  }
 
   presses = @fingers.filter(finger => finger.is_pressing()).map(finger => finger.body.center)
   forces = Forces { supply: @cracks * strength * supply_per_percent, jets, presses }
@@ -169,6 +165,19 @@ pub fn Spring.tick(edit self, strength: Strength, touches: [Touch] = []) {
 
 spec fn Spring.is_flowing_at(self, strength: Strength) -> Bool {
   @water.flow.total == @cracks * strength * supply_per_percent
+}
+
+fn Spring.follow_pressures(edit self, strength: Strength) {
+  moods = @vents().map(found => found.mood)
+  for i in 0..@cracks {
+    // A vent that's covered may be plugged as well.
+    is_plugged = vent.is_plugged(@water, i)
+    is_held = is_plugged and is_plug_held(@pebbles, i)
+    @pressures[i].follow(strength, moods, i, is_plug_held: is_held)
+    if is_plugged and @pressures[i].shove(moods[i], i, @water.flow.total == 0) is some(shove) {
+      shove_plug(edit @pebbles, i, shove)
+    }
+  }
 }
 
 // A new touch picks up the pebble that it's on, or else brings down a finger.

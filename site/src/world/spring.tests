@@ -40,7 +40,8 @@ test "a pebble rests on firm sand, and sinks when the sand under it boils" {
   spring.run(4, strength: 10)
   for pebble in spring.pebbles { expect (pebble.body.bottom() - terrain.sand_top).abs() <= 4 }
 
-  spring.run(12, strength: 70)
+  // Any longer, and it would plug the crack for long enough to be thrown.
+  spring.run(7, strength: 70)
   expect spring.pebbles[0].body.center.y > terrain.sand_top + 15
   expect (spring.pebbles[1].body.bottom() - terrain.sand_top).abs() <= 4
 }
@@ -105,16 +106,54 @@ test "covering one vent wakes another" {
   expect List.filled_by(cracks, i => (before[i], after[i])).has((:asleep, :boiling))
 }
 
-test "a pebble on the only crack stops the spring until it's lifted off" {
-  set_time_limit(2m)
+// A spring whose only crack has just been plugged.
+fn plugged_spring() -> Spring {
   var spring = Spring(1, 1)
+  spring.drop_pebble(terrain.crack_x(0))
+  while spring.vents()[0].pressure < 10 { spring.tick(80) }
+  spring
+}
+
+test "a pebble that's held on the only crack stops the spring until it's lifted off" {
+  set_time_limit(2m)
+  var spring = plugged_spring()
   x = terrain.crack_x(0)
-  spring.drop_pebble(x)
-  spring.run(15, strength: 80)
+  spring.run(8, strength: 80, touches: [Touch { id: 1, at: spring.pebbles[0].body.center }])
   expect spring.vents() == [Vent { mood: :plugged, share: 0, pressure: 100 }]
-  spring.tick(80, [Touch { id: 1, at: spring.pebbles[0].body.center }])
   spring.run(8, strength: 80, touches: [touch_at(x, 10)])
   expect spring.vents() == [Vent { mood: :boiling, share: 100 }]
+}
+
+test "a burst with no way up waits for one, and shifts its plug as soon as nobody holds that" {
+  set_time_limit(2m)
+  var spring = plugged_spring()
+  seat = spring.pebbles[0].body.center
+  spring.run(2, touches: [Touch { id: 1, at: seat }])
+  while spring.water.flow.total == 0 { spring.tick(50, [Touch { id: 1, at: seat.moved(0, -8) }]) }
+  spring.tick(50, [Touch { id: 1, at: seat.moved(0, -8) }])
+  while spring.water.flow.total > 0 { spring.tick(50, [Touch { id: 1, at: seat }]) }
+  left = spring.pressures[0].stored
+  spring.run(3, touches: [Touch { id: 1, at: seat }])
+  expect 0 < left and spring.pressures[0].stored == left and spring.water.flow.total == 0
+
+  var water = 0
+  for _ in 0..3 * ticks_a_second {
+    spring.tick(50)
+    water += max(spring.water.flow.total - 1000, 0)
+    if spring.pressures[0].stored == 0 { break }
+  }
+
+  expect water == left * 50 and spring.pebbles[0].body.center.y > terrain.sand_top + 30
+}
+
+test "a plug keeps its pressure while the flow is turned off and on" {
+  set_time_limit(2m)
+  var spring = plugged_spring()
+  before = spring.pressures[0].stored
+  for _ in 0..each(8..12) { spring.tick(0) }
+  expect spring.pressures[0].stored == before
+  spring.run(1)
+  expect before + 55 * 50 <= spring.pressures[0].stored <= before + 60 * 50
 }
 
 test "a spring that's turned off is asleep, and not plugged" {

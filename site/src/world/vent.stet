@@ -40,7 +40,7 @@ fn is_loose_at(water: Water, number: Int, y: Int) -> Bool {
 }
 
 // Only something solid can stop every drop.
-fn is_plugged(water: Water, number: Int) -> Bool {
+pub fn is_plugged(water: Water, number: Int) -> Bool {
   water.forces.supply > 0 and crack.intake(water.flow, number) == 0
 }
 
