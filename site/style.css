@@ -85,6 +85,10 @@ canvas:focus-visible ~ :is(.aim, #keys) { display: block }
   transition: color 0.4s, background-color 0.4s;
 }
 
+/* The pressure fills a gauge from the left, behind its words. It's dark enough to read them on. */
+.gauges [role=meter] { position: absolute; z-index: -1; inset: 0; overflow: hidden; border-radius: inherit }
+.gauges [role=meter] div { height: 100%; background: #8f3410 }
+
 /* A gauge has to be narrower than the 56 cells between the nearest cracks, which are 35% of the
    bed's height. So under a small bed, the share goes above the word. */
 @container (max-width: 42rem) {
@@ -102,6 +106,7 @@ canvas:focus-visible ~ :is(.aim, #keys) { display: block }
 .mood-waking { color: #f0cd85 }
 .mood-boiling { color: #86efe0; background-color: #10393d }
 .mood-covered, .mood-plugged { color: #f2a68c }
+.gauges .charged { color: #ffdccd }
 
 footer, .controls, .grains {
   display: flex;

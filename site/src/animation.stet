@@ -51,7 +51,7 @@ pub fn animate(canvas: HTMLCanvasElement) {
 fn show(running: Engine, edit painter: Painter) {
   scene = engine.scene(running)
   painter.draw(running, scene, session.shows_paths)
-  session.report_pebbles(scene.pebbles)
+  session.report_frame(scene.pebbles, scene.pressures)
 }
 
 fn report(running: Engine) {

@@ -23,7 +23,7 @@ pub unique type Engine {
 }
 
 // What the page draws for itself, over the engine's pictures.
-pub data Scene { ticks: Int, pebbles: List<Pebble>, fingers: List<Body> }
+pub data Scene { ticks: Int, pebbles: List<Pebble>, fingers: List<Body>, pressures: List<Int> }
 
 // The first pebbles land near the vents that start out asleep, ready to sink when those wake.
 const first_pebbles = [30, 147, 186, 290]
@@ -45,6 +45,7 @@ export fn scene(engine: Engine) -> Scene {
     ticks: engine.spring.ticks,
     pebbles: engine.spring.pebbles,
     fingers: engine.spring.fingers.map(finger => finger.body),
+    pressures: engine.spring.vents().map(vent => vent.pressure),
   }
 }
 

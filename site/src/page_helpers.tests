@@ -26,6 +26,14 @@ pub fn numbers(tab: BrowserTab, selector: Str) -> List<Int> {
   tab.texts(css(selector)).filter_map(text => text.replace(",", "").replace("%", "").to_int())
 }
 
+// What each gauge gives a screen reader.
+pub fn pressures(tab: BrowserTab) -> List<Int> {
+  List.filled_by(moods(tab).size, i => {
+    shown = tab.attribute(css(".gauges li:nth-child({i + 1}) [role=meter]"), "aria-valuenow")
+    shown?.to_int() else panic("each gauge has a meter")
+  })
+}
+
 // Converts cells to the pixels that a tab's steps take.
 pub fn scaled(tab: BrowserTab, cells: Int) -> F64 {
   (F64(cells) + 0.5) * tab.bounding_box(canvas()).height / 160.0

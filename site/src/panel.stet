@@ -5,14 +5,27 @@ import ./session
 import ./world/terrain
 
 pub view Gauges() {
-  <ol class="gauges" aria-label="Each vent's share of the water, from left to right">
+  <ol
+    class="gauges"
+    aria-label="Each vent's share of the water and its pressure, from left to right"
+  >
     for i, vent in session.vents key i {
       if i >= session.cracks { continue }
       across = 100.0 * F64(terrain.crack_x(i)) / F64(session.columns)
-      <li class="mood-{vent.mood.name}" style.left="{across}%">
+      pressure = session.pressures[i]
+      <li class="mood-{vent.mood.name}" class.charged={pressure > 0} style.left="{across}%">
         <b>"{vent.share}%"</b>
         " "
         <span>{vent.mood.name}</span>
+        <div
+          role="meter"
+          aria-label="Pressure"
+          aria-valuemin="0"
+          aria-valuemax="100"
+          aria-valuenow="{pressure}"
+        >
+          <div style.width="{pressure}%"></div>
+        </div>
       </li>
     }
   </ol>

@@ -21,6 +21,7 @@ pub live columns = @cracks * columns_per_crack
 pub var vents: List<Vent> = []
 pub var hold_progress = Progress.released
 pub var pebbles: List<Pebble> = []
+pub var pressures: List<Int> = []
 pub var census: Census? = none
 
 var pebbles_to_drop = 0
@@ -54,7 +55,10 @@ pub fn ask_for_pebble() {
 
 pub fn collect_pebbles() -> Int { replace(edit @pebbles_to_drop, 0) }
 
-pub fn report_pebbles(latest: [Pebble]) { @pebbles = latest }
+pub fn report_frame(latest_pebbles: [Pebble], latest_pressures: [Int]) {
+  @pebbles = latest_pebbles
+  @pressures = latest_pressures
+}
 
 pub fn report(latest_vents: [Vent], latest_progress: Progress, latest_census: Census) {
   @vents = latest_vents

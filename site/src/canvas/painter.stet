@@ -3,6 +3,7 @@ import browser
 import ../engine { Engine, Scene }
 import ../world/spring { ticks_a_second }
 import ./bodies
+import ./glow
 import ./layer { Layer }
 import ./pool
 import ./trails
@@ -49,6 +50,7 @@ pub fn Painter.draw(edit self, running: Engine, scene: Scene, shows_paths: Bool)
   if shows_paths { trails.draw(@pen, engine.trails(running)) }
   @has_drawn_paths = shows_paths
   @bedrock.draw(@pen, @width)
+  for crack, pressure in scene.pressures { glow.draw(@pen, crack, pressure) }
   for pebble in scene.pebbles { bodies.draw_pebble(@pen, pebble) }
   for finger in scene.fingers { bodies.draw_finger(@pen, finger) }
 }

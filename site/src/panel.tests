@@ -1,0 +1,89 @@
+// How the page shows pressure.
+import test_tabs { BrowserTab, becomes_true, css, wait }
+import ./page_helpers {
+  canvas, moods, numbers, open_phone, open_spring, point_at, pressures, scaled,
+}
+
+with test_tabs
+
+fn cover_second_vent(tab: BrowserTab) {
+  point_at(tab, 96, 60)
+  tab.pointer_down()
+  expect becomes_true(2s, () => moods(tab)[1] == "covered")
+}
+
+// How red the bedrock is beside the second crack.
+fn glow(tab: BrowserTab) -> Int { tab.color_at(canvas(), scaled(tab, 106), scaled(tab, 148)).r }
+
+// How much of the second gauge is filled, in percent.
+fn fill(tab: BrowserTab) -> F64 {
+  100.0 * tab.bounding_boxes(css("[role=meter] div"))[1].width
+    / tab.bounding_boxes(css("[role=meter]"))[1].width
+}
+
+test "a covered vent's gauge fills and its crack glows, until it reaches 100 and bursts" {
+  set_time_limit(6m)
+  tab = open_spring()
+  unlit = glow(tab)
+  expect tab.name_of(css(".gauges li:first-child [role=meter]")) == "Pressure"
+  cover_second_vent(tab)
+  wait(3s)
+  half_lit = glow(tab)
+  expect 48 <= pressures(tab)[1] <= 53 and pressures(tab).sum() == pressures(tab)[1]
+  expect fill(tab).is_near(F64(pressures(tab)[1]), 0.5)
+
+  expect becomes_true(3100ms, () => pressures(tab)[1] == 100)
+  expect unlit + 25 < half_lit and half_lit + 25 < glow(tab) and fill(tab).is_near(100.0, 0.5)
+
+  wait(1s)
+  expect moods(tab)[1] == "covered" and numbers(tab, ".gauges b").sum() == 100
+  expect becomes_true(1s, () => pressures(tab)[1] <= 1)
+}
+
+test "pressure is kept with no flow and when the phone is turned, until it erupts or is cleared" {
+  set_time_limit(6m)
+  tab = open_phone(360, 640)
+  cover_second_vent(tab)
+  wait(3s)
+  tab.press_in("Flow", "home")
+  kept = pressures(tab)
+  expect 48 <= kept[1] <= 53
+  tab.pointer_up()
+  wait(5s)
+  tab.resize(640, 360)
+  wait(300ms)
+  expect pressures(tab) == kept and numbers(tab, ".gauges b") == [0, 0, 0]
+
+  if each(true, false) {
+    tab.type("Flow", "50")
+    wait(1s)
+    expect moods(tab)[1] == "boiling" and numbers(tab, ".gauges b")[1] > 70
+    wait(1s)
+    expect pressures(tab) == [0, 0, 0]
+  } else {
+    tab.press_in("Fresh sand", "enter")
+    expect pressures(tab) == [0, 0, 0, 0, 0]
+    tab.type("Flow", "50")
+    wait(500ms)
+    expect pressures(tab) == [0, 0, 0, 0, 0] and numbers(tab, ".gauges b").all(share => share < 40)
+  }
+}
+
+test "a pause stops pressure from building, and from being spent" {
+  set_time_limit(6m)
+  tab = open_phone(360, 640)
+  cover_second_vent(tab)
+  wait(2s)
+  if each(true, false) {
+    tab.pointer_up()
+    wait(500ms)
+  }
+
+  tab.press_in("Pause", "enter")
+  kept = pressures(tab)
+  wait(2s)
+  expect kept[1] > 10 and pressures(tab) == kept
+  tab.press_in("Play", "enter")
+  wait(300ms)
+  expect pressures(tab) != kept
+}
