@@ -39,8 +39,10 @@ pub fn animate(canvas: HTMLCanvasElement) {
     engine.advance(edit running, ticks, session.strength, touches.collect())
     show(running, edit painter)
 
-    // News of a hold doesn't wait, so that the gauges show the vent that the hint speaks of.
+    // News of a hold or of pressure doesn't wait, so that the gauges show what the hint speaks of.
     has_news = engine.hold_progress(running) != session.hold_progress
+      or engine.vents(running).map(vent => vent.is_building)
+        != session.vents.map(vent => vent.is_building)
     if has_news or now - last_report >= milliseconds_between_reports {
       report(running)
       last_report = now

@@ -8,13 +8,20 @@ const config = site.Config { base: "./", wasm: ["site/src/engine"] }
 
 view Page() {
   live moods = session.vents.map(vent => vent.mood)
+  live is_building = session.vents.any(vent => vent.is_building)
 
   <main class="dark" class.upright={session.cracks < 5}>
     <div class="spring">
       <hgroup>
         <h1>"The Dancing Sand Spring"</h1>
         <p role="status">
-          {hint_for(@moods, session.hold_progress, session.is_paused, session.strength > 0)}
+          {hint_for(
+            @moods,
+            session.hold_progress,
+            session.is_paused,
+            session.strength > 0,
+            @is_building,
+          )}
         </p>
       </hgroup>
       <div class="stage"><Stage key={session.bed_number}/></div>

@@ -5,8 +5,34 @@ import ./world/vent { Mood }
 const broken_through = "The water has broken through somewhere new."
 const keep_holding = "Keep holding. The water has to find another way up."
 const none_to_wake = "There's no vent left to wake."
+const all_plugged = "Stones have closed every way up. Drag one out."
+const one_plugged = "A pebble has plugged a crack. You can drag it out."
+const building = " Pressure is building."
 
-pub fn hint_for(moods: [Mood], progress: Progress, is_paused: Bool, is_flowing: Bool) -> Str {
+pub fn hint_for(
+  moods: [Mood],
+  progress: Progress,
+  is_paused: Bool,
+  is_flowing: Bool,
+  is_building: Bool,
+) -> Text {
+  // Pressure is spoken of just when it's building, and then only in these three hints.
+  spec news = news_of(moods, progress, is_paused, is_flowing)
+  claim if is_building and (news == none_to_wake or news == all_plugged or news == one_plugged) {
+    result == news + building
+  } else {
+    result == news
+  }
+
+  line = news_of(moods, progress, is_paused, is_flowing)
+  if is_building and [none_to_wake, all_plugged, one_plugged].has(line) {
+    line + building
+  } else {
+    line
+  }
+}
+
+fn news_of(moods: [Mood], progress: Progress, is_paused: Bool, is_flowing: Bool) -> Str {
   spec is_running = is_flowing and not is_paused
   claim (result == broken_through) == (is_running and progress == :broken_through)
 
@@ -28,15 +54,22 @@ pub fn hint_for(moods: [Mood], progress: Progress, is_paused: Bool, is_flowing: 
   }
 
   if moods.is_empty() { return "The water is rising." }
-  if moods.all(mood => mood == :plugged) { return "Stones have closed every way up. Drag one out." }
+  if moods.all(mood => mood == :plugged) { return all_plugged }
 
-  if moods.has(:plugged) { return "A pebble has plugged a crack. You can drag it out." }
+  if moods.has(:plugged) { return one_plugged }
   if moods.has(:boiling) { return "Press and hold on a boiling vent." }
   "The water is feeling for a way up. A stronger flow breaks through sooner."
 }
 
-expect hint_for([:plugged, :plugged], :released, false, true).starts_with("Stones have closed")
-expect hint_for([:plugged, :boiling], :released, false, true).starts_with("A pebble has plugged")
-expect hint_for([:plugged, :covered], :waiting, false, true).contains("no vent left to wake")
-expect hint_for([:plugged, :covered, :waking], :waiting, false, true).starts_with("Keep holding")
-expect hint_for([:asleep, :waking], :released, false, true).starts_with("The water is feeling")
+expect news_of([:plugged, :plugged], :released, false, true).starts_with("Stones have closed")
+expect news_of([:plugged, :boiling], :released, false, true).starts_with("A pebble has plugged")
+expect news_of([:plugged, :covered], :waiting, false, true).contains("no vent left to wake")
+expect news_of([:plugged, :covered, :waking], :waiting, false, true).starts_with("Keep holding")
+expect news_of([:asleep, :waking], :released, false, true).starts_with("The water is feeling")
+
+expect hint_for([:plugged, :plugged], :released, false, true, true)
+  .ends_with("out. Pressure is building.")
+
+expect hint_for([:plugged, :boiling], :released, false, true, false).ends_with("drag it out.")
+expect not hint_for([:plugged, :boiling], :released, true, true, true).contains("Pressure")
+expect not hint_for([:plugged, :boiling], :released, false, false, true).contains("Pressure")

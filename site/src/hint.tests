@@ -1,6 +1,6 @@
 import random
 import test_tabs { BrowserTab, becomes_true, role, wait }
-import ./page_helpers { canvas, moods, open_phone, open_spring, point_at, scaled }
+import ./page_helpers { canvas, moods, open_phone, open_spring, point_at, pressures, scaled }
 
 with test_tabs
 
@@ -38,7 +38,33 @@ test "the hint says when there's no vent left to wake" {
   tab.type("Flow", "100")
   expect becomes_true(10s, () => moods(tab) == ["boiling", "boiling", "boiling"])
   hold_second_vent(tab)
-  expect shown_hint(tab).contains("no vent left to wake")
+  expect shown_hint(tab) == "There's no vent left to wake. Pressure is building."
+
+  // It isn't building once it's full, or while it bursts.
+  expect becomes_true(4s, () => pressures(tab)[1] == 100)
+  expect shown_hint(tab) == "There's no vent left to wake."
+  wait(1s)
+  expect pressures(tab)[1] < 100 and shown_hint(tab) == "There's no vent left to wake."
+}
+
+test "the hint for a plug says that pressure is building, until the crack waits at 100" {
+  set_time_limit(6m)
+  tab = open_phone(640, 360)
+  for (x, y) in [(30, 82), (40, 60), (40, 159)] {
+    point_at(tab, x, y)
+    if x == 30 { tab.pointer_down() }
+    wait(500ms)
+  }
+
+  expect becomes_true(15s, () => moods(tab)[0] == "plugged" and pressures(tab)[0] > 20)
+  plugged = "A pebble has plugged a crack. You can drag it out."
+  expect shown_hint(tab) == plugged + " Pressure is building."
+  expect becomes_true(6s, () => pressures(tab)[0] == 100)
+  wait(1s)
+  expect pressures(tab)[0] == 100 and shown_hint(tab) == plugged
+  tab.pointer_up()
+  wait(1s)
+  expect moods(tab)[0] == "boiling"
 }
 
 test "a pause or no flow comes before a breakthrough, which is said again afterward" {

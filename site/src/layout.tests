@@ -198,6 +198,15 @@ test "the gauges fit any window when they hold the longest share and the longest
   for (width, height) in window_sizes() { expect misfits_at(tab, width, height) == [] }
 }
 
+test "the hint fits when it says that pressure is building behind a plug" {
+  set_time_limit(6m)
+  (first_width, first_height) = each((360, 640), (640, 360))
+  tab = open_phone(first_width, first_height)
+  plug_other_cracks(tab)
+  expect tab.has_text(css("hgroup p"), "drag it out. Pressure is building.")
+  for (width, height) in window_sizes()[..32] { expect misfits_at(tab, width, height) == [] }
+}
+
 test "at every size, a press lands on what's drawn under it" {
   set_time_limit(6m)
   (first_width, first_height) = each((360, 640), (640, 360))

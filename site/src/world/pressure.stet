@@ -31,6 +31,9 @@ pub fn Pressure.new() -> Pressure { Pressure {} }
 
 pub fn Pressure.percent(self) -> Int { @stored * 100 / full }
 
+// Whether a tick behind a blocked vent would add to it.
+pub fn Pressure.has_room(self) -> Bool { @burst is none and @stored < full }
+
 // Builds for a tick, or begins or steers a burst. `moods` has every vent's, and `crack` says which
 // is its own.
 pub fn Pressure.follow(

@@ -11,15 +11,15 @@ pub fn Mood.is_blocked(self) -> Bool { self is :covered | :plugged }
 
 // `share` is how much of the water comes through this crack, in percent. `pressure` runs from 0 to
 // 100 too.
-pub data Vent { mood: Mood, share: Int, pressure: Int = 0 }
+pub data Vent { mood: Mood, share: Int, pressure: Int = 0, is_building: Bool = false }
 
 pub fn read_vents(water: Water, pressures: [Pressure]) -> List<Vent> {
   cracks = pressures.size
   shares = percentages(List.filled_by(cracks, i => max(crack.intake(water.flow, i), 0)))
-  List.filled_by(cracks, i => Vent {
-    mood: mood_of(water, i),
-    share: shares[i],
-    pressure: pressures[i].percent(),
+  List.filled_by(cracks, i => {
+    mood = mood_of(water, i)
+    is_building = mood.is_blocked() and water.forces.supply > 0 and pressures[i].has_room()
+    Vent { mood, share: shares[i], pressure: pressures[i].percent(), is_building }
   })
 }
 
