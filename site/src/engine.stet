@@ -2,6 +2,7 @@
 import ./hold { Hold, Progress }
 import ./picture/bedrock
 import ./picture/floor
+import ./picture/mingling { Mingling }
 import ./picture/pixels { Pixels }
 import ./picture/relief { Relief }
 import ./picture/sand
@@ -18,6 +19,7 @@ import ./world/vent { Vent }
 pub unique type Engine {
   pub readonly spring: Spring,
   relief: Relief,
+  mingling: Mingling,
   motes: Motes,
   hold: Hold = Hold(),
 }
@@ -34,7 +36,12 @@ export fn start(cracks: CrackCount, seed: Int) -> Engine {
     if x < spring.bed.columns { spring.drop_pebble(x) }
   }
 
-  Engine { relief: Relief(spring.bed.columns, floor.untouched), motes: Motes(seed), spring }
+  Engine {
+    relief: Relief(spring.bed.columns, floor.untouched),
+    mingling: Mingling(spring.water),
+    motes: Motes(seed),
+    spring,
+  }
 }
 
 export fn scene(engine: Engine) -> Scene {
@@ -59,6 +66,7 @@ export fn advance(edit engine: Engine, ticks: Int, strength: Strength, touches: 
     engine.motes.drift(engine.spring.water)
     for x in engine.spring.boiling_columns() { engine.relief.open_crater(F64(x)) }
     engine.relief.follow(engine.spring.bed)
+    engine.mingling.follow(engine.spring.water)
   }
 }
 
@@ -80,6 +88,6 @@ export fn paint_floor(engine: Engine) -> Pixels {
   floor.paint(engine.relief, engine.spring.bed.columns, engine.spring.ticks)
 }
 
-export fn paint_sand(engine: Engine) -> Pixels { sand.paint(engine.spring) }
+export fn paint_sand(engine: Engine) -> Pixels { sand.paint(engine.spring, engine.mingling) }
 
 export fn paint_bedrock(engine: Engine) -> Pixels { bedrock.paint(engine.spring.bed.columns) }

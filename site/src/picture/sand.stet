@@ -1,9 +1,10 @@
 // Paints the cut face of the bed, a grain at a time.
-import ../rules/bed { Spot, rows }
+import ../rules/bed { Bed, Spot, rows }
 import ../rules/grain { Grade, Grain }
-import ../rules/patch { fully_loose }
 import ../world/spring { Spring }
+import ./mingling { Mingling }
 import ./pixels { Color, Pixels, hex, pixels_per_cell }
+import ./softness { Softness }
 
 pub table color_of(grade: Grade) -> Color {
   :fine   => hex(0xf7eed6)
@@ -22,7 +23,7 @@ table width_of(grade: Grade) -> Int {
 
 const lit_water = hex(0x4fd0d4)
 
-pub fn paint(spring: Spring) -> Pixels {
+pub fn paint(spring: Spring, mingling: Mingling) -> Pixels {
   var grains = List<(Spot, Grain)>(), highest = rows
   for x in 0..spring.bed.columns {
     for y in 0..rows {
@@ -32,9 +33,11 @@ pub fn paint(spring: Spring) -> Pixels {
     }
   }
 
+  mingling.mingle(edit grains, spring.bed.columns)
   top = max(highest - 2, 0) * pixels_per_cell
   var pixels = Pixels(spring.bed.columns * pixels_per_cell, rows * pixels_per_cell, top: top)
-  for (spot, grain) in grains { paint_pores(edit pixels, spring, spot, grain) }
+  softness = Softness(spring.water.looseness)
+  for (spot, grain) in grains { paint_pores(edit pixels, spring.bed, softness, spot, grain) }
   for (spot, grain) in grains { paint_grain(edit pixels, spot, grain) }
   pixels
 }
@@ -43,9 +46,9 @@ pub fn paint(spring: Spring) -> Pixels {
 fn daylight(spot: Spot) -> F64 { min(1.0, 1.45 - F64(spot.y) / 200.0) }
 
 // The gaps between firm grains are in shadow, and those between loose ones shine with water.
-fn paint_pores(edit pixels: Pixels, spring: Spring, spot: Spot, grain: Grain) {
-  if spring.bed.is_water(spot.moved(0, -1)) or spring.bed.is_water(spot.moved(0, 1)) { return }
-  looseness = F64(spring.water.looseness_at(spot)) / F64(fully_loose)
+fn paint_pores(edit pixels: Pixels, bed: Bed, softness: Softness, spot: Spot, grain: Grain) {
+  if bed.is_water(spot.moved(0, -1)) or bed.is_water(spot.moved(0, 1)) { return }
+  looseness = softness.at(spot.middle())
   color = (color_of(grain.grade) * 0.74).toward(lit_water, looseness * 0.55) * daylight(spot)
   side = pixels_per_cell
   pixels.fill(spot.x * side, spot.y * side, side, side, color.packed())

@@ -18,7 +18,7 @@ fn grade_shown_by(color: Color) -> Grade? {
 
 test "the picture shows each size of grain where it lies, and no sand in the open water" {
   fresh = Spring(1, 1)
-  pixels = paint(fresh)
+  pixels = paint(fresh, Mingling(fresh.water))
   grade = each(Grade.fine, Grade.medium, Grade.coarse, Grade.grit)
   var shown = 0
   for x in 0..fresh.bed.columns {
