@@ -269,3 +269,16 @@ test "a right click doesn't press" {
   wait(400ms)
   expect not shows_finger(tab, 60)
 }
+
+test "no teal shows through a boiling vent" {
+  set_time_limit(3m)
+  tab = open_spring()
+  tab.click("Water's paths")
+  wait(3s)
+  for y in [98, 106, 114] {
+    for x in 88..104 {
+      color = tab.color_at(canvas(), scaled(tab, x), scaled(tab, y))
+      expect 2 * color.r > color.g
+    }
+  }
+}

@@ -1,6 +1,7 @@
 // All that the page asks of the spring. This module runs as Wasm, and keeps the spring there.
 import ./hold { Hold, Progress }
 import ./picture/bedrock
+import ./picture/cloud
 import ./picture/floor
 import ./picture/mingling { Mingling }
 import ./picture/pixels { Pixels }
@@ -87,6 +88,8 @@ export fn census(engine: Engine) -> Census { engine.spring.bed.census() }
 export fn paint_floor(engine: Engine) -> Pixels {
   floor.paint(engine.relief, engine.spring.bed.columns, engine.spring.ticks)
 }
+
+export fn paint_cloud(engine: Engine) -> Pixels { cloud.paint(engine.spring, engine.relief) }
 
 export fn paint_sand(engine: Engine) -> Pixels { sand.paint(engine.spring, engine.mingling) }
 

@@ -15,6 +15,7 @@ pub type Painter {
   pen: CanvasRenderingContext2D,
   width: F64,
   floor: Layer,
+  cloud: Layer,
   sand: Layer,
   bedrock: Layer,
   floor_number: Int = 0,
@@ -26,12 +27,14 @@ pub fn Painter.new(pen: CanvasRenderingContext2D, columns: Int, running: Engine)
     pen,
     width: F64(columns),
     floor: Layer(engine.paint_floor(running)),
+    cloud: Layer(engine.paint_cloud(running)),
     sand: Layer(engine.paint_sand(running)),
     bedrock: Layer(engine.paint_bedrock(running)),
   }
 }
 
 pub fn Painter.draw(edit self, running: Engine, scene: Scene, shows_paths: Bool) {
+  @cloud.load(engine.paint_cloud(running))
   @sand.load(engine.paint_sand(running))
   if scene.ticks / ticks_between_floors != @floor_number {
     @floor.load(engine.paint_floor(running))
@@ -46,6 +49,7 @@ pub fn Painter.draw(edit self, running: Engine, scene: Scene, shows_paths: Bool)
   seconds = F64(scene.ticks) / F64(ticks_a_second)
   pool.draw_eelgrass(@pen, @width, seconds)
   pool.draw_sunbeams(@pen, @width, seconds)
+  @cloud.draw(@pen, @width)
   @sand.draw(@pen, @width)
   if shows_paths { trails.draw(@pen, engine.trails(running)) }
   @has_drawn_paths = shows_paths
