@@ -27,3 +27,13 @@ test "the inside of the ring is as low as it is in the cut, whatever spray is ab
   expect inside.level.is_near(90.0, 0.5)
   expect inside.color.blue.is_near(sand.color_of(:medium).blue, 1.0)
 }
+
+test "the floor doesn't rise to meet a thick geyser" {
+  bed = Bed(64, spot => {
+    if spot.y < 50 or spot.y >= 90 { :sand(Grain { grade: :fine }) } else { :water }
+  })
+
+  var relief = Relief(64, untouched)
+  for _ in 0..300 { relief.follow(bed) }
+  expect relief.at(32.0).level.is_near(90.0, 0.5)
+}

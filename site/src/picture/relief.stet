@@ -1,5 +1,6 @@
 // The height and the color of the bed's surface along the cut.
 import ../rules/bed { Bed, Spot, rows }
+import ../world/terrain { sand_top }
 import ./pixels { Color }
 import ./sand
 
@@ -43,10 +44,13 @@ pub fn Relief.at(self, x: F64) -> Ground {
 // Spray doesn't count, so the ground begins where this many grains lie one under another.
 const thickness = 4
 
+// A geyser is thick enough to pass for ground, so nothing above this row counts.
+const highest_ground = sand_top - 24
+
 // It's none where a finger or a pebble hides the surface.
 fn ground_in_column(bed: Bed, x: Int) -> Ground? {
   var run = 0, color = Color {}
-  for y in 0..rows {
+  for y in highest_ground..rows {
     if bed.is_solid(Spot { x, y }) { return none }
     grain = bed.grain(Spot { x, y }) else {
       run = 0
