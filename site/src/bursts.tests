@@ -112,7 +112,7 @@ test "letting go erupts, higher for more pressure, and with water in proportion 
     heights.push(eruption.height)
 
     // It builds by up to one more while the finger lifts.
-    expect 9000 * pressure <= eruption.extra_water <= 9000 * (pressure + 2)
+    expect 10_800 * pressure <= eruption.extra_water <= 10_800 * (pressure + 2)
     expect census(engine) == poured
   }
 
@@ -329,4 +329,22 @@ test "a plug under a finger is only shifted, and the sand boils round the finger
   })
 
   expect has_boiled
+}
+
+test "a pebble that falls into a geyser doesn't stifle it" {
+  set_time_limit(3m)
+  var engine = running_bed(3, 1)
+  hand = hold_plug(edit engine, 0, 1)
+  expect runs_until(edit engine, 9, [hand], now => pressures(now)[1] == 100)
+
+  // It's lifted just off the crack, and dropped again.
+  lifted = Touch { ..hand, at: engine.spring.pebbles[0].body.center.moved(0, -10) }
+  expect runs_until(edit engine, 3, [lifted], now => pressures(now)[1] < 100)
+  var plugged_ticks = 0
+  expect runs_until(edit engine, 2, [], now => {
+    plugged_ticks += Int(mood(now, 1) == :plugged)
+    pressures(now)[1] < 10
+  })
+
+  expect 0 < plugged_ticks < 20 and plume_height(engine, 1) > 30
 }

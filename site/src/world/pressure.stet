@@ -10,13 +10,13 @@ pub const full = 18_000
 pub type Stored = Int where 0 <= it <= full
 
 // What each unit buys: this much flow, for one tick.
-pub const flow_per_unit = 50
+pub const flow_per_unit = 60
 
 // A burst lasts well under 2 seconds.
 type BurstTicks = Int where 1 <= it <= 100
 
 // A small burst is shorter than a large one, so that even a tap's is strong enough for a puff.
-fn length_of_burst(stored: Stored) -> BurstTicks { min(30 + stored / 100, 100) }
+fn length_of_burst(stored: Stored) -> BurstTicks { 36 + 64 * stored / full }
 
 // A crack that has filled holds for a quarter of a second, so that its gauge is seen to reach 100.
 const ticks_at_full = 15
@@ -73,12 +73,12 @@ fn outlet_for(moods: [Mood], crack: Int) -> Int {
   sleepers.min_by(i => (moods[i] == :waking, (i - crack).abs())) else crack
 }
 
-// What its burst does to a plug in its own crack. One that isn't a pop leaves the plug alone and
-// takes the remaining paths, unless it has to boil up round a finger, or there are none.
+// What its burst does to a plug in its own crack. One that isn't a pop only shifts it. A feeble one
+// doesn't even do that while there's another way up, or a settling pebble could rattle for ever.
 pub fn Pressure.shove(self, mood: Mood, crack: Int, is_sealed: Bool) -> Shove? {
   burst = try @burst
   if burst.pops and mood == :plugged { return :throw }
-  if is_sealed or (mood == :covered and burst.outlet == crack) { :shift } else { none }
+  if is_sealed or (burst.outlet == crack and @percent() >= 10) { :shift } else { none }
 }
 
 // What a burst spends in its next tick.

@@ -25,7 +25,7 @@ const wall_stiffness = 1e14
 const jet_stiffness = 1e7
 
 // A jet is so fast that it drives straight up through any sand, and only a solid turns it aside.
-const against_jet = Resistance { upward: 1.0, sideways: 200.0 }
+const against_jet = Resistance { upward: 1.0, sideways: 100.0 }
 
 pub fn route(
   patches: Patches,

@@ -143,7 +143,7 @@ test "a burst with no way up waits for one, and shifts its plug as soon as nobod
     if spring.pressures[0].stored == 0 { break }
   }
 
-  expect water == left * 50 and spring.pebbles[0].body.center.y > terrain.sand_top + 30
+  expect water == left * 60 and spring.pebbles[0].body.center.y > terrain.sand_top + 30
 }
 
 test "a plug keeps its pressure while the flow is turned off and on" {
