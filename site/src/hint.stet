@@ -24,6 +24,11 @@ pub fn hint_for(
     result == news
   }
 
+  // So nobody reads that it's building while the spring stands still, or with no vent blocked.
+  claim if is_paused or not is_flowing or not moods.any(mood => mood is :covered | :plugged) {
+    result == news
+  }
+
   line = news_of(moods, progress, is_paused, is_flowing)
   if is_building and [none_to_wake, all_plugged, one_plugged].has(line) {
     line + building

@@ -60,6 +60,8 @@ fn Pebble.move(
   edit rng: Rng,
 ) {
   claim @body.has_brought_its_cells(bed, old @body, old bed)
+  claim @is_left_to_its_holder()
+  claim before Flight.carry(_, _, _, _, _, _) { touches.all(touch => touch.id != old @held_by) }
 
   if touches.first_where(touch => touch.id == @held_by) is some(touch) {
     @flight = none
@@ -87,6 +89,8 @@ pub fn is_plug_held(pebbles: [Pebble], crack: Int) -> Bool {
     pebble => pebble.held_by is not none and pebble.is_over(crack, terrain.crack_top - 24)
   )
 }
+
+pub spec fn Pebble.is_left_to_its_holder(self) -> Bool { @held_by is none or @flight is none }
 
 fn Pebble.launch(edit self, from: Int, ticks: Int) {
   if @held_by is none and @flight is none { @flight = Flight(@body, from, ticks) }
@@ -139,6 +143,7 @@ pub fn move_pebbles(
   edit rng: Rng,
 ) {
   claim have_brought_their_cells(pebbles, bed, old pebbles, old bed)
+  claim pebbles.size == old pebbles.size and pebbles.all(pebble => pebble.is_left_to_its_holder())
 
   for i in 0..pebbles.size {
     var others = pebbles.map(pebble => pebble.body) + fingers

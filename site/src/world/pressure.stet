@@ -1,6 +1,6 @@
 // The pressure behind a blocked vent, and the bursts that spend it.
 import ./flight { Shove }
-import ./seepage { Jet }
+import ./seepage { Jet, extra_flow }
 import ./spring { Strength }
 import ./vent { Mood }
 
@@ -26,10 +26,22 @@ const ticks_at_full = 15
 data Burst { outlet: Int, pops: Bool, ticks_left: BurstTicks }
 
 pub type Pressure { pub readonly stored: Stored = 0, ticks_full: Int = 0, burst: Burst? = none }
+  claim @burst is none or @stored > 0
 
 pub fn Pressure.new() -> Pressure { Pressure {} }
 
-pub fn Pressure.percent(self) -> Int { @stored * 100 / full }
+pub fn Pressure.percent(self) -> Int {
+  claim 0 <= result <= 100 and (result == 100) == (@stored == full)
+
+  @stored * 100 / full
+}
+
+// How many more ticks of flow its burst will take, or 0 if it isn't bursting.
+pub spec fn Pressure.ticks_left(self) -> Int {
+  claim 0 <= result <= 100
+
+  @burst?.ticks_left else 0
+}
 
 // Whether a tick behind a blocked vent would add to it.
 pub fn Pressure.has_room(self) -> Bool { @burst is none and @stored < full }
@@ -43,6 +55,13 @@ pub fn Pressure.follow(
   crack: Int,
   is_plug_held: Bool = false,
 ) {
+  claim @has_followed(old self, strength, moods[crack])
+
+  // A full crack bursts after its moment at 100, unless someone holds its plug.
+  spec is_ripe = old @burst is none and old @ticks_full >= ticks_at_full and old @stored == full
+  claim if is_ripe and not is_plug_held { @burst is not none }
+  claim if old @burst is none and is_plug_held and moods[crack] == :plugged { @burst is none }
+
   mood = moods[crack]
   if edit @burst is some(burst) {
     if mood != :covered or (burst.outlet != crack and moods[burst.outlet].is_blocked()) {
@@ -60,7 +79,19 @@ pub fn Pressure.follow(
   }
 }
 
+pub spec fn Pressure.has_followed(self, was: Pressure, strength: Strength, mood: Mood) -> Bool {
+  if was.ticks_left() > 0 {
+    @stored == was.stored and @ticks_left() == was.ticks_left()
+  } else if mood is :covered | :plugged {
+    @stored == min(was.stored + strength, full) and (was.stored == full or @ticks_left() == 0)
+  } else {
+    @stored == was.stored and (@ticks_left() > 0) == (@stored > 0)
+  }
+}
+
 fn Pressure.begin_burst(edit self, outlet: Int, pops: Bool) {
+  proved require @stored > 0
+
   @burst = Burst { outlet, pops, ticks_left: length_of_burst(@stored) }
   @ticks_full = 0
 }
@@ -82,18 +113,39 @@ pub fn Pressure.shove(self, mood: Mood, crack: Int, is_sealed: Bool) -> Shove? {
 }
 
 // What a burst spends in its next tick.
-fn Pressure.due(self) -> Stored {
+pub fn Pressure.due(self) -> Stored {
+  claim result <= @stored and (result > 0) == (@ticks_left() > 0)
+  claim if @ticks_left() == 1 { result == @stored }
+
   burst = @burst else return 0
   @stored.ceil_div(burst.ticks_left)
 }
 
-pub fn Pressure.jet(self) -> Jet? {
+fn Pressure.jet(self) -> Jet? {
   Jet { crack: try @burst?.outlet, flow: @due() * flow_per_unit }
+}
+
+pub fn jets_of(pressures: [Pressure]) -> List<Jet> {
+  claim extra_flow(result) == flow_per_unit * pressures.sum(pressure => pressure.due())
+
+  var jets = List<Jet>()
+  for pressure in pressures {
+    if pressure.jet() is some(jet) { jets.push(jet) }
+  }
+
+  jets
 }
 
 // Pays for a tick of its jet.
 pub fn Pressure.spend(edit self) {
+  claim @has_paid(old self)
+
   burst = @burst else return
   @stored -= @due()
   @burst = if @stored == 0 { none } else { Burst { ..burst, ticks_left: burst.ticks_left - 1 } }
+}
+
+pub spec fn Pressure.has_paid(self, was: Pressure) -> Bool {
+  @stored == was.stored - was.due()
+    and @ticks_left() == if @stored == 0 { 0 } else { max(was.ticks_left() - 1, 0) }
 }

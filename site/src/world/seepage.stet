@@ -18,6 +18,9 @@ pub data Jet { crack: Int, flow: Size }
 
 pub fn flow_of(jets: [Jet]) -> Int { jets.sum(jet => jet.flow) }
 
+// This is the same sum for claims, where it can't overflow.
+pub spec fn extra_flow(jets: [Jet]) -> Int { jets.sum(jet => jet.flow) }
+
 const stone = Resistance.even(1e10)
 const wall_stiffness = 1e14
 
@@ -35,7 +38,7 @@ pub fn route(
 ) -> Flow {
   claim result.columns() == patches.size
   claim result.avoids(patches)
-  claim result.total == supply + flow_of(jets) or (result.total == 0 and is_sealed(patches))
+  claim result.total == supply + extra_flow(jets) or (result.total == 0 and is_sealed(patches))
 
   var stream = List.filled(patches.size + 1, [0; corner_rows])
   add_answer(edit stream, network(patches, supply, resistance_at))

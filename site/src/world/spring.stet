@@ -7,10 +7,10 @@ import ../rules/way { is_sealed }
 import ./body
 import ./finger { Finger, Touch, fingers_at, move_fingers }
 import ./pebble { Pebble, is_plug_held, move_pebbles, pebbles_at, picked_at, shove_plug }
-import ./pressure { Pressure }
+import ./pressure { Pressure, jets_of }
 import ./stirring
 import ./terrain { CrackCount }
-import ./vent { Vent }
+import ./vent { Mood, Vent, mood_of }
 import ./water { Forces, Water }
 
 pub const ticks_a_second = 60
@@ -45,11 +45,13 @@ pub type Spring {
     }
   }
   claim @water.is_kept_out_of(@bed)
+  claim @pressures.size == @cracks
   claim every method { identical(@as_laid, old @as_laid) }
   // Nothing that's done to a spring changes its grains' counts, and only a tick changes its bed or
   // its water.
   claim every method { @bed.census() == old @bed.census() }
   claim every method except [tick] { identical(@water, old @water) and identical(@bed, old @bed) }
+  claim every method except [tick] { identical(@pressures, old @pressures) }
 
 // This is the third rule in the spec's own words, and holds for every spring at every moment.
 pub proof fn no_water_passes_through_a_stone_or_a_finger(spring: Spring, spot: Spot) {
@@ -71,6 +73,7 @@ pub proof fn no_water_passes_through_a_stone_or_a_finger(spring: Spring, spot: S
 
 pub fn Spring.new(cracks: CrackCount, seed: Int) -> Spring {
   claim identical(result.as_laid, result.bed)
+  claim result.pressures.all(pressure => pressure.stored == 0)
 
   bed = terrain.lay_bed(cracks, seed)
   pressures = List.filled(cracks, Pressure())
@@ -111,12 +114,37 @@ pub fn Spring.tick(edit self, strength: Strength, touches: [Touch] = []) {
   claim @water.has_loosened_fairly(old @water.looseness, @bed)
   claim @water.is_kept_out_of(@bed)
 
+  // Every burst is paid for. In every tick, the flow beyond the usual supply is just the pressure
+  // that's spent, at one rate. If there's no way up, nothing flows and none is spent.
+  claim @has_paid_for_its_flow(old @pressures)
+  claim @water.forces.supply == @cracks * strength * supply_per_percent
+    or (old @ticks % 4 != 0 and @water.forces.supply == old @water.forces.supply)
+
+  // Pressure moves by its rules while the spring runs, and otherwise not at all.
+  claim if strength > 0 and old @water.forces.supply > 0 {
+    every i in 0..@cracks {
+      is_next(
+        old @pressures[i],
+        @pressures[i],
+        strength,
+        mood_of(old @water, i),
+        @water.flow.total > 0,
+      )
+    }
+  } else {
+    identical(@pressures, old @pressures)
+  }
+
+  // No pebble is lost, and none that someone holds is in flight.
+  claim @pebbles.size == old @pebbles.size
+    and @pebbles.all(pebble => pebble.is_left_to_its_holder())
+
   // Every fourth tick, the whole supply is sent by whatever ways are open then.
   spec is_fourth = old @ticks % 4 == 0
   claim @ticks == old @ticks + 1
   claim if is_fourth { is_survey_of(@water.patches, @bed) }
-  claim if is_fourth and not is_sealed(@water.patches) { @is_flowing_at(strength) }
-  claim if is_fourth and has_wide_way_up(@bed) { @is_flowing_at(strength) }
+  claim if is_fourth and not is_sealed(@water.patches) { @is_flowing_at(strength, old @pressures) }
+  claim if is_fourth and has_wide_way_up(@bed) { @is_flowing_at(strength, old @pressures) }
 
   // Those are the ticks in which each patch loosens or settles.
   claim if is_fourth {
@@ -138,8 +166,11 @@ pub fn Spring.tick(edit self, strength: Strength, touches: [Touch] = []) {
 
   // A plug can't be told until there's been water for it to stop.
   is_running = strength > 0 and @water.forces.supply > 0
-  if is_running { @follow_pressures(strength) }
-  jets = if is_running { @pressures.filter_map(pressure => pressure.jet()) } else { [] }
+  if is_running {
+    follow_pressures(edit @pressures, edit @pebbles, @water, strength)
+  }
+
+  jets = if is_running { jets_of(@pressures) } else { [] }
 
   stones = @pebbles.map(pebble => pebble.body)
   move_fingers(edit @fingers, touches, edit @bed, stones, @water, edit @rng)
@@ -155,27 +186,110 @@ pub fn Spring.tick(edit self, strength: Strength, touches: [Touch] = []) {
     @water.reroute(@bed, forces)
   }
 
+  prove @water.forces.jets == jets
+  prove @water.flow.total == @water.forces.supply + jets.sum(jet => jet.flow)
+    or (@water.flow.total == 0 and is_sealed(@water.patches))
+  prove if is_running { @water.forces.supply > 0 }
+  spec unpaid = @pressures
   if is_running and @water.flow.total > 0 {
     for edit pressure in @pressures { pressure.spend() }
+    proof each_fall_is_what_was_due(old @pressures, unpaid, @pressures)
+    prove jets.sum(jet => jet.flow) == 60 * spent_between(old @pressures, @pressures)
+  } else {
+    proof none_is_spent_without_a_fall(old @pressures, @pressures)
   }
 
   @ticks += 1
   proof gap.a_wide_way_is_never_sealed(@water.patches, @bed)
 }
 
-spec fn Spring.is_flowing_at(self, strength: Strength) -> Bool {
-  @water.flow.total == @cracks * strength * supply_per_percent
+spec fn Spring.is_flowing_at(self, strength: Strength, before: [Pressure]) -> Bool {
+  @water.flow.total
+    == @cracks * strength * supply_per_percent + 60 * spent_between(before, @pressures)
 }
 
-fn Spring.follow_pressures(edit self, strength: Strength) {
-  moods = @vents().map(found => found.mood)
-  for i in 0..@cracks {
+spec fn Spring.has_paid_for_its_flow(self, before: [Pressure]) -> Bool {
+  spent = spent_between(before, @pressures)
+  @water.flow.total == @water.forces.supply + 60 * spent
+    or (is_sealed(@water.patches) and @water.flow.total == 0 and spent == 0)
+}
+
+// All that the cracks' pressures have fallen by.
+spec fn spent_between(before: [Pressure], after: [Pressure]) -> Int {
+  range_list(0, min(before.size, after.size)).sum(i => max(before[i].stored - after[i].stored, 0))
+}
+
+// A crack that has built in a tick has nothing due, so no rise can hide a part of what's spent.
+proof fn each_fall_is_what_was_due(before: [Pressure], unpaid: [Pressure], after: [Pressure]) {
+  require before.size == unpaid.size, after.size == unpaid.size
+  require every i in 0..unpaid.size {
+    max(before[i].stored - after[i].stored, 0) == unpaid[i].due()
+  }
+
+  claim spent_between(before, after) == unpaid.sum(pressure => pressure.due())
+
+  last = unpaid.size - 1
+  if last >= 0 {
+    each_fall_is_what_was_due(before[..last], unpaid[..last], after[..last])
+  }
+}
+
+proof fn none_is_spent_without_a_fall(before: [Pressure], after: [Pressure]) {
+  require before.size == after.size
+  require every i in 0..after.size { before[i].stored <= after[i].stored }
+  claim spent_between(before, after) == 0
+}
+
+// How one crack's pressure moves in a tick. `mood` is what its gauge said as the tick began.
+spec fn is_next(
+  was: Pressure,
+  now: Pressure,
+  strength: Strength,
+  mood: Mood,
+  has_way: Bool,
+) -> Bool {
+  is_blocked = mood is :covered | :plugged
+  if was.ticks_left() > 0 {
+    // A burst counts down to an empty crack, and waits only if there's no way up.
+    if has_way {
+      now.stored < was.stored
+        and now.ticks_left() < was.ticks_left()
+        and (now.ticks_left() > 0 or now.stored == 0)
+    } else {
+      now.stored == was.stored and now.ticks_left() == was.ticks_left()
+    }
+  } else if is_blocked and was.stored < 18_000 {
+    // At Flow 50, this takes 360 ticks to fill.
+    now.stored == min(was.stored + strength, 18_000) and now.ticks_left() == 0
+  } else {
+    // Any fall is the start of a burst, as there must be if the vent has been let go.
+    now.stored <= was.stored
+      and (now.stored == was.stored or now.stored == 0 or now.ticks_left() > 0)
+      and (is_blocked or was.stored == 0 or not has_way or now.stored < was.stored)
+  }
+}
+
+fn follow_pressures(
+  edit pressures: List<Pressure>,
+  edit pebbles: List<Pebble>,
+  water: Water,
+  strength: Strength,
+) {
+  claim pressures.size == old pressures.size
+  claim every i in 0..pressures.size {
+    pressures[i].has_followed(old pressures[i], strength, mood_of(water, i))
+  }
+
+  claim every spot: Spot { pebbles_at(pebbles, spot) == pebbles_at(old pebbles, spot) }
+
+  moods = List.filled_by(pressures.size, i => mood_of(water, i))
+  for i in 0..pressures.size {
     // A vent that's covered may be plugged as well.
-    is_plugged = vent.is_plugged(@water, i)
-    is_held = is_plugged and is_plug_held(@pebbles, i)
-    @pressures[i].follow(strength, moods, i, is_plug_held: is_held)
-    if is_plugged and @pressures[i].shove(moods[i], i, @water.flow.total == 0) is some(shove) {
-      shove_plug(edit @pebbles, i, shove)
+    is_plugged = vent.is_plugged(water, i)
+    is_held = is_plugged and is_plug_held(pebbles, i)
+    pressures[i].follow(strength, moods, i, is_plug_held: is_held)
+    if is_plugged and pressures[i].shove(moods[i], i, water.flow.total == 0) is some(shove) {
+      shove_plug(edit pebbles, i, shove)
     }
   }
 }

@@ -23,7 +23,7 @@ pub fn read_vents(water: Water, pressures: [Pressure]) -> List<Vent> {
   })
 }
 
-fn mood_of(water: Water, number: Int) -> Mood {
+pub fn mood_of(water: Water, number: Int) -> Mood {
   if water.forces.covers(number) { return :covered }
   if is_plugged(water, number) { return :plugged }
 

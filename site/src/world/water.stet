@@ -6,7 +6,7 @@ import ../rules/grain { Grade }
 import ../rules/patch { Looseness, Patch, Patches, fully_loose, patch_area, patch_rows, patch_side }
 import ../rules/way { is_sealed }
 import ./crack { patches_per_crack }
-import ./seepage { Jet, Resistance, flow_of }
+import ./seepage { Jet, Resistance, extra_flow, flow_of }
 import ./terrain
 
 // Sand that's this loose behaves as a liquid.
@@ -66,7 +66,7 @@ pub type Water {
 }
   claim @looseness.size == @patches.size and @flow.columns() == @patches.size
   claim @flow.avoids(@patches)
-  claim @flow.total == @forces.supply + flow_of(@forces.jets)
+  claim @flow.total == @forces.supply + extra_flow(@forces.jets)
     or (@flow.total == 0 and is_sealed(@patches))
 
 pub fn Water.new(bed: Bed) -> Water {
