@@ -8,7 +8,7 @@ import ./layer { Layer }
 import ./pool
 import ./trails
 
-// The floor changes slowly, so it needn't be painted for every frame.
+// The floor and the cloud change slowly, so they needn't be painted for every frame.
 const ticks_between_floors = 4
 
 pub type Painter {
@@ -34,10 +34,10 @@ pub fn Painter.new(pen: CanvasRenderingContext2D, columns: Int, running: Engine)
 }
 
 pub fn Painter.draw(edit self, running: Engine, scene: Scene, shows_paths: Bool) {
-  @cloud.load(engine.paint_cloud(running))
   @sand.load(engine.paint_sand(running))
   if scene.ticks / ticks_between_floors != @floor_number {
     @floor.load(engine.paint_floor(running))
+    @cloud.load(engine.paint_cloud(running))
     @floor_number = scene.ticks / ticks_between_floors
   }
 
