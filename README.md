@@ -35,7 +35,7 @@ These are proved:
 - The water leaves a grain just as it is if it's at rest in a firm patch, with no water under or beside it.
 - Nothing else moves a grain, except a pebble or a finger that's making room for itself. That can shove firm sand too.
 
-It's only tested that loose grains do boil, where they go, and that a finger does pack the sand down.
+It's only tested that loose grains do boil, where they go, and that a finger does pack the sand down, except while a burst comes up under it.
 
 ### Water never passes through a stone or a finger
 
@@ -55,10 +55,10 @@ These are only tested:
 The route is found afresh every fourth tick, and sooner if a solid gets in its way. So a path that opens, or a change of flow, can wait three ticks. These are proved, whatever numbers the solver comes up with:
 
 - All the water that enters a patch leaves it, and the same total passes every depth.
-- That total is the whole supply whenever patches with no solid cell lead from the bottom to the top, joined by their sides.
+- That total is the whole supply, and the water of any bursts, whenever patches with no solid cell lead from the bottom to the top, joined by their sides.
 - **So the whole supply flows if a square of 7 cells by 7 could slide from the bottom to the top, going up, down or sideways.**
 
-**Water goes by patches, so a chink that's too tight for that square may count as sealed.** One solid cell blocks its whole patch. So pebbles can stop a vent, or the whole spring, while a gap up to 6 cells wide still shows, or more on a slant. For scale, a pebble is 11 to 15 cells wide.
+**Water goes by patches, so a chink that's too tight for that square may count as sealed.** One solid cell blocks its whole patch. So pebbles can stop a vent, or the whole spring, until they're thrown, while a gap up to 6 cells wide still shows, or more on a slant. For scale, a pebble is 11 to 15 cells wide.
 
 These are only tested:
 
@@ -68,21 +68,37 @@ These are only tested:
 
 ### Pressure builds behind a blocked vent, and every burst is paid for
 
-Each crack has a pressure from 0 to 100. It builds while the vent is covered or plugged, and is full in 6 seconds at Flow 50, or 3 at Flow 100. A burst spends all of it within 2 seconds, and none builds at that crack meanwhile.
+Each crack has a pressure from 0 to 100. These are proved, for every tick:
 
-- The water that flows beyond the usual supply is exactly the pressure spent, at one fixed rate.
-- Pressure rises only behind a blocked vent, and falls only by being spent.
-- While the spring is paused or at Flow 0, it neither builds nor is spent. A burst that has no way up waits for one, though it may shift its plug.
-- Fresh sand clears it, and turning or resizing keeps it.
+- **The water that flows beyond the usual supply is exactly the pressure spent, at one fixed rate.** If the bed is sealed, nothing flows and none is spent.
+- Pressure starts at 0, and stays within 0 to 100. It rises only while the vent reads "covered" or "plugged", and then steadily, so that it's full in 6 seconds at Flow 50, or 3 at Flow 100.
+- It falls only in a burst, which spends all of it within 100 ticks of flow. None builds at that crack meanwhile.
+- A vent that stops being blocked bursts in the next tick. So does one that has had its moment at 100, unless someone holds its plug.
+- At Flow 0, pressure neither builds nor is spent. It can take up to four ticks to start again.
+- No pebble is lost, and none is thrown while someone holds it.
+
+A crack holds at 100 for a quarter of a second before it bursts, so that its gauge is seen to get there. A burst's water is always at its usual strength, however low the flow is, short of 0.
+
+It's only tested that the vents are read rightly, that a held plug is noticed, that a pause stops it all, that Fresh sand clears the pressure, and that turning or resizing keeps it.
 
 ### There are four ways to burst
 
-1. **Letting go.** A vent that stops being blocked erupts at once. A tap gives a puff, and a full one throws sand at least 50 cells above the level that the bed was laid to.
-2. **Waking.** At 100 under a finger, the burst goes to a vent that's asleep or waking. At Flow 50 or more, that boils.
-3. **Round the finger.** With no vent left to wake, the finger's packing gives way for the burst. The sand boils up beside it, and it sinks in. The gauge still says "covered".
-4. **Popping a plug.** At 100 behind a plug that no finger covers, the pebble is thrown up out of the sand, to land clear of the crack. At Flow 50 or more, with nobody touching, no crack stays plugged for over 20 seconds. A pebble that someone holds isn't thrown, and its crack waits at 100.
+Where a burst's water goes, and what it does there, is only tested. The three rules above are proved through every burst.
 
-Each gauge fills with its crack's pressure, and gives a screen reader the number. The crack glows brighter as it fills. The hints for a plug, and for no vent left to wake, also say that pressure is building, when it is.
+1. **Letting go.** The vent erupts, even if it was asleep. A tap gives a puff, and a full one throws sand at least 50 cells above the level that the bed was laid to.
+2. **Waking.** At 100 under a finger, the whole burst goes to the nearest vent that's asleep, or else the nearest that's waking, and that boils.
+3. **Round the finger.** With no vent left to wake, the finger's packing gives way for the burst. The sand boils up beside it, and it sinks in. The gauge still says "covered".
+4. **Popping a plug.** At 100 behind a plug that no finger covers, the pebbles that are buried over the crack are thrown up out of the sand, with any that lie on them. They land about halfway to the next crack, and turn back from a finger. At Flow 50 or more, with nobody touching, no crack stays plugged for over 20 seconds. That's tested on eight beds, under heaps, and from every place in the bedrock where a pebble can be wedged.
+
+Where those meet:
+
+- If the finger lifts during a burst, the rest comes up its own vent. If a finger comes down on an eruption, the rest boils up round it.
+- If the vent that a burst is waking gets blocked, the burst picks another.
+- A crack waits at 100 while someone holds its plug, or a pebble right on top of that. If a finger covers it too, it can still wake another vent.
+- Only a pop throws a plug. Any other burst just shifts one that's in its way, as when a pebble falls into a geyser or lies under a finger. With less than 10 left, it does that only if there's no other way up.
+- A burst that can't get up its own crack takes the remaining paths, and waits only if there are none.
+
+Each gauge fills with its crack's pressure, and gives a screen reader the number. The crack glows brighter as it fills. A burst's water counts in the share of the vent that it comes up. This is only tested.
 
 ### A finger that's pressed deep digs slowly into firm sand
 
@@ -108,8 +124,9 @@ These are proved, for any run of readings of the vents:
 - The hint says that the water has broken through exactly when a new vent has boiled at some time in this hold.
 - Until then, it says "Keep holding" if some vent is asleep or waking, and otherwise that there's no vent left to wake.
 - It says none of those while the spring is paused or has no flow. A hold goes on through both.
+- The hints for a plug, and for no vent left to wake, add "Pressure is building" exactly when a reading says that it's building at some crack. No other hint does.
 
-It's only tested that the vents are read rightly in every tick, and that the page shows the hint for the latest hold. The gauges are brought up to date as soon as a hold begins, breaks through or ends.
+It's only tested that the vents are read rightly in every tick, and that the page shows the hint for the latest hold. The gauges are brought up to date as soon as a hold begins, breaks through or ends, or pressure starts or stops building. A vent that a burst wakes is new by the same rule as any other.
 
 ### Everything else
 
@@ -118,7 +135,7 @@ Two rules of the controls are proved, though it's only tested that the page call
 - A frame that's paused runs no ticks.
 - A press on a pebble that nobody is holding picks up that one, and never a neighbor.
 
-The rest is only tested, on a few fixed seeds. That includes that covering a vent wakes another, that pebbles sink, that none is left hanging in the water, and what the page shows. Waking takes enough water: if the flow is low, or several vents are open already, those may just boil harder.
+The rest is only tested, on a few fixed seeds. That includes that covering a vent wakes another, that pebbles sink, that none is left hanging in the water, and what the page shows. Waking by the supply alone takes enough water: if the flow is low, or several vents are open already, those may just boil harder until the pressure bursts.
 
 Sorting is tested on six of the page's own beds, with three cracks and with five, at the flow that it starts with. After 20 seconds, each boiling vent has left a rim of fine sand on both sides, a hollow between them, and a coarse throat.
 
@@ -126,6 +143,8 @@ Sorting is tested on six of the page's own beds, with three cracks and with five
 
 - Only the cut is simulated. Each crater behind it is drawn by turning the cut's own surface about the vent. The light and the eelgrass are decoration.
 - Every grain fills one cell, whatever its size. The eddies and spurts that toss the grains are added to the steady flow that the rules speak of, in proportion to it.
+- A burst's water drives straight up from its crack, whether the sand there is loose or firm, and spurts less than the usual supply does. No sand slows a thrown pebble.
+- Sand that has been loose with no room to boil, as over a sleeping crack, is drawn with its grains trading places with others a few cells away. That hides the square edges of its patches. The cloud in the gaps is decoration, and isn't made of grains.
 - A finger blocks the water, and also packs down the sand beneath it. Otherwise the water would just slip round it.
 - Only one pebble or finger at a time crosses the top of the picture at any place. The next waits out of sight, so a pebble that's dropped on a finger, or a second finger in the same place, comes down when the first has left.
 - A body shelters a crust of sand from the flow. That crust is firm, but gives way to the body if there's loose sand just under or beside it.
@@ -137,8 +156,8 @@ All of it is in site/src.
 | Where | What |
 |-|-|
 | rules/ | The bed, its patches and the flow, with the claims that the rules rest on. way.stet, sides.stet and gap.stet are only for proofs |
-| world/ | The simulation: the water's route, the grains' motion, the pebbles and the fingers |
-| picture/ | The sand, the floor and the bedrock, painted as pixels |
+| world/ | The simulation: the water's route, the pressure, the grains' motion, the pebbles and the fingers |
+| picture/ | The sand, the cloud, the floor and the bedrock, painted as pixels |
 | hold.stet | Whether a new vent has boiled during a hold |
 | engine.stet | The way in to those four, which run as Wasm |
 | canvas/ | What's drawn with the canvas's own pen |
