@@ -73,11 +73,11 @@ Each crack has a pressure from 0 to 100. These are proved, for every tick:
 - **The water that flows beyond the usual supply is exactly the pressure spent, at one fixed rate.** If the bed is sealed, nothing flows and none is spent.
 - Pressure starts at 0, and stays within 0 to 100. It rises only while the vent reads "covered" or "plugged", and then steadily, so that it's full in 6 seconds at Flow 50, or 3 at Flow 100.
 - It falls only in a burst, which spends all of it within 100 ticks of flow. None builds at that crack meanwhile.
-- A vent that stops being blocked bursts in the next tick. So does one that has had its moment at 100, unless someone holds its plug.
+- A vent that stops being blocked starts to burst in the next tick. One at 100 does so within 16 ticks, unless someone holds its plug.
 - At Flow 0, pressure neither builds nor is spent. It can take up to four ticks to start again.
 - No pebble is lost, and none is thrown while someone holds it.
 
-A crack holds at 100 for a quarter of a second before it bursts, so that its gauge is seen to get there. A burst's water is always at its usual strength, however low the flow is, short of 0.
+That quarter of a second at 100 is so that the gauge is seen to get there. A burst is as strong at a low flow as at a high one.
 
 It's only tested that the vents are read rightly, that a held plug is noticed, that a pause stops it all, that Fresh sand clears the pressure, and that turning or resizing keeps it.
 

@@ -25,7 +25,7 @@ const ticks_at_full = 15
 // behind.
 data Burst { outlet: Int, pops: Bool, ticks_left: BurstTicks }
 
-pub type Pressure { pub readonly stored: Stored = 0, ticks_full: Int = 0, burst: Burst? = none }
+pub type Pressure { pub readonly stored: Stored = 0, ticks_full: Size = 0, burst: Burst? = none }
   claim @burst is none or @stored > 0
 
 pub fn Pressure.new() -> Pressure { Pressure {} }
@@ -57,9 +57,11 @@ pub fn Pressure.follow(
 ) {
   claim @has_followed(old self, strength, moods[crack])
 
-  // A full crack bursts after its moment at 100, unless someone holds its plug.
-  spec is_ripe = old @burst is none and old @ticks_full >= ticks_at_full and old @stored == full
-  claim if is_ripe and not is_plug_held { @burst is not none }
+  // A full crack bursts within 15 more ticks, unless someone holds its plug.
+  claim if old @burst is none and old @stored == full and not is_plug_held {
+    @burst is not none or (@ticks_full == old @ticks_full + 1 and @ticks_full <= 15)
+  }
+
   claim if old @burst is none and is_plug_held and moods[crack] == :plugged { @burst is none }
 
   mood = moods[crack]
