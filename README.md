@@ -4,6 +4,7 @@ A clear spring that you can put a finger in. Water rises from cracks in the bedr
 
 - **Press and hold** on a vent to cover it. Pressure builds behind it until another breaks through, or until you let go and it erupts. Your finger plunges into loose sand and stops on firm, unless you press deeper, and then it slowly digs down to there. On a touch screen you can use several.
 - **Drop a pebble,** or drag one. It rests on firm sand and sinks in a vent, where it may plug the crack until you pull it out or the pressure throws it.
+- **Pause** to set up a scene. You can drag the pebbles, and each stays where you leave it until the spring plays again.
 - **Turn the flow** up to wake every vent, or off to see the craters settle.
 - **With a keyboard,** Tab to the picture, aim with the arrow keys, and hold Space.
 
@@ -103,6 +104,16 @@ Each gauge fills with its crack's pressure, and gives a screen reader the number
 ### A finger that's pressed deep digs slowly into firm sand
 
 Firm sand stops a finger that's pressed above it. One that's pressed below the surface works its way down, until its tip is 3 cells below the press. It never goes more than 38 cells below the level that the sand was laid to. This is only tested.
+
+### Pebbles can be dragged in a pause, and no time passes
+
+A press that picks up a pebble leaves the spring paused. Any other press on the bed starts it and brings down a finger. "Drop a pebble" and "Fresh sand" start it too.
+
+- A press picks the same pebble as it does while the spring runs, and the pebble follows the hand in the same way.
+- One that's let go stays where it is, and falls or sinks from there once the spring plays. One that's caught in a throw doesn't finish it.
+- A pebble stays in the hand when the spring is paused or played.
+- No finger moves, nor any pebble that isn't held, nor any grain that a pebble doesn't push aside. No pressure builds or is spent.
+- If no pebble is moved, the spring goes on just as it would have without the pause.
 
 ### The page fits the window
 
