@@ -71,6 +71,11 @@ export fn advance(edit engine: Engine, ticks: Int, strength: Strength, touches: 
   }
 }
 
+// Moves the held pebbles in a pause. A step takes them as far as a tick would.
+export fn drag_pebbles(edit engine: Engine, steps: Int, touches: [Touch]) {
+  for _ in 0..steps { engine.spring.drag_pebbles(touches) }
+}
+
 export fn toss_pebble(edit engine: Engine) {
   claim identical(engine.spring.bed, old engine.spring.bed)
 

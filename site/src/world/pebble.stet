@@ -12,7 +12,14 @@ import ./water { Water }
 const pull_of_gravity = 0.8
 
 // `look` chooses its color and its markings, and `held_by` is the id of a touch.
-pub data Pebble { body: Body, look: Int, held_by: Int? = none, flight: Flight? = none }
+pub data Pebble {
+  body: Body,
+  look: Int,
+  held_by: Int? = none,
+  flight: Flight? = none,
+  // This is kept apart from its body's effort, so that a pull that gets nowhere leaves no trace.
+  effort_in_pause: F64 = 0.0,
+}
 
 // It starts just above the picture, and falls in.
 pub fn Pebble.new(x: Int, bed: Bed, edit rng: Rng) -> Pebble {
@@ -49,6 +56,25 @@ pub fn picked_at(pebbles: [Pebble], spot: Spot) -> Int? {
   }
 
   none
+}
+
+// Gives a touch the pebble that it's on, unless it has one. Returns false if it's left with none.
+pub fn pick_up(edit pebbles: List<Pebble>, touch: Touch) -> Bool {
+  if pebbles.any(pebble => pebble.held_by == touch.id) { return true }
+  i = picked_at(pebbles, touch.at) else return false
+  pebbles[i].held_by = touch.id
+  pebbles[i].flight = none
+  true
+}
+
+// Lets go of each pebble whose touch has ended.
+pub fn let_go(edit pebbles: List<Pebble>, touches: [Touch]) {
+  for edit pebble in pebbles {
+    if not touches.any(touch => touch.id == pebble.held_by) {
+      pebble.held_by = none
+      pebble.effort_in_pause = 0.0
+    }
+  }
 }
 
 fn Pebble.move(
@@ -154,6 +180,34 @@ pub fn move_pebbles(
       pass_on_shove(edit pebbles, mover.body, flight)
     }
   }
+}
+
+// Pulls each held pebble toward its hand, in a pause. Returns whether any has moved.
+pub fn pull_held_pebbles(
+  edit pebbles: List<Pebble>,
+  touches: [Touch],
+  edit bed: Bed,
+  fingers: [Body],
+  water: Water,
+  edit rng: Rng,
+) -> Bool {
+  claim have_brought_their_cells(pebbles, bed, old pebbles, old bed)
+
+  var has_moved = false
+  for i in 0..pebbles.size {
+    touch = touches.first_where(touch => touch.id == pebbles[i].held_by) else continue
+    var others = pebbles.map(pebble => pebble.body) + fingers
+    _ = others.remove(i)
+    var pulled = Body { ..pebbles[i].body, effort: pebbles[i].effort_in_pause }
+    pulled.pull_toward(touch.at, edit bed, others, water, edit rng)
+    pebbles[i].effort_in_pause = pulled.effort
+    if pulled.center != pebbles[i].body.center {
+      pebbles[i].body = pulled
+      has_moved = true
+    }
+  }
+
+  has_moved
 }
 
 spec fn have_brought_their_cells(

@@ -6,7 +6,9 @@ import ../rules/patch { is_survey_of, patch_side }
 import ../rules/way { is_sealed }
 import ./body
 import ./finger { Finger, Touch, fingers_at, move_fingers }
-import ./pebble { Pebble, is_plug_held, move_pebbles, pebbles_at, picked_at, shove_plug }
+import ./pebble {
+  Pebble, is_plug_held, let_go, move_pebbles, pebbles_at, pick_up, pull_held_pebbles, shove_plug,
+}
 import ./pressure { Pressure, jets_of }
 import ./stirring
 import ./terrain { CrackCount }
@@ -47,10 +49,12 @@ pub type Spring {
   claim @water.is_kept_out_of(@bed)
   claim @pressures.size == @cracks
   claim every method { identical(@as_laid, old @as_laid) }
-  // Nothing that's done to a spring changes its grains' counts, and only a tick changes its bed or
-  // its water.
+  // Nothing that's done to a spring changes its grains' counts, and only a tick or a drag changes
+  // its bed or its water.
   claim every method { @bed.census() == old @bed.census() }
-  claim every method except [tick] { identical(@water, old @water) and identical(@bed, old @bed) }
+  claim every method except [tick, drag_pebbles] {
+    identical(@water, old @water) and identical(@bed, old @bed)
+  }
   claim every method except [tick] { identical(@pressures, old @pressures) }
 
 // This is the third rule in the spec's own words, and holds for every spring at every moment.
@@ -296,11 +300,27 @@ fn follow_pressures(
 
 // A new touch picks up the pebble that it's on, or else brings down a finger.
 fn Spring.notice(edit self, touch: Touch) {
-  if @fingers.any(finger => finger.touch.id == touch.id) { return }
-  if @pebbles.any(pebble => pebble.held_by == touch.id) { return }
-  if picked_at(@pebbles, touch.at) is some(i) {
-    @pebbles[i].held_by = touch.id
-  } else {
+  if not @has_finger_for(touch) and not pick_up(edit @pebbles, touch) {
     @fingers.push(Finger(touch, @bed))
+  }
+}
+
+fn Spring.has_finger_for(self, touch: Touch) -> Bool {
+  @fingers.any(finger => finger.touch.id == touch.id)
+}
+
+// In a pause, this takes the place of a tick. The hands move their pebbles as far as they would in
+// one, and no time passes.
+pub fn Spring.drag_pebbles(edit self, touches: [Touch]) {
+  let_go(edit @pebbles, touches)
+  for touch in touches {
+    if not @has_finger_for(touch) { _ = pick_up(edit @pebbles, touch) }
+  }
+
+  digits = @fingers.map(finger => finger.body)
+  if pull_held_pebbles(edit @pebbles, touches, edit @bed, digits, @water, edit @rng) {
+    // Even water that stands still has to go round a stone.
+    forces = @water.forces
+    @water.reroute(@bed, forces)
   }
 }
