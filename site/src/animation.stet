@@ -25,19 +25,27 @@ pub fn animate(canvas: HTMLCanvasElement) {
   report(running)
 
   var last_frame = await Window.next_frame()
-  var last_report = last_frame, pace = Pace()
+  var last_report = last_frame, has_unreported_drag = false
+
+  // The hands keep a pace of their own in a pause, so that the spring's is left as it was.
+  var pace = Pace(), pace_in_pause = Pace()
   loop {
     now = await Window.next_frame()
     ticks = pace.ticks_for_frame(now - last_frame, session.is_paused)
+    steps = pace_in_pause.ticks_for_frame(now - last_frame, not session.is_paused)
     last_frame = now
-    if ticks == 0 {
-      if session.shows_paths != painter.has_drawn_paths { show(running, edit painter) }
-      continue
+    if ticks > 0 {
+      for _ in 0..session.collect_pebbles() { engine.toss_pebble(edit running) }
+      engine.advance(edit running, ticks, session.strength, touches.collect())
     }
 
-    for _ in 0..session.collect_pebbles() { engine.toss_pebble(edit running) }
-    engine.advance(edit running, ticks, session.strength, touches.collect())
-    show(running, edit painter)
+    has_dragged = steps > 0 and drag_pebbles(edit running, steps)
+    if ticks > 0 or has_dragged or session.shows_paths != painter.has_drawn_paths {
+      show(running, edit painter)
+    }
+
+    if has_dragged { has_unreported_drag = true }
+    if ticks == 0 and not has_unreported_drag { continue }
 
     // News of a hold or of pressure doesn't wait, so that the gauges show what the hint speaks of.
     has_news = engine.hold_progress(running) != session.hold_progress
@@ -46,8 +54,17 @@ pub fn animate(canvas: HTMLCanvasElement) {
     if has_news or now - last_report >= milliseconds_between_reports {
       report(running)
       last_report = now
+      has_unreported_drag = false
     }
   }
+}
+
+// Returns whether the pebbles have changed since they were last shown.
+fn drag_pebbles(edit running: Engine, steps: Int) -> Bool {
+  engine.drag_pebbles(edit running, steps, touches.peek())
+  pebbles = engine.scene(running).pebbles
+  touches.note_holders(pebbles)
+  pebbles != session.pebbles
 }
 
 fn show(running: Engine, edit painter: Painter) {

@@ -1,6 +1,7 @@
 // Turns presses, moves and releases into the touches that the spring feels in each frame.
 import ./rules/bed { Spot }
 import ./world/finger { Touch }
+import ./world/pebble { Pebble, let_go, pick_up }
 
 pub type Source = pointer(id: Int) | keyboard
 
@@ -32,11 +33,31 @@ pub fn Hands.release_all(edit self) {
   @unfelt.clear()
 }
 
-pub fn Hands.collect(edit self) -> List<Touch> {
-  var touches = replace(edit @unfelt, [])
+// The touches that the spring is to feel next.
+pub fn Hands.peek(self) -> List<Touch> {
+  var touches = @unfelt
   for _, touch in @held {
     if not touches.any(other => other.id == touch.id) { touches.push(touch) }
   }
 
   touches
+}
+
+pub fn Hands.collect(edit self) -> List<Touch> {
+  touches = @peek()
+  @unfelt.clear()
+  touches
+}
+
+// A paused spring feels only the presses that pick up a pebble. Any other waits for it to play.
+pub fn Hands.note_holders(edit self, pebbles: [Pebble]) {
+  @unfelt.retain(press => not pebbles.any(pebble => pebble.held_by == press.id))
+}
+
+// Whether a hand has one of the pebbles, or will as soon as a paused spring feels its press.
+pub fn Hands.has_pebble(self, source: Source, take pebbles: List<Pebble>) -> Bool {
+  touch = @held.get(source) else return false
+  let_go(edit pebbles, @peek())
+  for press in @unfelt { _ = pick_up(edit pebbles, press) }
+  pebbles.any(pebble => pebble.held_by == touch.id)
 }

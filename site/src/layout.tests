@@ -207,6 +207,17 @@ test "the hint fits when it says that pressure is building behind a plug" {
   for (width, height) in window_sizes()[..32] { expect misfits_at(tab, width, height) == [] }
 }
 
+test "the hint for a pause fits" {
+  set_time_limit(6m)
+  (first_width, first_height) = each((360, 640), (640, 360))
+  tab = open_phone(first_width, first_height)
+  tab.click("Pause")
+  expect tab.is_visible("The spring is paused. Drag a pebble, or press the bed to wake it.")
+  for (width, height) in window_sizes()[..32] {
+    expect misfits_at(tab, width, height) == [] and not tab.overflows_horizontally(css("hgroup p"))
+  }
+}
+
 test "at every size, a press lands on what's drawn under it" {
   set_time_limit(6m)
   (first_width, first_height) = each((360, 640), (640, 360))

@@ -17,8 +17,8 @@ fn spot_of(event: PointerEvent) -> Spot {
 }
 
 fn press(source: Source, at: Spot) {
-  session.set_paused(false)
   touches.press(source, at)
+  if not touches.has_pebble(source, session.pebbles) { session.set_paused(false) }
 }
 
 // How many cells an arrow key moves the aim.
