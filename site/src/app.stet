@@ -3,6 +3,7 @@ import ./hint { hint_for }
 import ./panel { Controls, Gauges, GrainCounts }
 import ./session
 import ./stage { Stage }
+import ./touches
 
 const config = site.Config { base: "./", wasm: ["site/src/engine"] }
 
@@ -10,7 +11,13 @@ view Page() {
   live moods = session.vents.map(vent => vent.mood)
   live is_building = session.vents.any(vent => vent.is_building)
 
-  <main class="dark" class.upright={session.cracks < 5}>
+  // Space keeps hold of a pebble while the focus goes to Pause and back, so it's heard from
+  // anywhere.
+  <main
+    class="dark"
+    class.upright={session.cracks < 5}
+    on.keyup={if event.key == " " { touches.release(:keyboard) }}
+  >
     <div class="spring">
       <hgroup>
         <h1>"The Dancing Sand Spring"</h1>

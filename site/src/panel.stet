@@ -2,6 +2,7 @@
 import icons { Icon }
 import ./rules/grain { Grade }
 import ./session
+import ./touches
 import ./world/terrain
 
 pub view Gauges() {
@@ -60,17 +61,35 @@ pub view Controls() {
     >
       "Drop a pebble"
     </button>
-    <button class="ghost pause" on.click={session.set_paused(not session.is_paused)}>
-      if session.is_paused {
-        <Icon name={icons.play}/>"Play"
-      } else {
-        <Icon name={icons.pause}/>"Pause"
-      }
-    </button>
+    <PauseButton/>
     <button class="ghost" on.click={session.pour_fresh_sand()}>
       <Icon name={icons.rotate_ccw}/>"Fresh sand"
     </button>
   </div>
+}
+
+// This has to work while a hand is on the bed. A browser may send no click for a second touch, so
+// the button takes that tap itself and cancels any click. It also leaves the focus on the bed while
+// Space is held there.
+view PauseButton() {
+  fn toggle() { session.set_paused(not session.is_paused) }
+
+  <button
+    class="ghost pause"
+    on.click={toggle()}
+    on.pointerup={
+      is_inside = 0.0 <= event.x <= event.width and 0.0 <= event.y <= event.height
+      if event.touch and is_inside and touches.is_any_held { toggle() }
+    }
+    on.touchend={if touches.is_any_held { event.prevent_default() }}
+    on.mousedown={if touches.is_held(:keyboard) { event.prevent_default() }}
+  >
+    if session.is_paused {
+      <Icon name={icons.play}/>"Play"
+    } else {
+      <Icon name={icons.pause}/>"Pause"
+    }
+  </button>
 }
 
 pub view GrainCounts() {

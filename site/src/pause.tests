@@ -1,5 +1,5 @@
 // Dragging pebbles on the page while it's paused.
-import test_tabs { BrowserTab, TestColor, becomes_true, open_blank_tab, wait }
+import test_tabs { BrowserTab, TestColor, becomes_true, css, open_blank_tab, wait }
 import ./page_helpers {
   canvas, has_pebble_at, moods, numbers, open_phone, open_spring, point_at, pressures, scaled,
   shows_finger,
@@ -187,4 +187,107 @@ test "a gauge follows a plug that's put in and pulled out in a pause, and no pre
   slide(tab, 1, 40, 40)
   expect becomes_true(5s, () => moods(tab)[0] != "plugged")
   expect is_paused(tab)
+}
+
+test "a second touch plays and pauses, and the first keeps its pebble until it lets go" {
+  set_time_limit(3m)
+  tab = open_phone(640, 360)
+  settle_and_pause(tab)
+  touch(tab, 1, 290, 81)
+  slide(tab, 1, 290, 41)
+  wait(1s)
+  for (button, x) in [("Play", 270), ("Pause", 250), ("Play", 290)] {
+    tab.finger_down(button, 20.0, 15.0, finger: 2)
+    wait(100ms)
+    tab.finger_up(finger: 2)
+    slide(tab, 1, x, 41)
+    wait(1s)
+    expect has_pebble_at(tab, x, 41) and is_paused(tab) == (button == "Pause")
+  }
+
+  tab.finger_up()
+  wait(2s)
+  expect not has_pebble_at(tab, 290, 41) and has_pebble_at(tab, 290, 81)
+}
+
+test "a tap toggles the pause just once, whatever else is holding a pebble" {
+  set_time_limit(3m)
+  tab = open_phone(640, 360)
+  match each("nothing", "mouse", "keyboard") {
+    "mouse" => {
+      point_at(tab, 290, 81)
+      tab.pointer_down()
+    }
+    "keyboard" => hold_with_keyboard(tab)
+    else => {}
+  }
+
+  for button in ["Pause", "Play"] {
+    tab.finger_down(button, 20.0, 15.0)
+    tab.finger_up()
+    wait(500ms)
+    expect is_paused(tab) == (button == "Pause")
+  }
+}
+
+test "a second touch that slides off the button doesn't press it" {
+  set_time_limit(3m)
+  tab = open_phone(640, 360)
+  touch(tab, 1, 290, 81)
+  tab.finger_down("Pause", 20.0, 15.0, finger: 2)
+  tab.finger_move("Pause", -60.0, 15.0, finger: 2)
+  tab.finger_up(finger: 2)
+  wait(200ms)
+  expect not is_paused(tab)
+  tab.finger_up()
+  tab.press_in("Pause", "enter")
+  expect is_paused(tab)
+}
+
+test "the mouse keeps its pebble while the keyboard pauses and plays" {
+  set_time_limit(3m)
+  tab = open_spring()
+  point_at(tab, 290, 81)
+  tab.pointer_down()
+  for (button, x) in [("Pause", 270), ("Play", 250)] {
+    wait(200ms)
+    tab.press_in(button, "enter")
+    point_at(tab, x, 41)
+    wait(1s)
+    expect has_pebble_at(tab, x, 41) and is_paused(tab) == (button == "Pause")
+  }
+}
+
+// This takes the pebble that's near (147, 82).
+fn hold_with_keyboard(tab: BrowserTab) {
+  tab.focus(canvas())
+  for _ in 0..13 { tab.press("right") }
+  tab.key_down("space")
+  wait(200ms)
+}
+
+test "Space keeps its pebble while the mouse or the keyboard pauses and plays" {
+  set_time_limit(3m)
+  tab = open_spring()
+  hold_with_keyboard(tab)
+  uses_mouse = each(true, false)
+  for (button, y) in [("Pause", 62), ("Play", 42)] {
+    if uses_mouse {
+      tab.click(button)
+      tab.key_repeat("space")
+    } else {
+      tab.press_in(button, "enter")
+      tab.focus(canvas())
+    }
+
+    for _ in 0..5 { tab.press("up") }
+    wait(1s)
+    expect has_pebble_at(tab, 148, y) and is_paused(tab) == (button == "Pause")
+  }
+
+  // It's let go wherever the focus is by then.
+  if uses_mouse { tab.click(css(".grains")) } else { tab.focus("Pause") }
+  tab.key_up("space")
+  wait(2s)
+  expect not has_pebble_at(tab, 148, 42) and not is_paused(tab)
 }

@@ -70,8 +70,7 @@ pub view Stage() {
     on.pointercancel={touches.release(:pointer(event.id))}
     on.contextmenu={if touches.is_any_held { event.prevent_default() }}
     on.keydown={handle_key(event)}
-    on.keyup={if event.key == " " { touches.release(:keyboard) }}
-    on.blur={touches.release(:keyboard)}
+    on.blur={if not touches.has_pebble(:keyboard, session.pebbles) { touches.release(:keyboard) }}
     on.mount={await animate(element)}
   ></canvas>
   <div
