@@ -73,6 +73,10 @@ export fn advance(edit engine: Engine, ticks: Int, strength: Strength, touches: 
 
 // Moves the held pebbles in a pause. A step takes them as far as a tick would.
 export fn drag_pebbles(edit engine: Engine, steps: Int, touches: [Touch]) {
+  claim identical(engine, Engine { ..old engine, spring: engine.spring })
+  claim engine.spring.ticks == old engine.spring.ticks
+  claim engine.spring.bed.census() == old engine.spring.bed.census()
+
   for _ in 0..steps { engine.spring.drag_pebbles(touches) }
 }
 

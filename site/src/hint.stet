@@ -48,7 +48,10 @@ fn news_of(moods: [Mood], progress: Progress, is_paused: Bool, is_flowing: Bool)
   claim (result == none_to_wake)
     == (is_waiting and moods.all(mood => mood is :covered | :boiling | :plugged))
 
-  if is_paused { return "The spring is paused. Drag a pebble, or press the bed to wake it." }
+  if is_paused {
+    return "The spring is paused. Drag a pebble, or press the bed to wake it."
+  }
+
   if not is_flowing {
     return "With no flow, the sand settles. See how it has sorted itself."
   }

@@ -10,7 +10,9 @@ pub live is_any_held = not @pressing.held.is_empty()
 
 pub fn is_held(source: Source) -> Bool { @pressing.held.has(source) }
 
-pub fn has_pebble(source: Source, pebbles: [Pebble]) -> Bool { @pressing.has_pebble(source, pebbles) }
+pub fn has_pebble(source: Source, pebbles: [Pebble]) -> Bool {
+  @pressing.has_pebble(source, pebbles)
+}
 
 pub fn press(source: Source, at: Spot) { @pressing.press(source, at) }
 

@@ -59,6 +59,10 @@ pub spec fn Body.has_brought_its_cells(self, bed: Bed, was: Body, bed_was: Bed) 
   }
 }
 
+pub spec fn Body.has_shape_of(self, other: Body) -> Bool {
+  @kind == other.kind and @half_width == other.half_width and @half_height == other.half_height
+}
+
 pub fn Body.bottom(self) -> Int { @center.y + @half_height }
 
 pub fn Body.moved(self, dx: Int, dy: Int) -> Body { Body { ..self, center: @center.moved(dx, dy) } }
@@ -121,6 +125,7 @@ pub fn Body.pull_toward(
   edit rng: Rng,
 ) {
   claim @has_brought_its_cells(bed, old self, old bed)
+  claim @has_shape_of(old self)
 
   @effort = min(@effort, 0.0) + strength_of_hand
   while @effort > 0.0 and @center != goal {
@@ -145,6 +150,7 @@ pub fn Body.push(
   edit rng: Rng,
 ) -> Bool {
   claim @has_brought_its_cells(bed, old self, old bed)
+  claim @has_shape_of(old self)
 
   if not @moved(dx, dy).has_headroom(bed, others) { return false }
   grains = obstacles_in(bed, water, @cells_ahead(dx, dy))
@@ -158,6 +164,7 @@ pub fn Body.push(
 // Returns false, and stays where it is, if something solid is in the way.
 fn Body.step(edit self, edit bed: Bed, dx: Int, dy: Int, edit rng: Rng) -> Bool {
   claim @has_brought_its_cells(bed, old self, old bed)
+  claim @has_shape_of(old self)
 
   after = @moved(dx, dy)
   ahead = @cells_ahead(dx, dy)

@@ -60,6 +60,15 @@ pub fn picked_at(pebbles: [Pebble], spot: Spot) -> Int? {
 
 // Gives a touch the pebble that it's on, unless it has one. Returns false if it's left with none.
 pub fn pick_up(edit pebbles: List<Pebble>, touch: Touch) -> Bool {
+  claim pebbles.size == old pebbles.size and every i in 0..pebbles.size {
+    was = old pebbles[i]
+    identical(pebbles[i], was)
+      or (was.held_by is none
+        and identical(pebbles[i], Pebble { ..was, held_by: touch.id, flight: none }))
+  }
+
+  claim every spot: Spot { pebbles_at(pebbles, spot) == pebbles_at(old pebbles, spot) }
+
   if pebbles.any(pebble => pebble.held_by == touch.id) { return true }
   i = picked_at(pebbles, touch.at) else return false
   pebbles[i].held_by = touch.id
@@ -69,6 +78,13 @@ pub fn pick_up(edit pebbles: List<Pebble>, touch: Touch) -> Bool {
 
 // Lets go of each pebble whose touch has ended.
 pub fn let_go(edit pebbles: List<Pebble>, touches: [Touch]) {
+  claim pebbles.size == old pebbles.size and every i in 0..pebbles.size {
+    pebbles[i].is_next_in_pause(old pebbles[i], touches)
+      and identical(pebbles[i].body, old pebbles[i].body)
+  }
+
+  claim every spot: Spot { pebbles_at(pebbles, spot) == pebbles_at(old pebbles, spot) }
+
   for edit pebble in pebbles {
     if not touches.any(touch => touch.id == pebble.held_by) {
       pebble.held_by = none
@@ -182,6 +198,42 @@ pub fn move_pebbles(
   }
 }
 
+// What can become of a pebble in one step of a pause.
+pub spec fn Pebble.is_next_in_pause(self, was: Pebble, touches: [Touch]) -> Bool {
+  if touches.any(touch => touch.id == was.held_by) {
+    // It stays in its hand for as long as that's down.
+    @held_by == was.held_by and @flight == was.flight
+  } else if @held_by is none {
+    // One that nobody holds keeps its place, and the rest of any throw.
+    identical(self, Pebble { ..was, held_by: none, effort_in_pause: 0.0 })
+  } else {
+    // One that's caught loses its throw.
+    touches.any(touch => touch.id == @held_by) and @flight is none
+  }
+}
+
+// Returns whether it has moved.
+fn Pebble.pull_in_pause(
+  edit self,
+  goal: Spot,
+  edit bed: Bed,
+  others: [Body],
+  water: Water,
+  edit rng: Rng,
+) -> Bool {
+  claim @body.has_brought_its_cells(bed, old @body, old bed)
+  claim result == (@body.center != old @body.center)
+  claim result or (identical(@body, old @body) and bed.has_solids_of(old bed))
+  claim @held_by == old @held_by and @flight == old @flight
+
+  var pulled = Body { ..@body, effort: @effort_in_pause }
+  pulled.pull_toward(goal, edit bed, others, water, edit rng)
+  @effort_in_pause = pulled.effort
+  if pulled.center == @body.center { return false }
+  @body = pulled
+  true
+}
+
 // Pulls each held pebble toward its hand, in a pause. Returns whether any has moved.
 pub fn pull_held_pebbles(
   edit pebbles: List<Pebble>,
@@ -193,21 +245,40 @@ pub fn pull_held_pebbles(
 ) -> Bool {
   claim have_brought_their_cells(pebbles, bed, old pebbles, old bed)
 
+  claim is_pulled_from(pebbles, old pebbles)
+  claim result == any i in 0..pebbles.size { pebbles[i].body.center != old pebbles[i].body.center }
+  claim result or bed.has_solids_of(old bed)
+  claim if pebbles.all(pebble => pebble.held_by is none) {
+    identical(bed, old bed) and identical(rng, old rng)
+  }
+
   var has_moved = false
   for i in 0..pebbles.size {
+    invariant have_brought_their_cells(pebbles, bed, old pebbles, old bed)
+    invariant is_pulled_from(pebbles, old pebbles)
+    invariant every j in i..pebbles.size { identical(pebbles[j], old pebbles[j]) }
+    invariant has_moved == any j in 0..i { pebbles[j].body.center != old pebbles[j].body.center }
+    invariant has_moved or bed.has_solids_of(old bed)
+
     touch = touches.first_where(touch => touch.id == pebbles[i].held_by) else continue
     var others = pebbles.map(pebble => pebble.body) + fingers
     _ = others.remove(i)
-    var pulled = Body { ..pebbles[i].body, effort: pebbles[i].effort_in_pause }
-    pulled.pull_toward(touch.at, edit bed, others, water, edit rng)
-    pebbles[i].effort_in_pause = pulled.effort
-    if pulled.center != pebbles[i].body.center {
-      pebbles[i].body = pulled
-      has_moved = true
-    }
+    if pebbles[i].pull_in_pause(touch.at, edit bed, others, water, edit rng) { has_moved = true }
   }
 
   has_moved
+}
+
+// Whether only the held pebbles have changed, and those only by being pulled.
+pub spec fn is_pulled_from(pebbles: [Pebble], were: [Pebble]) -> Bool {
+  pebbles.size == were.size and every i in 0..pebbles.size {
+    (now, was) = (pebbles[i], were[i])
+    if was.held_by is none {
+      identical(now, was)
+    } else {
+      now.held_by == was.held_by and now.flight == was.flight
+    }
+  }
 }
 
 spec fn have_brought_their_cells(

@@ -312,8 +312,38 @@ fn Spring.has_finger_for(self, touch: Touch) -> Bool {
 // In a pause, this takes the place of a tick. The hands move their pebbles as far as they would in
 // one, and no time passes.
 pub fn Spring.drag_pebbles(edit self, touches: [Touch]) {
+  // The clock, the fingers and the pressures stand still, and no sand loosens or settles.
+  claim identical(self, Spring {
+    ..old self,
+    bed: @bed,
+    water: @water,
+    pebbles: @pebbles,
+    rng: @rng,
+  })
+
+  claim identical(@water.looseness, old @water.looseness) and @water.forces == old @water.forces
+  claim never uses Bed.swap except [body.clear]
+
+  claim @pebbles.size == old @pebbles.size
+  claim every i in 0..@pebbles.size { @pebbles[i].is_next_in_pause(old @pebbles[i], touches) }
+
+  // The water's route changes only if a pebble has moved.
+  claim if every i in 0..@pebbles.size { @pebbles[i].body.center == old @pebbles[i].body.center } {
+    identical(@water, old @water)
+  }
+
+  // If no pebble is held now, then nothing but the holds has changed, not even the luck to come.
+  claim if @pebbles.all(pebble => pebble.held_by is none) {
+    identical(self, Spring { ..old self, pebbles: @pebbles })
+  }
+
   let_go(edit @pebbles, touches)
   for touch in touches {
+    invariant @pebbles.size == old @pebbles.size and every i in 0..@pebbles.size {
+      @pebbles[i].is_next_in_pause(old @pebbles[i], touches)
+        and identical(@pebbles[i].body, old @pebbles[i].body)
+    }
+
     if not @has_finger_for(touch) { _ = pick_up(edit @pebbles, touch) }
   }
 
