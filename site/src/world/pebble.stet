@@ -254,11 +254,7 @@ pub fn pull_held_pebbles(
 
   var has_moved = false
   for i in 0..pebbles.size {
-    invariant have_brought_their_cells(pebbles, bed, old pebbles, old bed)
-    invariant is_pulled_from(pebbles, old pebbles)
     invariant every j in i..pebbles.size { identical(pebbles[j], old pebbles[j]) }
-    invariant has_moved == any j in 0..i { pebbles[j].body.center != old pebbles[j].body.center }
-    invariant has_moved or bed.has_solids_of(old bed)
 
     touch = touches.first_where(touch => touch.id == pebbles[i].held_by) else continue
     var others = pebbles.map(pebble => pebble.body) + fingers

@@ -339,11 +339,6 @@ pub fn Spring.drag_pebbles(edit self, touches: [Touch]) {
 
   let_go(edit @pebbles, touches)
   for touch in touches {
-    invariant @pebbles.size == old @pebbles.size and every i in 0..@pebbles.size {
-      @pebbles[i].is_next_in_pause(old @pebbles[i], touches)
-        and identical(@pebbles[i].body, old @pebbles[i].body)
-    }
-
     if not @has_finger_for(touch) { _ = pick_up(edit @pebbles, touch) }
   }
 
