@@ -18,7 +18,7 @@ It's written in Stet, whose pages are experimental, and has been tried only in C
 
 ## The rules
 
-The three rules are claims on `Spring` and its `tick`, in site/src/world/spring.stet. There are 60 ticks a second, and a patch is 4 cells by 4. A proof covers every call that finishes. That none panics or hangs is only tested.
+The three rules are claims on `Spring`, its `tick` and its `drag_pebbles`, in site/src/world/spring.stet. There are 60 ticks a second, and a patch is 4 cells by 4. A proof covers every call that finishes. That none panics or hangs is only tested.
 
 ### The number of grains of each size never changes
 
@@ -80,7 +80,7 @@ Each crack has a pressure from 0 to 100. These are proved, for every tick:
 
 That quarter of a second at 100 is so that the gauge is seen to get there. A burst is as strong at a low flow as at a high one.
 
-It's only tested that the vents are read rightly, that a held plug is noticed, that a pause stops it all, that Fresh sand clears the pressure, and that turning or resizing keeps it.
+It's only tested that the vents are read rightly, that a held plug is noticed, that the page runs no ticks in a pause, that Fresh sand clears the pressure, and that turning or resizing keeps it.
 
 ### There are four ways to burst
 
@@ -109,11 +109,27 @@ Firm sand stops a finger that's pressed above it. One that's pressed below the s
 
 A press that picks up a pebble leaves the spring paused. Any other press on the bed starts it and brings down a finger. "Drop a pebble" and "Fresh sand" start it too.
 
-- A press picks the same pebble as it does while the spring runs, and the pebble follows the hand in the same way.
-- One that's let go stays where it is, and falls or sinks from there once the spring plays. One that's caught in a throw doesn't finish it.
-- A pebble stays in the hand when the spring is paused or played.
-- No finger moves, nor any pebble that isn't held, nor any grain that a pebble doesn't push aside. No pressure builds or is spent.
-- If no pebble is moved, the spring goes on just as it would have without the pause.
+These are proved, for every step of a pause:
+
+- No tick passes, no finger moves, no pressure builds or is spent, and no patch loosens or settles. The three rules still hold.
+- A pebble that nobody holds stays where it is, even in open water, and keeps the rest of any throw. One that's caught loses its throw.
+- A pebble stays in its hand for as long as that touch lasts.
+- A grain moves only when a held pebble is making room for itself. If no pebble is held, nothing changes at all, except that the last ones are let go.
+- The water's route changes only if a pebble has moved.
+
+These are only tested:
+
+- That a press picks the same pebble as it does while the spring runs, that the pebble follows the hand in the same way, and that the page shows it.
+- That a pebble that's been let go falls or sinks once the spring plays.
+- That one stays in the hand when the spring is paused or played, by the mouse, the keyboard or a second touch.
+- That if no pebble is moved, the spring goes on just as it would have without the pause, even if one was pressed, or pulled against rock. A press still ends a throw, as it does at any time.
+
+Some things follow from those:
+
+- A pebble's middle goes to the hand, so a press on its edge moves it a little.
+- Sand doesn't slump in a pause. A pebble leaves steep heaps and an open tunnel, until the spring plays.
+- The paths and the gauges show the route round the pebbles as they now lie. So a vent can read "plugged" in a pause, though its pressure waits. A caught pebble that's left plugging a crack can be thrown again.
+- Space keeps hold of a pebble until it's let go, even if you Tab to Pause and back. A finger is lifted when the focus leaves the picture. Clicking Pause or Play while Space is held leaves the focus where it is.
 
 ### The page fits the window
 
