@@ -114,7 +114,7 @@ These are proved, for every step of a pause:
 - No tick passes, no finger moves, no pressure builds or is spent, and no patch loosens or settles. The three rules still hold.
 - A pebble that nobody holds stays where it is, even in open water, and keeps the rest of any throw. One that's caught loses its throw.
 - A pebble stays in its hand for as long as that touch lasts.
-- A grain moves only when a held pebble is making room for itself. If no pebble is held, nothing changes at all, except that the last ones are let go.
+- The water moves no grain, so one moves only to make room for a body. If no pebble is held, nothing changes at all, except that the last ones are let go.
 - The water's route changes only if a pebble has moved.
 
 These are only tested:
