@@ -18,7 +18,7 @@ It's written in Stet, whose pages are experimental, and has been tried only in C
 
 ## The rules
 
-The three rules are claims on `Spring`, its `tick` and its `drag_pebbles`, in site/src/world/spring.stet. There are 60 ticks a second, and a patch is 4 cells by 4. A proof covers every call that finishes. That none panics or hangs is only tested.
+The three rules are claims on `Spring`, its `tick` and its `drag_pebbles`, in site/src/world/spring.stet. There are 60 ticks a second, and a patch is 4 cells by 4. A proof covers every call that finishes. That none panics or hangs is only tested. REVIEWS.md lists the bugs that are known.
 
 ### The number of grains of each size never changes
 
@@ -36,7 +36,7 @@ These are proved:
 - The water leaves a grain just as it is if it's at rest in a firm patch, with no water under or beside it.
 - Nothing else moves a grain, except a pebble or a finger that's making room for itself. That can shove firm sand too.
 
-It's only tested that loose grains do boil, where they go, and that a finger does pack the sand down, except while a burst comes up under it.
+It's only tested that loose grains do boil, where they go, and that a finger does pack the sand down, except while a burst comes up under it. It's also only tested that a pebble or a finger shoves just the sand that's near it, in play or in a pause.
 
 ### Water never passes through a stone or a finger
 
@@ -74,13 +74,15 @@ Each crack has a pressure from 0 to 100. These are proved, for every tick:
 - **The water that flows beyond the usual supply is exactly the pressure spent, at one fixed rate.** If the bed is sealed, nothing flows and none is spent.
 - Pressure starts at 0, and stays within 0 to 100. It rises only while the vent reads "covered" or "plugged", and then steadily, so that it's full in 6 seconds at Flow 50, or 3 at Flow 100.
 - It falls only in a burst, which spends all of it within 100 ticks of flow. None builds at that crack meanwhile.
-- A vent that stops being blocked starts to burst in the next tick. One at 100 does so within 16 ticks, unless someone holds its plug.
+- A vent that stops being blocked spends its pressure in a burst, starting in the next tick.
 - At Flow 0, pressure neither builds nor is spent. It can take up to four ticks to start again.
 - No pebble is lost, and none is thrown while someone holds it.
 
-That quarter of a second at 100 is so that the gauge is seen to get there. A burst is as strong at a low flow as at a high one.
+A crack that reaches 100 starts a burst within 16 ticks, unless someone holds its plug. That short wait lets the gauge be seen full. The countdown is proved, but it's only tested that the spring runs it.
 
-It's only tested that the vents are read rightly, that a held plug is noticed, that the page runs no ticks in a pause, that Fresh sand clears the pressure, and that turning or resizing keeps it.
+A burst is as strong at a low flow as at a high one. In a sealed bed it waits for a way up, and nothing proves that one will open.
+
+It's only tested that the vents are read rightly, that a plug counts as held just when it is, that the page runs no ticks in a pause, that Fresh sand clears the pressure, and that turning or resizing keeps it.
 
 ### There are four ways to burst
 
@@ -89,7 +91,7 @@ Where a burst's water goes, and what it does there, is only tested. The three ru
 1. **Letting go.** The vent erupts, even if it was asleep. A tap gives a puff, and a full one throws sand at least 50 cells above the level that the bed was laid to.
 2. **Waking.** At 100 under a finger, the whole burst goes to the nearest vent that's asleep, or else the nearest that's waking, and that boils.
 3. **Round the finger.** With no vent left to wake, the finger's packing gives way for the burst. The sand boils up beside it, and it sinks in. The gauge still says "covered".
-4. **Popping a plug.** At 100 behind a plug that no finger covers, the pebbles that are buried over the crack are thrown up out of the sand, with any that lie on them. They land about halfway to the next crack, and turn back from a finger. At Flow 50 or more, with nobody touching, no crack stays plugged for over 20 seconds. That's tested on eight beds, under heaps, and from every place in the bedrock where a pebble can be wedged.
+4. **Popping a plug.** At 100 behind a plug that no finger covers, the pebbles that are buried over the crack are thrown up out of the sand, with any that lie on them. They land about halfway to the next crack, and turn back from a finger. At Flow 50 or more, with nobody touching, no crack stays plugged for over 20 seconds. That's tested on eight beds, under heaps, and from every place in the bedrock where a pebble can be wedged. It fails today for a row of pebbles that lies right across the sand (see REVIEWS.md).
 
 Where those meet:
 
@@ -114,17 +116,18 @@ These are proved, for every step of a pause:
 - No tick passes, no finger moves, no pressure builds or is spent, and no patch loosens or settles. The three rules still hold.
 - A pebble that nobody holds stays where it is, even in open water, and keeps the rest of any throw. One that's caught loses its throw.
 - A pebble stays in its hand for as long as that touch lasts.
-- The water moves no grain, so one moves only to make room for a body. If no pebble is held, nothing changes at all, except that the last ones are let go.
+- A grain moves only if a pebble shoves it. While no pebble is held, nothing in the spring moves.
 - The water's route changes only if a pebble has moved.
 
 These are only tested:
 
-- That a press picks the same pebble as it does while the spring runs, that the pebble follows the hand in the same way, and that the page shows it.
+- Which presses leave the spring paused, and that a press picks the same pebble as it does in play.
+- That the pebble follows the hand as it does in play, and that the page shows it.
 - That a pebble that's been let go falls or sinks once the spring plays.
 - That one stays in the hand when the spring is paused or played, by the mouse, the keyboard or a second touch.
 - That if no pebble is moved, the spring goes on just as it would have without the pause, even if one was pressed, or pulled against rock. A press still ends a throw, as it does at any time.
 
-Some things follow from those:
+You may also notice these:
 
 - A pebble's middle goes to the hand, so a press on its edge moves it a little.
 - Sand doesn't slump in a pause. A pebble leaves steep heaps and an open tunnel, until the spring plays.
@@ -157,7 +160,7 @@ It's only tested that the vents are read rightly in every tick, and that the pag
 
 ### Everything else
 
-Two rules of the controls are proved, though it's only tested that the page calls on them rightly:
+Two rules of the controls are proved, though it's only tested that the page and the spring use them:
 
 - A frame that's paused runs no ticks.
 - A press on a pebble that nobody is holding picks up that one, and never a neighbor.
