@@ -230,3 +230,18 @@ test "a hold that ends and begins again between two looks at it starts over" {
   advance(edit engine, 90, usual_strength, [Touch { id: 2, at }])
   expect hold_progress(engine) == :waiting
 }
+
+// Holds row 95 over some cracks of a fresh bed, and says whether each is covered and building.
+fn are_coverable(cracks: CrackCount, seed: Int, held: [Int]) -> Bool {
+  var spring = copy start(cracks, seed).spring
+  for _ in 0..6 * ticks_a_second { spring.tick(usual_strength) }
+  touches = held.map(crack => Touch { id: crack, at: Spot { x: terrain.crack_x(crack), y: 95 } })
+  for _ in 0..3 * ticks_a_second { spring.tick(usual_strength, touches) }
+  held.map(crack => spring.vents()[crack]).all(vent => vent.mood == :covered and vent.pressure > 0)
+}
+
+test "a hold covers a vent of a fresh bed, even with a large pebble beside it" {
+  set_time_limit(3m)
+  (seed, crack) = each((10, 0), (34, 0), (2, 2), (6, 4))
+  expect are_coverable(5, seed, [crack])
+}
