@@ -32,8 +32,14 @@ pub data Scene { ticks: Int, pebbles: List<Pebble>, fingers: List<Body>, pressur
 const first_pebbles = [30, 147, 186, 290]
 
 export fn start(cracks: CrackCount, seed: Int) -> Engine {
+  // No pebble starts in the way of a finger that comes down over a crack.
+  claim every pebble in result.spring.pebbles { is_clear_of_cracks(pebble.body, cracks) }
+
   var spring = Spring(cracks, seed)
   for x in first_pebbles {
+    invariant spring.cracks == cracks
+    invariant every pebble in spring.pebbles { is_clear_of_cracks(pebble.body, cracks) }
+
     if x < spring.bed.columns { spring.drop_pebble(x) }
   }
 
@@ -42,6 +48,12 @@ export fn start(cracks: CrackCount, seed: Int) -> Engine {
     mingling: Mingling(spring.water),
     motes: Motes(seed),
     spring,
+  }
+}
+
+spec fn is_clear_of_cracks(stone: Body, cracks: CrackCount) -> Bool {
+  every crack in 0..cracks {
+    (stone.center.x - terrain.crack_x(crack)).abs() > stone.half_width + finger.half_width
   }
 }
 

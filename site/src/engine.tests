@@ -231,17 +231,33 @@ test "a hold that ends and begins again between two looks at it starts over" {
   expect hold_progress(engine) == :waiting
 }
 
-// Holds row 95 over some cracks of a fresh bed, and says whether each is covered and building.
-fn are_coverable(cracks: CrackCount, seed: Int, held: [Int]) -> Bool {
+fn fresh_spring(cracks: CrackCount, seed: Int) -> Spring {
   var spring = copy start(cracks, seed).spring
   for _ in 0..6 * ticks_a_second { spring.tick(usual_strength) }
+  spring
+}
+
+// Holds row 95 over some cracks, and says whether each is then covered and has some pressure.
+fn are_covered_after(take spring: Spring, seconds: Int, held: [Int]) -> Bool {
   touches = held.map(crack => Touch { id: crack, at: Spot { x: terrain.crack_x(crack), y: 95 } })
-  for _ in 0..3 * ticks_a_second { spring.tick(usual_strength, touches) }
+  for _ in 0..seconds * ticks_a_second { spring.tick(usual_strength, touches) }
   held.map(crack => spring.vents()[crack]).all(vent => vent.mood == :covered and vent.pressure > 0)
 }
 
 test "a hold covers a vent of a fresh bed, even with a large pebble beside it" {
   set_time_limit(3m)
   (seed, crack) = each((10, 0), (34, 0), (2, 2), (6, 4))
-  expect are_coverable(5, seed, [crack])
+  expect are_covered_after(fresh_spring(5, seed), 3, [crack])
+}
+
+// The claim on `start` is about where the pebbles are dropped, and they may roll as they land.
+test "every vent of a fresh bed is covered within a second" {
+  set_time_limit(20m)
+  cracks: CrackCount = each(3, 5)
+  spring = fresh_spring(cracks, each(1..=40))
+
+  // Covering the boiling vents too would wake the others, and sink whatever lies on them.
+  for held in [[0, 2, 4][..cracks / 2 + 1], [1, 3][..cracks / 2]] {
+    expect are_covered_after(spring, 1, held)
+  }
 }
