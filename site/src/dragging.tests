@@ -69,6 +69,34 @@ test "a pebble that's pushed down in a pause goes slowly, and heaps the sand jus
   expect changed.all(spot => (spot.x - goal.x).abs() <= 13 and spot.y <= goal.y + 6)
 }
 
+// The grains above `row` that are within `reach` columns of `x`.
+fn grains_above(bed: Bed, row: Int, x: Int, reach: Int) -> Int {
+  List
+    .filled_by((2 * reach + 1) * row, i => Spot { x: x - reach + i / row, y: i % row })
+    .count(spot => bed.grain(spot) is not none)
+}
+
+test "a pebble that's dragged down a boiling vent in a pause builds no towers" {
+  set_time_limit(3m)
+  var engine = start(3, each(1..=4))
+  advance(edit engine, 8 * second, usual_strength, [])
+  for x in [middle(engine, 0).x, 96] { drag(edit engine, 0, Spot { x, y: 50 }, second) }
+  before = grains_above(engine.spring.bed, 56, 96, 30)
+  drag(edit engine, 0, Spot { x: 96, y: 159 }, 6 * second)
+  expect middle(engine, 0).y > 130 and grains_above(engine.spring.bed, 56, 96, 30) <= before + 20
+}
+
+test "a pebble that's pushed down beside a resting one puts no sand on top of it" {
+  set_time_limit(3m)
+  var engine = settled_bed(each(1..=4))
+  resting = engine.spring.pebbles[2].body
+  for x in [middle(engine, 1).x, 172] { drag(edit engine, 1, Spot { x, y: 60 }, 3 * second) }
+  drag(edit engine, 1, Spot { x: 172, y: 100 }, 4 * second)
+  expect middle(engine, 1) == Spot { x: 172, y: 100 } and engine.spring.pebbles[2].body == resting
+  Spot { x, y } = resting.center
+  expect (x - 186).abs() <= 1 and grains_above(engine.spring.bed, y, x, resting.half_width) == 0
+}
+
 test "a pebble takes just the same path in a pause as it does through a still spring" {
   set_time_limit(3m)
   var paused = settled_bed(1), playing = settled_bed(1)
