@@ -4,8 +4,8 @@ type Nudge = Int where -1 <= it <= 1
 
 const stone = Body { kind: :pebble, center: Spot { x: 12, y: -4 }, half_width: 4, half_height: 3 }
 
-fn sand_below(top: Int) -> Bed {
-  Bed(24, spot => if spot.y >= top { :sand(Grain { grade: :fine }) } else { :water })
+fn sand_below(top: Int, columns: Size = 24) -> Bed {
+  Bed(columns, spot => if spot.y >= top { :sand(Grain { grade: :fine }) } else { :water })
 }
 
 test "wherever a body goes, just its own cells are solid" (kind: Kind, moves: [(Nudge, Nudge)]) {
@@ -16,6 +16,33 @@ test "wherever a body goes, just its own cells are solid" (kind: Kind, moves: [(
     for y in 0..rows {
       expect bed.is_solid(Spot { x, y }) == body.covers(Spot { x, y })
     }
+  }
+}
+
+// How far each column's highest grain is above `level`, for the columns where it is.
+fn heights_above(bed: Bed, level: Int) -> List<Int> {
+  List.filled_by(bed.columns, x => Int(x)).filter_map(x => {
+    List
+      .filled_by(level, y => bed.grain(Spot { x, y }) is not none)
+      .find(true)
+      .map(top => level - top)
+  })
+}
+
+// Nothing slumps here, as in a pause.
+test "wherever a pebble goes, the sand that it shoves is heaped wider than it's high" {
+  set_time_limit(3m)
+  var bed = sand_below(100, columns: 96), rng = random.new(each(0..30))
+  var body = Body { ..stone, center: Spot { x: 48, y: -4 } }
+  for _ in 0..8 {
+    goal = Spot { x: rng.between(24, 72), y: rng.between(85, 140) }
+    while body.center != goal {
+      (dx, dy) = ((goal.x - body.center.x).clamp(-1, 1), (goal.y - body.center.y).clamp(-1, 1))
+      expect body.step(edit bed, dx, dy, edit rng)
+    }
+
+    heights = heights_above(bed, 100)
+    expect heights.all(height => height < heights.size)
   }
 }
 
