@@ -122,22 +122,14 @@ test "pebbles that leave only narrow chinks stop the spring, and it runs again w
     }
   }
 
-  // Each plug is caught as it forms, or it would be thrown before the last had formed.
-  var hands = List<Touch>()
-  while hands.size < 3 {
-    expect engine.spring.ticks < 120 * ticks_a_second
-    advance(edit engine, ticks_a_second, usual_strength, hands)
-    for crack, vent in vents(engine) {
-      if vent.pressure < 20 or vent.mood != :plugged or hands.any(hand => hand.id == crack) {
-        continue
-      }
-
-      foot = Spot { x: terrain.crack_x(crack), y: rows }
-      plug = engine.spring.pebbles
-        .map(pebble => pebble.body.center)
-        .min_by(at => (at.x - foot.x).abs() + foot.y - at.y)
-      hands.push(Touch { id: crack, at: plug else panic("some fell") })
-    }
+  // Each of a new bed's pebbles is dragged down to a crack, and held just short of the rock.
+  engine = start(3, 2)
+  advance(edit engine, 300, usual_strength, [])
+  var hands = List.filled_by(3, id => Touch { id, at: engine.spring.pebbles[id].body.center })
+  drag_pebbles(edit engine, 1, hands)
+  for row in [40, 136] {
+    for crack in 0..3 { hands[crack].at = Spot { x: terrain.crack_x(crack), y: row } }
+    drag_pebbles(edit engine, 10 * ticks_a_second, hands)
   }
 
   advance(edit engine, 420, usual_strength, hands)
