@@ -36,7 +36,7 @@ These are proved:
 - The water leaves a grain just as it is if it's at rest in a firm patch, with no water under or beside it.
 - Nothing else moves a grain, except a pebble or a finger that's making room for itself. That can shove firm sand too.
 
-It's only tested that loose grains do boil, where they go, and that a finger does pack the sand down, except while a burst comes up under it. It's also only tested that a pebble or a finger shoves just the sand that's near it, in play or in a pause.
+It's only tested that loose grains do boil, where they go, and that a finger does pack the sand down, except while a burst comes up under it. It's also only tested that a pebble or a finger shoves just the sand that's near it, in play or in a pause, and that a pebble heaps it wider than it's high, and not on top of another pebble.
 
 ### Water never passes through a stone or a finger
 
@@ -130,7 +130,7 @@ These are only tested:
 You may also notice these:
 
 - A pebble's middle goes to the hand, so a press on its edge moves it a little.
-- Sand doesn't slump in a pause. A pebble leaves steep heaps and an open tunnel, until the spring plays.
+- Sand doesn't slump in a pause. A pebble heaps it low, and then it closes in behind. In a boiling vent it fills the gaps nearby first, which can leave an open tunnel until the spring plays.
 - The paths and the gauges show the route round the pebbles as they now lie. So a vent can read "plugged" in a pause, though its pressure waits. A caught pebble that's left plugging a crack can be thrown again.
 - Space keeps hold of a pebble until it's let go, even if you Tab to Pause and back. A finger is lifted when the focus leaves the picture. Clicking Pause or Play while Space is held leaves the focus where it is.
 

@@ -64,9 +64,9 @@ test "a pebble that's pushed down in a pause goes slowly, and heaps the sand jus
   expect middle(engine, rightmost) == goal and census(engine) == poured
 
   changed = changed_cells(before, engine.spring.bed)
-  heaped = changed.filter(spot => before.is_water(spot))
+  heaped = changed.filter(spot => before.grain(spot) is none)
   expect heaped.count(spot => spot.x < goal.x) > 30 and heaped.count(spot => spot.x > goal.x) > 30
-  expect changed.all(spot => (spot.x - goal.x).abs() <= 13 and spot.y <= goal.y + 6)
+  expect changed.all(spot => (spot.x - goal.x).abs() <= 15 and spot.y <= goal.y + 6)
 }
 
 // The grains above `row` that are within `reach` columns of `x`.

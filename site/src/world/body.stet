@@ -170,7 +170,7 @@ fn Body.step(edit self, edit bed: Bed, dx: Int, dy: Int, edit rng: Rng) -> Bool 
   ahead = @cells_ahead(dx, dy)
   if ahead.any(spot => bed.is_solid(spot)) { return false }
   for spot in ahead {
-    if not clear(edit bed, spot, after, edit rng) { return false }
+    if not clear(edit bed, spot, self, after, edit rng) { return false }
   }
 
   fill_all(edit bed, ahead)
@@ -197,27 +197,83 @@ fn vacate_all(edit bed: Bed, spots: [Spot]) {
   for spot in spots { bed.vacate(spot) }
 }
 
-// Squeezes any grain at `spot` into a column beside the body. Returns false if no column has room.
-fn clear(edit bed: Bed, spot: Spot, body: Body, edit rng: Rng) -> Bool {
+// Squeezes any grain at `spot` into a column near a body that's stepping from `was` to `now`.
+// Returns false if no column has room.
+fn clear(edit bed: Bed, spot: Spot, was: Body, now: Body, edit rng: Rng) -> Bool {
   claim (old bed).is_solid(spot) or bed.has_solids_of(old bed)
 
-  side = if spot.x + rng.below(2) > body.center.x { 1 } else { -1 }
-  nearest = body.half_width + 1 + rng.below(6)
+  side = if spot.x + rng.below(2) > now.center.x { 1 } else { -1 }
+  if now.kind == :pebble {
+    if not bed.is_water(spot) and easiest_outlet(bed, side, was, now) is some(outlet) {
+      heave(edit bed, spot, Spot { x: outlet.x, y: max(spot.y, outlet.y) }, was, now)
+    }
+
+    return bed.is_water(spot)
+  }
+
+  // A finger moves only while the spring plays, so the sand can pile against it and then slump.
+  nearest = now.half_width + 1 + rng.below(6)
   for distance in nearest..nearest + bed.columns {
     if bed.is_water(spot) { return true }
-    heave(edit bed, spot, body.center.x + side * distance)
-    heave(edit bed, spot, body.center.x - side * distance)
+    heave(edit bed, spot, Spot { x: now.center.x + side * distance, y: spot.y }, was, now)
+    heave(edit bed, spot, Spot { x: now.center.x - side * distance, y: spot.y }, was, now)
   }
 
   bed.is_water(spot)
 }
 
-// Passes a grain up a column, in which each takes the place of the next, until one reaches water.
-fn heave(edit bed: Bed, spot: Spot, x: Int) {
+// Passes a grain up a column from `foot`, in which each takes the place of the next, until one
+// reaches water.
+fn heave(edit bed: Bed, spot: Spot, foot: Spot, was: Body, now: Body) {
   claim (old bed).is_solid(spot) or bed.has_solids_of(old bed)
 
-  for y in reverse 0..spot.y + 1 {
+  for y in reverse 0..foot.y + 1 {
     if bed.is_water(spot) { return }
-    if not bed.is_solid(Spot { x, y }) { bed.swap(spot, Spot { x, y }) }
+    next = Spot { x: foot.x, y }
+    if not bed.is_solid(next) and not is_in_path(next, was, now) { bed.swap(spot, next) }
   }
+}
+
+// The water that a pebble's sand reaches with the least work. It's as hard to lift a grain by a
+// cell as to move it a cell farther off, so sand heaps low, and closes in behind a buried pebble. A
+// tie goes to `side`.
+fn easiest_outlet(bed: Bed, side: Int, was: Body, now: Body) -> Spot? {
+  // A rising pebble leaves room in this row.
+  lowest = was.bottom() + 1
+  var easiest: Spot? = none, least_work = Int.max_value()
+  for distance in 0..bed.columns {
+    away = max(distance - now.half_width, 0)
+    if away >= least_work { break }
+    for way in [side, -side] {
+      foot = Spot { x: now.center.x + way * distance, y: lowest }
+      outlet = outlet_above(bed, foot, was, now) else continue
+      work = lowest - outlet.y + away
+      if work < least_work {
+        easiest = outlet
+        least_work = work
+      }
+    }
+  }
+
+  easiest
+}
+
+// The first water at or above `foot` that's out of a pebble's path. Sand goes round the pebble
+// that's shoving it, but doesn't come up out of the top of any other solid.
+fn outlet_above(bed: Bed, foot: Spot, was: Body, now: Body) -> Spot? {
+  for y in reverse 0..foot.y + 1 {
+    spot = Spot { x: foot.x, y }
+    if bed.is_water(spot) and not is_in_path(spot, was, now) {
+      under = spot.moved(0, 1)
+      return if bed.is_solid(under) and not was.covers(under) { none } else { spot }
+    }
+  }
+
+  none
+}
+
+// Whether a step takes a body into a cell, or down toward it.
+fn is_in_path(spot: Spot, was: Body, now: Body) -> Bool {
+  is_under = spot.y > now.center.y and (spot.x - now.center.x).abs() <= now.half_width
+  now.covers(spot) or (is_under and now.center.y > was.center.y)
 }
