@@ -142,20 +142,20 @@ test "a dropped pebble sinks into a boiling vent" {
 test "a pebble can be dragged away, and no finger comes down" {
   set_time_limit(3m)
   tab = open_spring()
-  expect has_pebble_at(tab, 290, 81)
+  expect has_pebble_at(tab, 298, 81)
   tab.pointer_down()
   wait(100ms)
   point_at(tab, 270, 50)
   wait(1s)
   expect has_pebble_at(tab, 270, 50) and not shows_finger(tab, 270)
   tab.pointer_up()
-  expect not has_pebble_at(tab, 290, 81)
+  expect not has_pebble_at(tab, 298, 81)
 }
 
 test "a pebble is caught by a drag that has left it before the next frame" {
   set_time_limit(3m)
   tab = open_spring()
-  expect has_pebble_at(tab, 290, 81)
+  expect has_pebble_at(tab, 298, 81)
   tab.pointer_down()
   point_at(tab, 270, 50)
   wait(1s)

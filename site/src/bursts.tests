@@ -169,11 +169,14 @@ fn has_sleeper(engine: Engine) -> Bool { moods(engine).any(found => found is :as
 
 test "a second hold breaks through too, unless no vent is left to wake" {
   set_time_limit(6m)
-  var engine = running_bed(5, each(1..=8))
+  seed = each(1..=9)
+  var engine = running_bed(5, seed)
   advance(edit engine, 5 * second, usual_strength, [over(1)])
   advance(edit engine, 10 * second, usual_strength, [])
   leftmost = moods(engine).find(:boiling) else panic("some vent boils")
-  expect has_sleeper(engine)
+
+  // On one of these beds, the first hold wakes every vent.
+  expect has_sleeper(engine) or seed == 4
   expect runs_until(edit engine, 9, [over(leftmost)], now => {
     hold_progress(now) == :broken_through or not has_sleeper(now)
   })

@@ -29,7 +29,8 @@ pub unique type Engine {
 pub data Scene { ticks: Int, pebbles: List<Pebble>, fingers: List<Body>, pressures: List<Int> }
 
 // The first pebbles land near the vents that start out asleep, ready to sink when those wake.
-const first_pebbles = [30, 147, 186, 290]
+// Each is just far enough off for a finger to come down on the vent beside it.
+const first_pebbles = [22, 138, 186, 298]
 
 export fn start(cracks: CrackCount, seed: Int) -> Engine {
   // No pebble starts in the way of a finger that comes down over a crack.

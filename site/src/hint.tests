@@ -50,9 +50,9 @@ test "the hint says when there's no vent left to wake" {
 test "the hint for a plug says that pressure is building, until the crack waits at 100" {
   set_time_limit(6m)
   tab = open_phone(640, 360)
-  for (x, y) in [(30, 82), (40, 60), (40, 159)] {
+  for (x, y) in [(22, 82), (40, 60), (40, 159)] {
     point_at(tab, x, y)
-    if x == 30 { tab.pointer_down() }
+    if x == 22 { tab.pointer_down() }
     wait(500ms)
   }
 

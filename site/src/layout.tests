@@ -101,7 +101,7 @@ test "a bed of five cracks fits a phone either way up" {
 
 // Drags the bed's first pebbles down onto every crack but the second.
 fn plug_other_cracks(tab: BrowserTab) {
-  moves = [(30, 40), (147, 156), (186, 224), (290, 280)][..moods(tab).size - 1]
+  moves = [(22, 40), (138, 156), (186, 224), (298, 280)][..moods(tab).size - 1]
   for i, (from, _) in moves {
     tab.finger_down(canvas(), scaled(tab, from), scaled(tab, 82), finger: i + 1)
   }
@@ -226,8 +226,8 @@ test "at every size, a press lands on what's drawn under it" {
     tab.resize(width, height)
 
     // This pebble lies on firm sand, so it stays where it is.
-    expect has_pebble_at(tab, 147, 82)
-    expect not has_pebble_at(tab, 147, 66) and not has_pebble_at(tab, 147, 100)
+    expect has_pebble_at(tab, 138, 82)
+    expect not has_pebble_at(tab, 138, 66) and not has_pebble_at(tab, 138, 100)
 
     // A finger is 21 cells wide. This press is under the hint, where that's over the water.
     tab.finger_down(canvas(), scaled(tab, 120), scaled(tab, 28))

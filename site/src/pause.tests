@@ -7,7 +7,7 @@ import ./page_helpers {
 
 with test_tabs
 
-// The first bed has had 5 of its 6 seconds when it appears. Its rightmost pebble is near (290, 81).
+// The first bed has had 5 of its 6 seconds when it appears. Its rightmost pebble is near (298, 81).
 fn settle_and_pause(tab: BrowserTab) {
   wait(1s)
   tab.type("Flow", "0")
@@ -44,20 +44,20 @@ test "a pebble is seen to be lifted in a pause, and stays there until Play is pr
   set_time_limit(3m)
   tab = open_spring()
   settle_and_pause(tab)
-  water = colors(tab, 288, 292, 41)
-  point_at(tab, 290, 81)
+  water = colors(tab, 296, 300, 41)
+  point_at(tab, 298, 81)
   tab.pointer_down()
   expect is_paused(tab)
-  point_at(tab, 290, 41)
+  point_at(tab, 298, 41)
   wait(900ms)
-  lifted = colors(tab, 288, 292, 41)
+  lifted = colors(tab, 296, 300, 41)
   expect lifted != water
   tab.pointer_up()
   wait(5s)
-  expect has_middle_at(tab, 290, 41) and colors(tab, 288, 292, 41) == lifted and is_paused(tab)
+  expect has_middle_at(tab, 298, 41) and colors(tab, 296, 300, 41) == lifted and is_paused(tab)
   tab.click("Play")
   wait(2s)
-  expect not has_pebble_at(tab, 290, 41) and has_pebble_at(tab, 290, 81)
+  expect not has_pebble_at(tab, 298, 41) and has_pebble_at(tab, 298, 81)
 }
 
 test "a pebble that's pushed down in a pause is seen to heap the sand, and no grain is lost" {
@@ -65,15 +65,15 @@ test "a pebble that's pushed down in a pause is seen to heap the sand, and no gr
   tab = open_spring()
   settle_and_pause(tab)
   grains = numbers(tab, ".grains b")
-  (beside, far_off) = (colors(tab, 298, 302, 82), colors(tab, 308, 312, 86))
-  point_at(tab, 290, 81)
+  (beside, far_off) = (colors(tab, 306, 310, 82), colors(tab, 316, 320, 86))
+  point_at(tab, 298, 81)
   tab.pointer_down()
-  point_at(tab, 290, 91)
+  point_at(tab, 298, 91)
   wait(3s)
   tab.pointer_up()
   wait(400ms)
-  expect colors(tab, 298, 302, 82) != beside and colors(tab, 308, 312, 86) == far_off
-  expect has_middle_at(tab, 290, 91) and numbers(tab, ".grains b") == grains and is_paused(tab)
+  expect colors(tab, 306, 310, 82) != beside and colors(tab, 316, 320, 86) == far_off
+  expect has_middle_at(tab, 298, 91) and numbers(tab, ".grains b") == grains and is_paused(tab)
 }
 
 test "the keyboard drags a pebble in a pause" {
@@ -81,13 +81,13 @@ test "the keyboard drags a pebble in a pause" {
   tab = open_spring()
   settle_and_pause(tab)
   tab.focus(canvas())
-  for _ in 0..49 { tab.press("right") }
+  for _ in 0..51 { tab.press("right") }
   tab.key_down("space")
   for _ in 0..5 { tab.press("up") }
   wait(1s)
   tab.key_up("space")
   wait(200ms)
-  expect has_middle_at(tab, 292, 62) and is_paused(tab)
+  expect has_middle_at(tab, 300, 62) and is_paused(tab)
 }
 
 test "two touches drag two pebbles in a pause, and the boiling sand stands still" {
@@ -97,8 +97,8 @@ test "two touches drag two pebbles in a pause, and the boiling sand stands still
   tab.click("Pause")
   wait(200ms)
   vent = colors(tab, 90, 102, 100)
-  touch(tab, 1, 290, 81)
-  touch(tab, 2, 147, 82)
+  touch(tab, 1, 298, 81)
+  touch(tab, 2, 138, 82)
   slide(tab, 1, 270, 50)
   slide(tab, 2, 160, 40)
   wait(1s)
@@ -112,10 +112,10 @@ test "a press on the sand, or on a pebble that's taken, starts the spring and br
   set_time_limit(3m)
   tab = open_spring()
   tab.click("Pause")
-  touch(tab, 1, 290, 81)
+  touch(tab, 1, 298, 81)
   wait(each(0ms, 200ms))
   expect is_paused(tab)
-  x = each(120, 290)
+  x = each(120, 298)
   touch(tab, 2, x, 84)
   expect not is_paused(tab)
   wait(700ms)
@@ -126,14 +126,14 @@ test "a pebble can be let go and pressed again before the next frame of a pause"
   set_time_limit(3m)
   tab = open_spring()
   tab.click("Pause")
-  point_at(tab, 290, 81)
+  point_at(tab, 298, 81)
   tab.pointer_down()
   wait(200ms)
   tab.pointer_up()
   tab.pointer_down()
-  point_at(tab, 290, 41)
+  point_at(tab, 298, 41)
   wait(1s)
-  expect has_pebble_at(tab, 290, 41) and is_paused(tab)
+  expect has_pebble_at(tab, 298, 41) and is_paused(tab)
 }
 
 test "a click that comes just before a pause still pokes the bed afterward" {
@@ -164,7 +164,7 @@ test "someone who asks for less motion can drag a pebble in the first still pict
   tab = open_blank_tab()
   tab.set_reduced_motion(true)
   tab.visit("/")
-  point_at(tab, 290, 81)
+  point_at(tab, 298, 81)
   tab.pointer_down()
   point_at(tab, 270, 50)
   wait(500ms)
@@ -177,7 +177,7 @@ test "a gauge follows a plug that's put in and pulled out in a pause, and no pre
   set_time_limit(6m)
   tab = open_phone(360, 640)
   tab.click("Pause")
-  touch(tab, 1, 30, 82)
+  touch(tab, 1, 22, 82)
   slide(tab, 1, 40, 60)
   wait(500ms)
   slide(tab, 1, 40, 159)
@@ -193,10 +193,10 @@ test "a second touch plays and pauses, and the first keeps its pebble until it l
   set_time_limit(3m)
   tab = open_phone(640, 360)
   settle_and_pause(tab)
-  touch(tab, 1, 290, 81)
-  slide(tab, 1, 290, 41)
+  touch(tab, 1, 298, 81)
+  slide(tab, 1, 298, 41)
   wait(1s)
-  for (button, x) in [("Play", 270), ("Pause", 250), ("Play", 290)] {
+  for (button, x) in [("Play", 270), ("Pause", 250), ("Play", 298)] {
     tab.finger_down(button, 20.0, 15.0, finger: 2)
     wait(100ms)
     tab.finger_up(finger: 2)
@@ -207,7 +207,7 @@ test "a second touch plays and pauses, and the first keeps its pebble until it l
 
   tab.finger_up()
   wait(2s)
-  expect not has_pebble_at(tab, 290, 41) and has_pebble_at(tab, 290, 81)
+  expect not has_pebble_at(tab, 298, 41) and has_pebble_at(tab, 298, 81)
 }
 
 test "a tap toggles the pause just once, whatever else is holding a pebble" {
@@ -215,7 +215,7 @@ test "a tap toggles the pause just once, whatever else is holding a pebble" {
   tab = open_phone(640, 360)
   match each("nothing", "mouse", "keyboard") {
     "mouse" => {
-      point_at(tab, 290, 81)
+      point_at(tab, 298, 81)
       tab.pointer_down()
     }
     "keyboard" => hold_with_keyboard(tab)
@@ -233,7 +233,7 @@ test "a tap toggles the pause just once, whatever else is holding a pebble" {
 test "a second touch that slides off the button doesn't press it" {
   set_time_limit(3m)
   tab = open_phone(640, 360)
-  touch(tab, 1, 290, 81)
+  touch(tab, 1, 298, 81)
   tab.finger_down("Pause", 20.0, 15.0, finger: 2)
   tab.finger_move("Pause", -60.0, 15.0, finger: 2)
   tab.finger_up(finger: 2)
@@ -247,7 +247,7 @@ test "a second touch that slides off the button doesn't press it" {
 test "the mouse keeps its pebble while the keyboard pauses and plays" {
   set_time_limit(3m)
   tab = open_spring()
-  point_at(tab, 290, 81)
+  point_at(tab, 298, 81)
   tab.pointer_down()
   for (button, x) in [("Pause", 270), ("Play", 250)] {
     wait(200ms)
@@ -258,10 +258,10 @@ test "the mouse keeps its pebble while the keyboard pauses and plays" {
   }
 }
 
-// This takes the pebble that's near (147, 82).
+// This takes the pebble that's near (138, 82).
 fn hold_with_keyboard(tab: BrowserTab) {
   tab.focus(canvas())
-  for _ in 0..13 { tab.press("right") }
+  for _ in 0..11 { tab.press("right") }
   tab.key_down("space")
   wait(200ms)
 }
@@ -282,12 +282,12 @@ test "Space keeps its pebble while the mouse or the keyboard pauses and plays" {
 
     for _ in 0..5 { tab.press("up") }
     wait(1s)
-    expect has_pebble_at(tab, 148, y) and is_paused(tab) == (button == "Pause")
+    expect has_pebble_at(tab, 140, y) and is_paused(tab) == (button == "Pause")
   }
 
   // It's let go wherever the focus is by then.
   if uses_mouse { tab.click(css(".grains")) } else { tab.focus("Pause") }
   tab.key_up("space")
   wait(2s)
-  expect not has_pebble_at(tab, 148, 42) and not is_paused(tab)
+  expect not has_pebble_at(tab, 140, 42) and not is_paused(tab)
 }

@@ -51,7 +51,7 @@ fn reach_of_pebble(tab: BrowserTab, center: Spot, dx: Int, dy: Int) -> Int {
 test "a pebble is drawn over all of its solid cells, and at most one cell beyond them" {
   set_time_limit(12m)
   tab = open_spring()
-  x = each(30, 147, 186, 290)
+  x = each(22, 138, 186, 298)
   y = [78, 84].first_where(row => has_pebble_at(tab, x, row)) else panic("one has landed here")
   center = Spot { x: 16, y: 13 }
   tab.finger_down(canvas(), scaled(tab, x), scaled(tab, y))
