@@ -1,8 +1,10 @@
 // However the pebbles lie, the spring gets them off its cracks.
+import random
 import ./engine { start }
 import ./rules/bed { Spot }
 import ./world/finger { Touch }
 import ./world/spring { Spring, Strength, ticks_a_second, usual_strength }
+import ./world/terrain { crack_x }
 
 const second = ticks_a_second
 
@@ -54,4 +56,46 @@ test "a row of pebbles right across the sand plugs no crack for over 20 seconds"
   for x in [8, 40, 56, 72, 88, 104, 120, 152, 168] { spring.drop_pebble(x) }
   run(edit spring, 3 * second, 0)
   expect longest_plug(edit spring, 40) <= 20 * second
+}
+
+// Brings in a pebble for each place, and drags it there. None falls until the last is in.
+fn lay(edit spring: Spring, places: [Spot]) {
+  var hands = List<Touch>()
+  for id, at in places {
+    spring.drop_pebble(at.x)
+    run(edit spring, 20, 0, hands)
+    drag(edit spring, id, [at])
+    hands = List.filled_by(id + 1, i => Touch { id: i, at: middle(spring, i) })
+  }
+}
+
+// Twelve pebbles in a bed with one crack make rows, arches and heaps that jam between its walls.
+fn crowded_spring(seed: Int) -> Spring {
+  var spring = Spring(1, seed), rng = random.new(seed)
+  run(edit spring, second, usual_strength)
+
+  // Some are shut in with a small burst under way.
+  if rng.chance(0.5) {
+    run(edit spring, 2 * second, usual_strength, [
+      Touch { id: 99, at: Spot { x: crack_x(0), y: 60 } },
+    ])
+    run(edit spring, second / 2, usual_strength)
+  }
+
+  top = rng.between(60, 130)
+  var places = List<Spot>()
+  for _ in 0..12 {
+    places.push(Spot { x: rng.between(7, 56), y: top + rng.below(30) })
+  }
+
+  lay(edit spring, places)
+  spring
+}
+
+test "however the pebbles lie, no crack stays plugged for over 20 seconds" {
+  set_time_limit(20m)
+  seed = each(1..=40)
+  var spring = crowded_spring(seed)
+  expect longest_plug(edit spring, 27, strength: if seed % 4 == 3 { 100 } else { 50 })
+    <= 20 * second
 }
