@@ -31,12 +31,14 @@ pub fn Flight.new(stone: Body, from: Int, ticks: Int) -> Flight {
   }
 }
 
-pub fn Flight.is_in_sand(self) -> Bool { @ticks_out == 0 }
+fn Flight.is_in_sand(self) -> Bool { @ticks_out == 0 }
+
+pub fn Flight.is_rising(self) -> Bool { @ticks_out < ticks_to_peak }
 
 fn Flight.has_arrived(self, stone: Body) -> Bool { (stone.center.x - @from) * @side >= @distance }
 
 pub fn Flight.is_over(self, stone: Body) -> Bool {
-  @ticks_left <= 0 or (@has_arrived(stone) and @ticks_out >= ticks_to_peak)
+  @ticks_left <= 0 or (@has_arrived(stone) and not @is_rising())
 }
 
 // How far it has risen this many ticks after leaving the sand.

@@ -138,19 +138,22 @@ fn Pebble.launch(edit self, from: Int, ticks: Int) {
   if @held_by is none and @flight is none { @flight = Flight(@body, from, ticks) }
 }
 
-// Several pebbles can make one plug, so this shoves all that are buried over the crack.
+// Several pebbles can make one plug, so this shoves all that are buried over the crack. If none is,
+// the plug is a lid that lies on the sand, and it shoves all that are over the crack at any height.
 pub fn shove_plug(edit pebbles: List<Pebble>, crack: Int, shove: Shove) {
+  is_buried = pebbles.any(pebble => pebble.is_over(crack, terrain.sand_top))
+  row = if is_buried { terrain.sand_top } else { -1 }
   for edit pebble in pebbles {
-    if pebble.is_over(crack, terrain.sand_top) {
-      pebble.launch(terrain.crack_x(crack), shove.ticks)
-    }
+    if pebble.is_over(crack, row) { pebble.launch(terrain.crack_x(crack), shove.ticks) }
   }
 }
 
-// A pebble that's rising through the sand takes with it any that lie on it.
+// A pebble that's rising takes with it any that lie on it. Each gets a whole shift at least, or
+// that would die out on its way up a heap.
 fn pass_on_shove(edit pebbles: List<Pebble>, stone: Body, flight: Flight) {
+  ticks = max(flight.ticks_left, Shove.shift.ticks)
   for edit pebble in pebbles {
-    if stone.bumps(pebble.body, 0, -1) { pebble.launch(flight.from, flight.ticks_left) }
+    if stone.bumps(pebble.body, 0, -1) { pebble.launch(flight.from, ticks) }
   }
 }
 
@@ -192,7 +195,7 @@ pub fn move_pebbles(
     _ = others.remove(i)
     pebbles[i].move(touches, edit bed, others, water, edit rng)
     mover = pebbles[i]
-    if mover.flight is some(flight) and flight.is_in_sand() {
+    if mover.flight is some(flight) and flight.is_rising() {
       pass_on_shove(edit pebbles, mover.body, flight)
     }
   }
