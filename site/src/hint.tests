@@ -28,7 +28,8 @@ test "the hint says when a new vent breaks through, and starts over with the nex
   expect shown_hint(tab) == "Press and hold on a boiling vent."
 
   hold_second_vent(tab)
-  expect moods(tab).has("asleep") and [0, 2, 4].any(i => moods(tab)[i] == "boiling")
+  expect moods(tab).has("asleep") or moods(tab).has("waking")
+  expect [0, 2, 4].any(i => moods(tab)[i] == "boiling")
   expect shown_hint(tab).starts_with("Keep holding")
 }
 

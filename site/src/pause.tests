@@ -65,14 +65,14 @@ test "a pebble that's pushed down in a pause is seen to heap the sand, and no gr
   tab = open_spring()
   settle_and_pause(tab)
   grains = numbers(tab, ".grains b")
-  (beside, far_off) = (colors(tab, 306, 310, 82), colors(tab, 316, 320, 86))
+  (beside, far_off) = (colors(tab, 306, 310, 85), colors(tab, 316, 320, 86))
   point_at(tab, 298, 81)
   tab.pointer_down()
   point_at(tab, 298, 91)
   wait(3s)
   tab.pointer_up()
   wait(400ms)
-  expect colors(tab, 306, 310, 82) != beside and colors(tab, 316, 320, 86) == far_off
+  expect colors(tab, 306, 310, 85) != beside and colors(tab, 316, 320, 86) == far_off
   expect has_middle_at(tab, 298, 91) and numbers(tab, ".grains b") == grains and is_paused(tab)
 }
 
