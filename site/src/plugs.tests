@@ -1,4 +1,4 @@
-// However the pebbles lie, the spring gets them off its cracks.
+// However the pebbles lie, the spring gets them off its cracks, and leaves none hanging.
 import random
 import ./engine { start }
 import ./rules/bed { Spot }
@@ -30,18 +30,40 @@ fn drag(edit spring: Spring, pebble: Int, path: [Spot]) {
   spring.drag_pebbles([])
 }
 
-// Plays with nobody touching, and returns the most ticks in a row for which a crack was plugged.
-fn longest_plug(edit spring: Spring, seconds: Int, strength: Strength = usual_strength) -> Int {
-  var stretches = List.filled(spring.cracks, 0), longest = 0
-  for _ in 0..seconds * second {
-    spring.tick(strength)
+// Counts the ticks in a row for which each crack has been plugged, and for which each pebble has
+// stood still with no hand on it and only water under it.
+data Watch {
+  plugged: [Int; 3] = [0; 3],
+  hung: [Int; 12] = [0; 12],
+  longest_plug: Int = 0,
+  longest_hang: Int = 0,
+}
+
+fn Watch.play(
+  edit self,
+  edit spring: Spring,
+  ticks: Int,
+  strength: Strength = usual_strength,
+  touches: [Touch] = [],
+) {
+  for _ in 0..ticks {
+    were = spring.pebbles.map(pebble => pebble.body.center)
+    spring.tick(strength, touches)
     for i, vent in spring.vents() {
-      stretches[i] = if vent.mood == :plugged { stretches[i] + 1 } else { 0 }
-      longest = max(longest, stretches[i])
+      @plugged[i] = if vent.mood == :plugged { @plugged[i] + 1 } else { 0 }
+      @longest_plug = max(@longest_plug, @plugged[i])
+    }
+
+    for i, pebble in spring.pebbles {
+      // One that's waiting above the picture isn't in the water yet.
+      is_hanging = pebble.held_by is none
+        and pebble.body.center == were[i]
+        and pebble.body.bottom() >= 0
+        and pebble.body.cells_ahead(0, 1).all(spot => spring.bed.is_water(spot))
+      @hung[i] = if is_hanging { @hung[i] + 1 } else { 0 }
+      @longest_hang = max(@longest_hang, @hung[i])
     }
   }
-
-  longest
 }
 
 test "a row of pebbles right across the sand plugs no crack for over 20 seconds" {
@@ -55,7 +77,26 @@ test "a row of pebbles right across the sand plugs no crack for over 20 seconds"
 
   for x in [8, 40, 56, 72, 88, 104, 120, 152, 168] { spring.drop_pebble(x) }
   run(edit spring, 3 * second, 0)
-  expect longest_plug(edit spring, 40) <= 20 * second
+  var watch = Watch {}
+  watch.play(edit spring, 40 * second)
+  expect watch.longest_plug <= 20 * second
+}
+
+test "a plug that's thrown at the wall falls once it has stopped rising" {
+  set_time_limit(10m)
+  var spring = copy start(3, each(1..=10)).spring
+  run(edit spring, 5 * second, usual_strength)
+  drag(edit spring, 1, [Spot { x: middle(spring, 1).x, y: 50 }, Spot { x: 60, y: 50 }])
+  drag(edit spring, 2, [Spot { x: 186, y: 50 }, Spot { x: 157, y: 50 }, Spot { x: 157, y: 159 }])
+  expect spring.vents()[2].mood == :plugged
+
+  var watch = Watch {}, highest = 159
+  for _ in 0..12 * second {
+    watch.play(edit spring, 1)
+    highest = min(highest, middle(spring, 2).y)
+  }
+
+  expect highest < 60 and watch.longest_hang <= second / 2
 }
 
 // Brings in a pebble for each place, and drags it there. None falls until the last is in.
@@ -96,6 +137,7 @@ test "however the pebbles lie, no crack stays plugged for over 20 seconds" {
   set_time_limit(20m)
   seed = each(1..=40)
   var spring = crowded_spring(seed)
-  expect longest_plug(edit spring, 27, strength: if seed % 4 == 3 { 100 } else { 50 })
-    <= 20 * second
+  var watch = Watch {}
+  watch.play(edit spring, 27 * second, strength: if seed % 4 == 3 { 100 } else { 50 })
+  expect watch.longest_plug <= 20 * second
 }
