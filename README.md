@@ -91,7 +91,7 @@ Where a burst's water goes, and what it does there, is only tested. The three ru
 1. **Letting go.** The vent erupts, even if it was asleep. A tap gives a puff, and a full one throws sand at least 50 cells above the level that the bed was laid to.
 2. **Waking.** At 100 under a finger, the whole burst goes to the nearest vent that's asleep, or else the nearest that's waking, and that boils.
 3. **Round the finger.** With no vent left to wake, the finger's packing gives way for the burst. The sand boils up beside it, and it sinks in. The gauge still says "covered".
-4. **Popping a plug.** At 100 behind a plug that no finger covers, the pebbles that are buried over the crack are thrown up out of the sand, with any that lie on them. If none is buried there, as when a row lies right across the sand, all that are over the crack are thrown. They land about halfway to the next crack, and turn back from a finger. At Flow 50 or more, with nobody touching, no crack stays plugged for over 20 seconds, however the pebbles lie. That's tested with dropped pebbles, heaps, rows and 40 random crowds, and from every place in the bedrock where a pebble can be wedged.
+4. **Popping a plug.** At 100 behind a plug that no finger covers, the pebbles that are buried over the crack are thrown up out of the sand, with any that lie on them. If none is buried there, as when a row lies right across the sand, all that are over the crack are thrown. They land about halfway to the next crack, turn back from a finger, and fall if a wall or a stone holds them up. At Flow 50 or more, with nobody touching, no crack stays plugged for over 20 seconds, however the pebbles lie. That's tested with dropped pebbles, heaps, rows and 40 random crowds, and from every place in the bedrock where a pebble can be wedged.
 
 Where those meet:
 
@@ -167,7 +167,7 @@ Two rules of the controls are proved, though it's only tested that the page and 
 - A frame that's paused runs no ticks.
 - A press on a pebble that nobody is holding picks up that one, and never a neighbor.
 
-The rest is only tested, on a few fixed seeds. That includes that covering a vent wakes another, that pebbles sink, that none is left hanging in the water, and what the page shows. Waking by the supply alone takes enough water: if the flow is low, or several vents are open already, those may just boil harder until the pressure bursts.
+The rest is only tested, on a few fixed seeds. That includes that covering a vent wakes another, that pebbles sink, and what the page shows. It also includes that, while the spring plays, no pebble that nobody holds stands still for over half a second with only water under it. Waking by the supply alone takes enough water: if the flow is low, or several vents are open already, those may just boil harder until the pressure bursts.
 
 Sorting is tested on six of the page's own beds, with three cracks and with five, at the flow that it starts with. After 20 seconds, each boiling vent has left a rim of fine sand on both sides, a hollow between them, and a coarse throat.
 

@@ -15,9 +15,19 @@ pub table Shove | ticks: Int {
 const speed = 2
 const ticks_to_peak = 24
 
+// A shove takes a tick to pass to each pebble of a heap, so one that's held up isn't over at once.
+const most_ticks_stuck = 12
+
 // `from` is the crack's column. The pebble lands `distance` cells to the left of that if `side` is
 // -1, or to the right if it's 1.
-pub data Flight { from: Int, side: Int, distance: Int, ticks_left: Int, ticks_out: Int = 0 }
+pub data Flight {
+  from: Int,
+  side: Int,
+  distance: Int,
+  ticks_left: Int,
+  ticks_out: Int = 0,
+  ticks_stuck: Int = 0,
+}
 
 // A pebble goes to the side that it's on already, which keeps a heap from tangling. It lands about
 // halfway to the next crack, and smaller ones go farther, so that they don't all pile up.
@@ -38,7 +48,7 @@ pub fn Flight.is_rising(self) -> Bool { @ticks_out < ticks_to_peak }
 fn Flight.has_arrived(self, stone: Body) -> Bool { (stone.center.x - @from) * @side >= @distance }
 
 pub fn Flight.is_over(self, stone: Body) -> Bool {
-  @ticks_left <= 0 or (@has_arrived(stone) and not @is_rising())
+  @ticks_left <= 0 or @ticks_stuck >= most_ticks_stuck or (@has_arrived(stone) and not @is_rising())
 }
 
 // How far it has risen this many ticks after leaving the sand.
@@ -58,6 +68,7 @@ pub fn Flight.carry(
 ) {
   claim stone.has_brought_its_cells(bed, old stone, old bed)
 
+  start = stone.center
   @ticks_left -= 1
   var steps = speed
   if not @is_in_sand() or stone.bottom() < sand_top - 8 {
@@ -72,6 +83,7 @@ pub fn Flight.carry(
 
   for _ in 0..steps { @climb(edit stone, edit bed, others, water, edit rng) }
   stone.effort = 0.0
+  @ticks_stuck = if stone.center == start { @ticks_stuck + 1 } else { 0 }
 }
 
 // Takes a step up, or slides along whatever is above it. It never leaves the top of the picture.

@@ -11,6 +11,9 @@ import ./water { Water }
 // The effort that a pebble's weight gives in each tick.
 const pull_of_gravity = 0.8
 
+// A hard step can leave a pebble in debt with only water under it. It waits for 12 ticks at most.
+const most_owed_in_water = 9.0
+
 // `look` chooses its color and its markings, and `held_by` is the id of a touch.
 pub data Pebble {
   body: Body,
@@ -114,10 +117,15 @@ fn Pebble.move(
   @held_by = none
   if edit @flight is some(flight) {
     flight.carry(edit @body, edit bed, others, water, edit rng)
-    if flight.is_over(@body) { @flight = none }
-  } else {
-    @sink(edit bed, others, water, edit rng)
+    if not flight.is_over(@body) { return }
+    is_stuck = flight.ticks_stuck > 0
+    @flight = none
+
+    // One that's got nowhere sinks at once, or the next shove would keep it where it is.
+    if not is_stuck { return }
   }
+
+  @sink(edit bed, others, water, edit rng)
 }
 
 // Whether it's in the way of a crack's water, and lower than `row`.
@@ -161,6 +169,10 @@ fn Pebble.sink(edit self, edit bed: Bed, others: [Body], water: Water, edit rng:
   claim @body.has_brought_its_cells(bed, old @body, old bed)
 
   @body.effort = min(@body.effort, 0.0) + pull_of_gravity
+  if @body.effort < -most_owed_in_water and @is_over_water(bed) {
+    @body.effort = -most_owed_in_water
+  }
+
   if @body.effort <= 0.0 { return }
 
   // Firm sand under a third of its width is enough to bear it.
@@ -173,6 +185,10 @@ fn Pebble.sink(edit self, edit bed: Bed, others: [Body], water: Water, edit rng:
   if downhill.firm <= downhill.loose and rng.chance(0.3) {
     _ = @body.push(side, 1, edit bed, others, water, edit rng)
   }
+}
+
+fn Pebble.is_over_water(self, bed: Bed) -> Bool {
+  @body.cells_ahead(0, 1).all(spot => bed.is_water(spot))
 }
 
 pub spec fn pebbles_at(pebbles: [Pebble], spot: Spot) -> Int {
