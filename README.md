@@ -10,7 +10,7 @@ A clear spring that you can put a finger in. Water rises from cracks in the bedr
 
 Under each crack is its share of the water, in a gauge that fills with its pressure. The grain counts are taken afresh from the bed four times a second.
 
-It's written in Stet, whose pages are experimental, and has been tried only in Chromium. It needs Node 22.15 or later, and its tests need Chromium.
+It's written in Stet, whose pages are experimental, and has been tried only in Chromium. It needs Node 22.15 or later, and its tests need Chromium and Python 3.
 
     stet run --watch    # serves it at http://127.0.0.1:8080
     stet prove --thorough && stet test --thorough --scripts
@@ -144,6 +144,10 @@ In any window from 360 by 640 up, either way round, the whole bed, the hint, the
 - Each gauge is under its own crack, touches no other, and shows its whole share and word. Under a small bed, those take two lines.
 
 This is only tested, at some 120 sizes, with a mouse and with a touch screen, and with one set of fonts.
+
+### The picture survives a graphics reset
+
+If the browser loses and restores its graphics, the same picture comes back by itself within 2 seconds, and the spring stays paused or plays on. This is only tested, by test/graphics_reset.py, which crashes Chromium's GPU process.
 
 ### The hint says when the water breaks through
 

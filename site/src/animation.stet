@@ -40,7 +40,7 @@ pub fn animate(canvas: HTMLCanvasElement) {
     }
 
     has_dragged = steps > 0 and drag_pebbles(edit running, steps)
-    if ticks > 0 or has_dragged or session.shows_paths != painter.has_drawn_paths {
+    if ticks > 0 or has_dragged or painter.is_stale(session.shows_paths) {
       show(running, edit painter)
     }
 

@@ -7,6 +7,7 @@ import ./glow
 import ./layer { Layer }
 import ./pool
 import ./trails
+import ./wipes
 
 // The floor and the cloud change slowly, so they needn't be painted for every frame.
 const ticks_between_floors = 4
@@ -19,10 +20,11 @@ pub type Painter {
   sand: Layer,
   bedrock: Layer,
   floor_number: Int = 0,
-  pub readonly has_drawn_paths: Bool = false,
+  has_drawn_paths: Bool = false,
 }
 
 pub fn Painter.new(pen: CanvasRenderingContext2D, columns: Int, running: Engine) -> Painter {
+  pen.canvas.on_contextrestored(_ => wipes.note_wipe())
   Painter {
     pen,
     width: F64(columns),
@@ -33,7 +35,16 @@ pub fn Painter.new(pen: CanvasRenderingContext2D, columns: Int, running: Engine)
   }
 }
 
+// Whether it has to draw again, even though the spring hasn't changed.
+pub fn Painter.is_stale(self, shows_paths: Bool) -> Bool {
+  wipes.is_any_wiped or shows_paths != @has_drawn_paths
+}
+
 pub fn Painter.draw(edit self, running: Engine, scene: Scene, shows_paths: Bool) {
+  if wipes.collect() {
+    for layer in [@floor, @cloud, @bedrock] { layer.fill_sheet() }
+  }
+
   @sand.load(engine.paint_sand(running))
   if scene.ticks / ticks_between_floors != @floor_number {
     @floor.load(engine.paint_floor(running))
