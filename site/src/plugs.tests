@@ -110,6 +110,44 @@ fn lay(edit spring: Spring, places: [Spot]) {
   }
 }
 
+// Whether a pebble that's pulled straight up reaches row 30 within 10 seconds, both in a pause and
+// in play.
+fn comes_out(spring: Spring, pebble: Int) -> Bool {
+  goal = Spot { x: middle(spring, pebble).x, y: 30 }
+  [true, false].all(is_paused => {
+    var pulled = copy spring
+    for step in 0..10 * second {
+      hand = [Touch { id: 99, at: if step == 0 { middle(pulled, pebble) } else { goal } }]
+      if is_paused { pulled.drag_pebbles(hand) } else { pulled.tick(usual_strength, hand) }
+      if middle(pulled, pebble) == goal { break }
+    }
+
+    middle(pulled, pebble) == goal
+  })
+}
+
+test "a pebble of 11 cells by 7 at (96, 147) comes out when it's pulled straight up" {
+  set_time_limit(3m)
+  var spring = Spring(3, 5)
+  lay(edit spring, [Spot { x: 95, y: 140 }])
+  drag(edit spring, 0, [Spot { x: 95, y: 145 }, Spot { x: 96, y: 147 }])
+  sunken = spring.pebbles[0].body
+  expect (sunken.half_width, sunken.half_height, sunken.center) == (5, 3, Spot { x: 96, y: 147 })
+  expect comes_out(spring, 0)
+}
+
+test "a dropped pebble that has plugged its crack comes out when it's pulled straight up" {
+  set_time_limit(20m)
+  var spring = copy start(3, each(1..=30)).spring
+  run(edit spring, 5 * second, usual_strength)
+  spring.toss_pebble()
+  while spring.vents()[1].pressure < 70 and spring.ticks < 30 * second {
+    spring.tick(usual_strength)
+  }
+
+  expect middle(spring, 3).y > 120 and comes_out(spring, 3)
+}
+
 // Twelve pebbles in a bed with one crack make rows, arches and heaps that jam between its walls.
 fn crowded_spring(seed: Int) -> Spring {
   var spring = Spring(1, seed), rng = random.new(seed)
