@@ -3,7 +3,7 @@
 A clear spring that you can put a finger in. Water rises from cracks in the bedrock, through a cutaway of colored sand, by the loosest route that it can find. Where it can carry the grains they boil, and in time they sort themselves into craters with pale rims and dark throats.
 
 - **Press and hold** on a vent to cover it. Pressure builds behind it until another breaks through, or until you let go and it erupts. Your finger plunges into loose sand and stops on firm, unless you press deeper, and then it slowly digs down to there. On a touch screen you can use several.
-- **Drop a pebble,** or drag one. It rests on firm sand and sinks in a vent, where it may plug the crack until you pull it out or the pressure throws it.
+- **Drop a pebble,** or drag one. It rests on firm sand and sinks in a vent, where it may plug the crack until you pull it out or the pressure throws it. Pulling straight up will do, if nothing but sand lies on it.
 - **Pause** to set up a scene. You can drag the pebbles, and each stays where you leave it until the spring plays again.
 - **Turn the flow** up to wake every vent, or off to see the craters settle.
 - **With a keyboard,** Tab to the picture, aim with the arrow keys, and hold Space.

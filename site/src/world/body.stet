@@ -2,6 +2,7 @@
 import random { Rng }
 import ../rules/bed { Bed, Spot, rows }
 import ./obstacles { obstacles_in }
+import ./terrain { crack_top }
 import ./water { Water }
 
 // A step through water takes 1 effort, and each grain in the way adds to that.
@@ -133,9 +134,15 @@ pub fn Body.pull_toward(
     if @push(dx, dy, edit bed, others, water, edit rng) { continue }
 
     // It slides along whatever is in its way.
-    if dx == 0 or dy == 0 { return }
-    if @push(dx, 0, edit bed, others, water, edit rng) { continue }
-    if not @push(0, dy, edit bed, others, water, edit rng) { return }
+    if dx != 0 and dy != 0 {
+      if @push(dx, 0, edit bed, others, water, edit rng) { continue }
+      if @push(0, dy, edit bed, others, water, edit rng) { continue }
+    }
+
+    // A crack's walls are ragged, so on its way up one it slips to either side.
+    if dy >= 0 or @center.y < crack_top { return }
+    if @push(-1, -1, edit bed, others, water, edit rng) { continue }
+    if not @push(1, -1, edit bed, others, water, edit rng) { return }
   }
 }
 
