@@ -193,6 +193,16 @@ test "a burst under a finger wakes a vent that the supply alone doesn't, and sta
   expect runs_until(edit engine, 2, [over(0)], now => pressures(now) == [0, 0, 0, 0, 0])
 }
 
+test "a burst under the fourth vent wakes the fifth, which is nearer than the third" {
+  set_time_limit(3m)
+  var engine = start(5, each(1..=3))
+  advance(edit engine, 6 * second, 30, [])
+  expect runs_until(edit engine, 11, [over(3)], now => pressures(now)[3] == 100, strength: 30)
+  expect mood(engine, 2) == :asleep and mood(engine, 4) == :asleep
+  expect runs_until(edit engine, 2, [over(3)], now => mood(now, 4) == :boiling, strength: 30)
+  expect not runs_until(edit engine, 2, [over(3)], now => mood(now, 2) != :asleep, strength: 30)
+}
+
 // Whether the sand is liquid `depth` cells below the level that it was laid to.
 fn is_liquid(engine: Engine, x: Int, depth: Int) -> Bool {
   engine.spring.water.is_loose(Spot { x, y: sand_top + depth })
