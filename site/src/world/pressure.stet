@@ -2,6 +2,7 @@
 import ./flight { Shove }
 import ./seepage { Jet, extra_flow }
 import ./spring { Strength }
+import ./terrain { crack_x }
 import ./vent { Mood }
 
 // Pressure is kept in whole units, so that none is lost to rounding. Each tick behind a blocked
@@ -101,6 +102,19 @@ fn Pressure.begin_burst(edit self, outlet: Int, pops: Bool) {
 // A burst under a finger goes to the nearest vent that's asleep, or else to the nearest that's
 // waking. Any other comes up its own crack.
 fn outlet_for(moods: [Mood], crack: Int) -> Int {
+  // It passes over no vent that's asleep, nor over one that's waking unless it's for a sleeper.
+  claim if moods[crack] == :covered {
+    every other in 0..moods.size {
+      is_as_near =
+        (crack_x(result) - crack_x(crack)).abs() <= (crack_x(other) - crack_x(crack)).abs()
+      match moods[other] {
+        :asleep => moods[result] == :asleep and is_as_near
+        :waking => moods[result] == :asleep or (moods[result] == :waking and is_as_near)
+        else => true
+      }
+    }
+  }
+
   if moods[crack] != :covered { return crack }
   sleepers = List.filled_by(moods.size, i => Int(i)).filter(i => moods[i] is :asleep | :waking)
   sleepers.min_by(i => (moods[i] == :waking, (i - crack).abs())) else crack
