@@ -86,10 +86,10 @@ It's only tested that the vents are read rightly, that a plug counts as held jus
 
 ### There are four ways to burst
 
-Where a burst's water goes, and what it does there, is only tested. The three rules above are proved through every burst.
+Apart from the choice of a vent to wake, where a burst's water goes, and what it does there, is only tested. The three rules above are proved through every burst.
 
 1. **Letting go.** The vent erupts, even if it was asleep. A tap gives a puff, and a full one throws sand at least 50 cells above the level that the bed was laid to.
-2. **Waking.** At 100 under a finger, the whole burst goes to the nearest vent that's asleep, or else the nearest that's waking, and that boils.
+2. **Waking.** At 100 under a finger, the whole burst goes to the nearest vent that's asleep, or else the nearest that's waking, and that boils. It's proved that the choice passes over no nearer one, counting in cells.
 3. **Round the finger.** With no vent left to wake, the finger's packing gives way for the burst. The sand boils up beside it, and it sinks in. The gauge still says "covered".
 4. **Popping a plug.** At 100 behind a plug that no finger covers, the pebbles that are buried over the crack are thrown up out of the sand, with any that lie on them. If none is buried there, as when a row lies right across the sand, all that are over the crack are thrown. They land about halfway to the next crack, turn back from a finger, and fall if a wall or a stone holds them up. At Flow 50 or more, with nobody touching, no crack stays plugged for over 20 seconds, however the pebbles lie. That's tested with dropped pebbles, heaps, rows and 40 random crowds, and from every place in the bedrock where a pebble can be wedged.
 

@@ -117,7 +117,7 @@ fn outlet_for(moods: [Mood], crack: Int) -> Int {
 
   if moods[crack] != :covered { return crack }
   sleepers = List.filled_by(moods.size, i => Int(i)).filter(i => moods[i] is :asleep | :waking)
-  sleepers.min_by(i => (moods[i] == :waking, (i - crack).abs())) else crack
+  sleepers.min_by(i => (moods[i] == :waking, (crack_x(i) - crack_x(crack)).abs())) else crack
 }
 
 // What its burst does to a plug in its own crack. One that isn't a pop only shifts it. A feeble one
