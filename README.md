@@ -18,7 +18,7 @@ It's written in Stet, whose pages are experimental, and has been tried only in C
 
 ## The rules
 
-The three rules are claims on `Spring`, its `tick` and its `drag_pebbles`, in site/src/world/spring.stet. There are 60 ticks a second, and a patch is 4 cells by 4. A proof covers every call that finishes. That none panics or hangs is only tested. REVIEWS.md lists the bugs that are known.
+The three rules are claims on `Spring`, its `tick` and its `drag_pebbles`, in site/src/world/spring.stet. There are 60 ticks a second, and a patch is 4 cells by 4. A proof covers every call that finishes. That none panics or hangs is only tested. The bugs in REVIEWS.md have all been mended.
 
 ### The number of grains of each size never changes
 
@@ -171,9 +171,16 @@ Two rules of the controls are proved, though it's only tested that the page and 
 - A frame that's paused runs no ticks.
 - A press on a pebble that nobody is holding picks up that one, and never a neighbor.
 
-The rest is only tested, on a few fixed seeds. That includes that covering a vent wakes another, that pebbles sink, and what the page shows. It also includes that, while the spring plays, no pebble that nobody holds stands still for over half a second with only water under it. Waking by the supply alone takes enough water: if the flow is low, or several vents are open already, those may just boil harder until the pressure bursts.
+The rest is only tested, on a few fixed seeds. That includes that covering a vent wakes another, that pebbles sink and can be pulled out, and what the page shows. It also includes that, while the spring plays, no pebble that nobody holds stands still for over half a second with only water under it. Waking by the supply alone takes enough water: if the flow is low, or several vents are open already, those may just boil harder until the pressure bursts.
 
 Sorting is tested on six of the page's own beds, with three cracks and with five, at the flow that it starts with. After 20 seconds, each boiling vent has left a rim of fine sand on both sides, a hollow between them, and a coarse throat.
+
+## Limits
+
+- A finger stops on a pebble that has come to lie in its way.
+- While a touch is on the bed, Pause and Play are the only buttons that hear a second one, and the first must stay down until that tap ends.
+- A press on a thrown pebble ends its throw, even if it moves nothing.
+- In high contrast, only the crack's glow shows its pressure to the eye.
 
 ## Liberties that it takes
 
