@@ -66,7 +66,10 @@ test "a pebble that's pushed down in a pause goes slowly, and heaps the sand jus
   changed = changed_cells(before, engine.spring.bed)
   heaped = changed.filter(spot => before.grain(spot) is none)
   expect heaped.count(spot => spot.x < goal.x) > 30 and heaped.count(spot => spot.x > goal.x) > 30
-  expect changed.all(spot => (spot.x - goal.x).abs() <= 15 and spot.y <= goal.y + 6)
+
+  // The heap reaches no farther from the pebble's side than the pebble was pushed.
+  reach = engine.spring.pebbles[rightmost].body.half_width + 10
+  expect changed.all(spot => (spot.x - goal.x).abs() <= reach and spot.y <= goal.y + 6)
 }
 
 // The grains above `row` that are within `reach` columns of `x`.
