@@ -164,7 +164,7 @@ It's only tested that the vents are read rightly in every tick, and that the pag
 
 ### Everything else
 
-It's proved that a fresh bed's pebbles are dropped clear of a finger that comes down right over any crack. It's only tested, on 80 beds, that they land there, and that every vent can then be covered.
+It's proved that a fresh bed's pebbles are dropped clear of a finger that comes down right over any crack. They may roll as they land, so it's only tested, on 80 beds, that every vent can then be covered.
 
 Two rules of the controls are proved, though it's only tested that the page and the spring use them:
 
