@@ -4,45 +4,19 @@ import ./engine {
   start, toss_pebble, vents,
 }
 import ./rules/bed { Spot }
+import ./spring_helpers { middle, mood, moods, over, pressures, running_bed, runs_until, second }
 import ./world/body { Body }
 import ./world/finger { Touch }
-import ./world/spring { Strength, ticks_a_second, usual_strength }
-import ./world/terrain { CrackCount, crack_x, sand_top }
-import ./world/vent { Mood }
-
-const second = ticks_a_second
-
-fn running_bed(cracks: CrackCount, seed: Int) -> Engine {
-  var engine = start(cracks, seed)
-  advance(edit engine, 6 * second, usual_strength, [])
-  engine
-}
-
-// A press in the water over a crack.
-fn over(crack: Int) -> Touch { Touch { id: crack, at: Spot { x: crack_x(crack), y: 60 } } }
-
-fn mood(engine: Engine, crack: Int) -> Mood { vents(engine)[crack].mood }
-
-fn pressures(engine: Engine) -> List<Int> { vents(engine).map(vent => vent.pressure) }
-
-// Runs a tick at a time, and returns false if the seconds run out before `is_done`.
-fn runs_until(
-  edit engine: Engine,
-  seconds: Int,
-  touches: [Touch],
-  is_done: fn(Engine) -> Bool,
-  strength: Strength = usual_strength,
-) -> Bool {
-  for _ in 0..seconds * second {
-    advance(edit engine, 1, strength, touches)
-    if is_done(engine) { return true }
-  }
-
-  false
-}
+import ./world/spring { Strength, usual_strength }
+import ./world/terrain { crack_x, sand_top }
 
 fn cover_until(edit engine: Engine, crack: Int, pressure: Int) {
-  expect runs_until(edit engine, 7, [over(crack)], now => pressures(now)[crack] >= pressure)
+  expect runs_until(
+    edit engine,
+    7 * second,
+    [over(crack)],
+    now => pressures(now)[crack] >= pressure,
+  )
 }
 
 // The flow beyond the usual supply at Flow 50.
@@ -68,7 +42,13 @@ data Eruption { height: Int, extra_water: Int }
 
 // Lets go, and watches for 2 seconds from when the vent is uncovered.
 fn let_go(edit engine: Engine, crack: Int, strength: Strength = usual_strength) -> Eruption {
-  expect runs_until(edit engine, 1, [], now => mood(now, crack) != :covered, strength: strength)
+  expect runs_until(
+    edit engine,
+    second,
+    [],
+    now => mood(now, crack) != :covered,
+    strength: strength,
+  )
   var seen = Eruption { height: 0, extra_water: 0 }
   for _ in 0..2 * second {
     advance(edit engine, 1, strength, [])
@@ -84,9 +64,9 @@ fn let_go(edit engine: Engine, crack: Int, strength: Strength = usual_strength) 
 test "a covered vent's pressure is 50 after 3 seconds and 100 after 6, and no other has any" {
   set_time_limit(3m)
   var engine = running_bed(5, 1)
-  expect runs_until(edit engine, 1, [over(1)], now => mood(now, 1) == :covered)
+  expect runs_until(edit engine, second, [over(1)], now => mood(now, 1) == :covered)
   for due in [50, 100] {
-    expect not runs_until(edit engine, 3, [over(1)], now => extra_flow(now) != 0)
+    expect not runs_until(edit engine, 3 * second, [over(1)], now => extra_flow(now) != 0)
     expect pressures(engine) == [0, due, 0, 0, 0]
   }
 }
@@ -95,7 +75,7 @@ test "pressure builds in proportion to the flow" {
   set_time_limit(3m)
   flow: Strength = each(25, 100)
   var engine = running_bed(3, 1)
-  expect runs_until(edit engine, 1, [over(1)], now => mood(now, 1) == :covered, strength: flow)
+  expect runs_until(edit engine, second, [over(1)], now => mood(now, 1) == :covered, strength: flow)
   advance(edit engine, 3 * second, flow, [over(1)])
   expect pressures(engine)[1] == flow
 }
@@ -125,8 +105,8 @@ test "a sleeping vent that's covered for 5 seconds boils within 2 of being let g
   var engine = running_bed(cracks, seed)
   expect mood(engine, 0) == :asleep
   advance(edit engine, 5 * second, usual_strength, [over(0)])
-  expect runs_until(edit engine, 1, [], now => mood(now, 0) != :covered)
-  expect runs_until(edit engine, 2, [], now => mood(now, 0) == :boiling)
+  expect runs_until(edit engine, second, [], now => mood(now, 0) != :covered)
+  expect runs_until(edit engine, 2 * second, [], now => mood(now, 0) == :boiling)
 }
 
 test "a full geyser is 50 cells high from a sleeping vent too, whatever the flow is by then" {
@@ -140,7 +120,7 @@ test "a tap on a sleeping vent gives a puff" {
   set_time_limit(3m)
   var engine = running_bed(5, 1)
   advance(edit engine, 1, usual_strength, [over(4)])
-  expect runs_until(edit engine, 1, [], now => mood(now, 4) == :covered)
+  expect runs_until(edit engine, second, [], now => mood(now, 4) == :covered)
   puff = let_go(edit engine, 4)
   expect puff.extra_water > 0 and 8 <= puff.height <= 25
 }
@@ -158,14 +138,20 @@ test "at Flow 0 pressure neither builds nor is spent, and the vent erupts when t
   left = pressures(engine)
   expect 0 < left[1] < 50 and extra_flow(engine) > 0
   advance(edit engine, 1, 0, [])
-  expect not runs_until(edit engine, 2, [], now => now.spring.water.flow.total > 0, strength: 0)
+  expect not runs_until(
+    edit engine,
+    2 * second,
+    [],
+    now => now.spring.water.flow.total > 0,
+    strength: 0,
+  )
   expect pressures(engine) == left
-  expect runs_until(edit engine, 2, [], now => pressures(now) == [0, 0, 0])
+  expect runs_until(edit engine, 2 * second, [], now => pressures(now) == [0, 0, 0])
 }
 
-fn moods(engine: Engine) -> List<Mood> { vents(engine).map(vent => vent.mood) }
-
-fn has_sleeper(engine: Engine) -> Bool { moods(engine).any(found => found is :asleep | :waking) }
+fn has_sleeper(engine: Engine) -> Bool {
+  moods(engine.spring).any(found => found is :asleep | :waking)
+}
 
 test "a second hold breaks through too, unless no vent is left to wake" {
   set_time_limit(6m)
@@ -173,11 +159,11 @@ test "a second hold breaks through too, unless no vent is left to wake" {
   var engine = running_bed(5, seed)
   advance(edit engine, 5 * second, usual_strength, [over(1)])
   advance(edit engine, 10 * second, usual_strength, [])
-  leftmost = moods(engine).find(:boiling) else panic("some vent boils")
+  leftmost = moods(engine.spring).find(:boiling) else panic("some vent boils")
 
   // On one of these beds, the first hold wakes every vent.
   expect has_sleeper(engine) or seed == 4
-  expect runs_until(edit engine, 9, [over(leftmost)], now => {
+  expect runs_until(edit engine, 9 * second, [over(leftmost)], now => {
     hold_progress(now) == :broken_through or not has_sleeper(now)
   })
 }
@@ -186,21 +172,39 @@ test "a burst under a finger wakes a vent that the supply alone doesn't, and sta
   set_time_limit(3m)
   var engine = running_bed(5, 1)
   cover_until(edit engine, 0, 100)
-  expect moods(engine) == [:covered, :boiling, :asleep, :boiling, :asleep]
-  expect runs_until(edit engine, 1, [over(0)], now => mood(now, 2) == :boiling)
+  expect moods(engine.spring) == [:covered, :boiling, :asleep, :boiling, :asleep]
+  expect runs_until(edit engine, second, [over(0)], now => mood(now, 2) == :boiling)
   expect hold_progress(engine) == :broken_through
   expect mood(engine, 0) == :covered and vents(engine)[0].share <= 2
-  expect runs_until(edit engine, 2, [over(0)], now => pressures(now) == [0, 0, 0, 0, 0])
+  expect runs_until(edit engine, 2 * second, [over(0)], now => pressures(now) == [0, 0, 0, 0, 0])
 }
 
 test "a burst under the fourth vent wakes the fifth, which is nearer than the third" {
   set_time_limit(3m)
   var engine = start(5, each(1..=3))
   advance(edit engine, 6 * second, 30, [])
-  expect runs_until(edit engine, 11, [over(3)], now => pressures(now)[3] == 100, strength: 30)
+  expect runs_until(
+    edit engine,
+    11 * second,
+    [over(3)],
+    now => pressures(now)[3] == 100,
+    strength: 30,
+  )
   expect mood(engine, 2) == :asleep and mood(engine, 4) == :asleep
-  expect runs_until(edit engine, 2, [over(3)], now => mood(now, 4) == :boiling, strength: 30)
-  expect not runs_until(edit engine, 2, [over(3)], now => mood(now, 2) != :asleep, strength: 30)
+  expect runs_until(
+    edit engine,
+    2 * second,
+    [over(3)],
+    now => mood(now, 4) == :boiling,
+    strength: 30,
+  )
+  expect not runs_until(
+    edit engine,
+    2 * second,
+    [over(3)],
+    now => mood(now, 2) != :asleep,
+    strength: 30,
+  )
 }
 
 // Whether the sand is liquid `depth` cells below the level that it was laid to.
@@ -223,13 +227,14 @@ test "with every vent covered, the sand boils round a finger and it sinks in, ag
   for _ in 0..4 * second {
     advance(edit engine, 1, usual_strength, touches)
     has_boiled = has_boiled or (is_liquid(engine, x, 12) and is_liquid(engine, x + 14, 4))
-    expect moods(engine) == [:covered, :covered, :covered] and has_still_water_in_solids(engine)
+    expect moods(engine.spring) == [:covered, :covered, :covered]
+      and has_still_water_in_solids(engine)
   }
 
   expect has_boiled and engine.spring.fingers[2].body.bottom() > rested_at + 10
-  expect runs_until(edit engine, 7, touches, now => pressures(now)[2] == 100)
+  expect runs_until(edit engine, 7 * second, touches, now => pressures(now)[2] == 100)
   expect not is_liquid(engine, x, 44)
-  expect runs_until(edit engine, 2, touches, now => pressures(now)[2] == 0)
+  expect runs_until(edit engine, 2 * second, touches, now => pressures(now)[2] == 0)
   expect census(engine) == poured
 }
 
@@ -239,7 +244,7 @@ fn longest_plug(edit engine: Engine, edit stretches: [Int; 3], ticks: Int) -> In
   var longest = 0
   for _ in 0..ticks {
     advance(edit engine, 1, usual_strength, [])
-    for i, found in moods(engine) {
+    for i, found in moods(engine.spring) {
       stretches[i] = if found == :plugged { stretches[i] + 1 } else { 0 }
       longest = max(longest, stretches[i])
     }
@@ -284,12 +289,12 @@ test "a plug is popped from under a heap of pebbles" {
 // Drags one of the first pebbles down onto a crack, and returns the touch that still holds it.
 fn hold_plug(edit engine: Engine, pebble: Int, crack: Int, others: [Touch] = []) -> Touch {
   id = 10 + pebble
-  for at in [engine.spring.pebbles[pebble].body.center, Spot { x: crack_x(crack), y: 60 }] {
+  for at in [middle(engine.spring, pebble), Spot { x: crack_x(crack), y: 60 }] {
     advance(edit engine, second / 2, usual_strength, others + [Touch { id, at }])
   }
 
   hand = Touch { id, at: Spot { x: crack_x(crack), y: 159 } }
-  expect runs_until(edit engine, 15, others + [hand], now => mood(now, crack) == :plugged)
+  expect runs_until(edit engine, 15 * second, others + [hand], now => mood(now, crack) == :plugged)
   hand
 }
 
@@ -298,13 +303,13 @@ test "a plug that's held keeps its crack at 100, and is thrown clear when it's l
   crack = each(0, 1)
   var engine = running_bed(3, each(1, 2))
   hand = hold_plug(edit engine, 0, crack)
-  expect runs_until(edit engine, 9, [hand], now => pressures(now)[crack] == 100)
-  plug = engine.spring.pebbles[0].body.center
-  expect not runs_until(edit engine, 9, [hand], now => pressures(now)[crack] != 100)
-  expect engine.spring.pebbles[0].body.center == plug
+  expect runs_until(edit engine, 9 * second, [hand], now => pressures(now)[crack] == 100)
+  plug = middle(engine.spring, 0)
+  expect not runs_until(edit engine, 9 * second, [hand], now => pressures(now)[crack] != 100)
+  expect middle(engine.spring, 0) == plug
 
   var highest = plug.y
-  expect runs_until(edit engine, 2, [], now => {
+  expect runs_until(edit engine, 2 * second, [], now => {
     highest = min(highest, now.spring.pebbles[0].body.bottom())
     pressures(now)[crack] == 0
   })
@@ -320,11 +325,16 @@ test "a thrown pebble turns back from a finger, and passes through nothing" {
   set_time_limit(3m)
   var engine = running_bed(3, 1)
   hand = hold_plug(edit engine, 0, 1)
-  side = if engine.spring.pebbles[0].body.center.x < crack_x(1) { -1 } else { 1 }
+  side = if middle(engine.spring, 0).x < crack_x(1) { -1 } else { 1 }
   finger = Touch { id: 1, at: Spot { x: crack_x(1) + side * 26, y: 60 } }
-  expect runs_until(edit engine, 9, [hand, finger], now => pressures(now)[1] == 100)
-  expect not runs_until(edit engine, 2, [finger], now => not has_solids_where_it_shows_them(now))
-  expect (engine.spring.pebbles[0].body.center.x - crack_x(1)) * side < -20
+  expect runs_until(edit engine, 9 * second, [hand, finger], now => pressures(now)[1] == 100)
+  expect not runs_until(
+    edit engine,
+    2 * second,
+    [finger],
+    now => not has_solids_where_it_shows_them(now),
+  )
+  expect (middle(engine.spring, 0).x - crack_x(1)) * side < -20
 }
 
 test "a plug under a finger is only shifted, and the sand boils round the finger" {
@@ -333,11 +343,11 @@ test "a plug under a finger is only shifted, and the sand boils round the finger
   hand = hold_plug(edit engine, 0, 1)
   advance(edit engine, 2 * second, usual_strength, [hand])
   touches = [over(0), over(1), over(2)]
-  expect runs_until(edit engine, 7, touches, now => pressures(now)[1] == 100)
+  expect runs_until(edit engine, 7 * second, touches, now => pressures(now)[1] == 100)
   var has_boiled = false
-  expect runs_until(edit engine, 2, touches, now => {
+  expect runs_until(edit engine, 2 * second, touches, now => {
     has_boiled = has_boiled or (is_liquid(now, crack_x(1) - 16, 14) and vents(now)[1].share > 30)
-    expect now.spring.pebbles[0].body.center.y > sand_top + 30
+    expect middle(now.spring, 0).y > sand_top + 30
     pressures(now)[1] == 0
   })
 
@@ -348,13 +358,13 @@ test "a pebble that falls into a geyser doesn't stifle it" {
   set_time_limit(3m)
   var engine = running_bed(3, 1)
   hand = hold_plug(edit engine, 0, 1)
-  expect runs_until(edit engine, 9, [hand], now => pressures(now)[1] == 100)
+  expect runs_until(edit engine, 9 * second, [hand], now => pressures(now)[1] == 100)
 
   // It's lifted just off the crack, and dropped again.
-  lifted = Touch { ..hand, at: engine.spring.pebbles[0].body.center.moved(0, -10) }
-  expect runs_until(edit engine, 3, [lifted], now => pressures(now)[1] < 100)
+  lifted = Touch { ..hand, at: middle(engine.spring, 0).moved(0, -10) }
+  expect runs_until(edit engine, 3 * second, [lifted], now => pressures(now)[1] < 100)
   var plugged_ticks = 0
-  expect runs_until(edit engine, 2, [], now => {
+  expect runs_until(edit engine, 2 * second, [], now => {
     plugged_ticks += Int(mood(now, 1) == :plugged)
     pressures(now)[1] < 10
   })

@@ -5,28 +5,25 @@ import ./engine {
   paint_floor, paint_sand, start, toss_pebble, trails, vents,
 }
 import ./rules/bed { Bed, Spot, rows }
+import ./spring_helpers { middle, running_bed, second }
 import ./world/finger { Touch }
-import ./world/spring { ticks_a_second, usual_strength }
+import ./world/spring { usual_strength }
 import ./world/terrain { crack_x, sand_top }
 
-const second = ticks_a_second
 const rightmost = 3
 
 fn settled_bed(seed: Int) -> Engine {
-  var engine = start(5, seed)
-  advance(edit engine, 6 * second, usual_strength, [])
+  var engine = running_bed(5, seed)
   advance(edit engine, 3 * second, 0, [])
   engine
 }
-
-fn middle(engine: Engine, pebble: Int) -> Spot { engine.spring.pebbles[pebble].body.center }
 
 // Each pebble has a hand of its own.
 fn hand(pebble: Int, at: Spot) -> Touch { Touch { id: pebble, at } }
 
 // Presses on a pebble's middle, and pulls toward `goal` without letting go.
 fn drag(edit engine: Engine, pebble: Int, goal: Spot, steps: Int) {
-  drag_pebbles(edit engine, 1, [hand(pebble, middle(engine, pebble))])
+  drag_pebbles(edit engine, 1, [hand(pebble, middle(engine.spring, pebble))])
   drag_pebbles(edit engine, steps, [hand(pebble, goal)])
 }
 
@@ -44,11 +41,12 @@ fn changed_cells(before: Bed, after: Bed) -> List<Spot> {
 test "a pebble that's lifted in a pause hangs in the water, and falls when the spring plays" {
   set_time_limit(3m)
   var engine = settled_bed(each(1, 2))
-  goal = middle(engine, rightmost).moved(0, -40)
+  goal = middle(engine.spring, rightmost).moved(0, -40)
   drag(edit engine, rightmost, goal, second - 1)
-  expect middle(engine, rightmost) == goal
+  expect middle(engine.spring, rightmost) == goal
   drag_pebbles(edit engine, 5 * second, [])
-  expect middle(engine, rightmost) == goal and engine.spring.pebbles[rightmost].held_by is none
+  expect middle(engine.spring, rightmost) == goal
+    and engine.spring.pebbles[rightmost].held_by is none
   advance(edit engine, 2 * second, 0, [])
   expect is_on_sand(engine, rightmost)
 }
@@ -57,11 +55,11 @@ test "a pebble that's pushed down in a pause goes slowly, and heaps the sand jus
   set_time_limit(3m)
   var engine = settled_bed(each(1, 2))
   (before, poured) = (engine.spring.bed, census(engine))
-  goal = middle(engine, rightmost).moved(0, 10)
+  goal = middle(engine.spring, rightmost).moved(0, 10)
   drag(edit engine, rightmost, goal, second / 2)
-  expect goal.y - 10 < middle(engine, rightmost).y < goal.y
+  expect goal.y - 10 < middle(engine.spring, rightmost).y < goal.y
   drag_pebbles(edit engine, 2 * second, [hand(rightmost, goal)])
-  expect middle(engine, rightmost) == goal and census(engine) == poured
+  expect middle(engine.spring, rightmost) == goal and census(engine) == poured
 
   changed = changed_cells(before, engine.spring.bed)
   heaped = changed.filter(spot => before.grain(spot) is none)
@@ -81,21 +79,22 @@ fn grains_above(bed: Bed, row: Int, x: Int, reach: Int) -> Int {
 
 test "a pebble that's dragged down a boiling vent in a pause builds no towers" {
   set_time_limit(3m)
-  var engine = start(3, each(1..=4))
-  advance(edit engine, 8 * second, usual_strength, [])
-  for x in [middle(engine, 0).x, 96] { drag(edit engine, 0, Spot { x, y: 50 }, second) }
+  var engine = running_bed(3, each(1..=4), ticks: 8 * second)
+  for x in [middle(engine.spring, 0).x, 96] { drag(edit engine, 0, Spot { x, y: 50 }, second) }
   before = grains_above(engine.spring.bed, 56, 96, 30)
   drag(edit engine, 0, Spot { x: 96, y: 159 }, 6 * second)
-  expect middle(engine, 0).y > 130 and grains_above(engine.spring.bed, 56, 96, 30) <= before + 20
+  expect middle(engine.spring, 0).y > 130
+    and grains_above(engine.spring.bed, 56, 96, 30) <= before + 20
 }
 
 test "a pebble that's pushed down beside a resting one puts no sand on top of it" {
   set_time_limit(3m)
   var engine = settled_bed(each(1..=4))
   resting = engine.spring.pebbles[2].body
-  for x in [middle(engine, 1).x, 172] { drag(edit engine, 1, Spot { x, y: 60 }, 3 * second) }
+  for x in [middle(engine.spring, 1).x, 172] { drag(edit engine, 1, Spot { x, y: 60 }, 3 * second) }
   drag(edit engine, 1, Spot { x: 172, y: 100 }, 4 * second)
-  expect middle(engine, 1) == Spot { x: 172, y: 100 } and engine.spring.pebbles[2].body == resting
+  expect middle(engine.spring, 1) == Spot { x: 172, y: 100 }
+    and engine.spring.pebbles[2].body == resting
   Spot { x, y } = resting.center
   expect (x - 186).abs() <= 1 and grains_above(engine.spring.bed, y, x, resting.half_width) == 0
 }
@@ -103,22 +102,22 @@ test "a pebble that's pushed down beside a resting one puts no sand on top of it
 test "a pebble takes just the same path in a pause as it does through a still spring" {
   set_time_limit(3m)
   var paused = settled_bed(1), playing = settled_bed(1)
-  from = middle(paused, rightmost)
+  from = middle(paused.spring, rightmost)
   for (at, steps) in [(from, 1), (from.moved(-20, -40), 12), (from.moved(15, -10), 12)] {
     for _ in 0..steps {
       drag_pebbles(edit paused, 1, [hand(rightmost, at)])
       advance(edit playing, 1, 0, [hand(rightmost, at)])
-      expect middle(paused, rightmost) == middle(playing, rightmost)
+      expect middle(paused.spring, rightmost) == middle(playing.spring, rightmost)
     }
 
-    expect middle(paused, rightmost) == at
+    expect middle(paused.spring, rightmost) == at
   }
 }
 
 test "a pebble that's dragged at one that hangs in the water stops against it" {
   set_time_limit(3m)
   var engine = settled_bed(1)
-  hanging = middle(engine, rightmost).moved(0, -40)
+  hanging = middle(engine.spring, rightmost).moved(0, -40)
   drag(edit engine, rightmost, hanging, second)
   drag(edit engine, 2, hanging.moved(-60, 0), second)
   drag(edit engine, 2, hanging.moved(20, 0), second)
@@ -132,12 +131,12 @@ test "a falling pebble waits while another is dragged, which stays in the hand a
   var engine = settled_bed(1)
   toss_pebble(edit engine)
   advance(edit engine, second / 2, 0, [])
-  falling = middle(engine, 4)
-  goal = middle(engine, rightmost).moved(0, -20)
+  falling = middle(engine.spring, 4)
+  goal = middle(engine.spring, rightmost).moved(0, -20)
   drag(edit engine, rightmost, goal, 3 * second)
-  expect 0 < falling.y < 40 and middle(engine, 4) == falling
+  expect 0 < falling.y < 40 and middle(engine.spring, 4) == falling
   advance(edit engine, second / 2, 0, [hand(rightmost, goal)])
-  expect middle(engine, 4).y > falling.y + 15 and middle(engine, rightmost) == goal
+  expect middle(engine.spring, 4).y > falling.y + 15 and middle(engine.spring, rightmost) == goal
 }
 
 test "a finger stops a pebble in a pause, and its own touch neither moves it nor picks one up" {
@@ -145,8 +144,8 @@ test "a finger stops a pebble in a pause, and its own touch neither moves it nor
   var engine = start(3, 1)
   advance(edit engine, 3 * second, usual_strength, [Touch { id: 9, at: Spot { x: 96, y: 60 } }])
   (fingers, passed_over) = (engine.spring.fingers, engine.spring.pebbles[1])
-  strayed = Touch { id: 9, at: middle(engine, 1) }
-  for at in [middle(engine, 0), Spot { x: 30, y: 40 }, Spot { x: 150, y: 40 }] {
+  strayed = Touch { id: 9, at: middle(engine.spring, 1) }
+  for at in [middle(engine.spring, 0), Spot { x: 30, y: 40 }, Spot { x: 150, y: 40 }] {
     drag_pebbles(edit engine, second, [strayed, hand(0, at)])
   }
 
@@ -156,9 +155,8 @@ test "a finger stops a pebble in a pause, and its own touch neither moves it nor
 
 // The first pebble is on the first crack, and in the hand.
 fn plugged_bed() -> Engine {
-  var engine = start(3, 1)
-  advance(edit engine, 3 * second, usual_strength, [])
-  for at in [middle(engine, 0), Spot { x: crack_x(0), y: 60 }] {
+  var engine = running_bed(3, 1, ticks: 3 * second)
+  for at in [middle(engine.spring, 0), Spot { x: crack_x(0), y: 60 }] {
     advance(edit engine, second / 2, usual_strength, [hand(0, at)])
   }
 
@@ -173,7 +171,7 @@ test "a plug that's pulled out in a pause opens its crack, which bursts only whe
   set_time_limit(3m)
   var engine = plugged_bed()
   drag_pebbles(edit engine, 10 * second, [hand(0, Spot { x: crack_x(0), y: 20 })])
-  expect middle(engine, 0).y == 20 and has_still_water_in_solids(engine)
+  expect middle(engine.spring, 0).y == 20 and has_still_water_in_solids(engine)
   expect vents(engine)[0].mood != :plugged and vents(engine)[0].pressure == 50
   expect engine.spring.water.flow.total == 3000
   advance(edit engine, 1, usual_strength, [])
@@ -183,16 +181,16 @@ test "a plug that's pulled out in a pause opens its crack, which bursts only whe
 test "a throw goes on after a pause, unless the pebble was caught" {
   set_time_limit(3m)
   var engine = plugged_bed()
-  while middle(engine, 0).y > sand_top - 20 { advance(edit engine, 1, usual_strength, []) }
-  (paused_at, is_caught) = (middle(engine, 0), each(false, true))
+  while middle(engine.spring, 0).y > sand_top - 20 { advance(edit engine, 1, usual_strength, []) }
+  (paused_at, is_caught) = (middle(engine.spring, 0), each(false, true))
   drag_pebbles(edit engine, second, if is_caught { [hand(0, paused_at)] } else { [] })
   drag_pebbles(edit engine, second, [])
-  expect middle(engine, 0) == paused_at
+  expect middle(engine.spring, 0) == paused_at
   advance(edit engine, 6, usual_strength, [])
   expect if is_caught {
-    middle(engine, 0).y >= paused_at.y
+    middle(engine.spring, 0).y >= paused_at.y
   } else {
-    middle(engine, 0).y < paused_at.y
+    middle(engine.spring, 0).y < paused_at.y
   }
 }
 
@@ -206,16 +204,17 @@ test "pauses in which no pebble moves change nothing, even if one is pressed or 
     touches = [Touch { id: 9, at: Spot { x: crack_x(2), y: 60 } }]
     advance(edit paused, 7, usual_strength, touches)
     advance(edit unpaused, 7, usual_strength, touches)
-    drag_pebbles(edit paused, 5, touches + [hand(3, middle(paused, 3))])
+    drag_pebbles(edit paused, 5, touches + [hand(3, middle(paused.spring, 3))])
     if round < 5 {
-      drag_pebbles(edit paused, 5, touches + [hand(0, middle(paused, 0).moved(0, 3))])
+      drag_pebbles(edit paused, 5, touches + [hand(0, middle(paused.spring, 0).moved(0, 3))])
     }
 
     drag_pebbles(edit paused, 5, touches)
     expect paused.spring.pebbles == unpaused.spring.pebbles
   }
 
-  expect paused.spring.pressures == unpaused.spring.pressures and middle(paused, 0).y < sand_top
+  expect paused.spring.pressures == unpaused.spring.pressures
+    and middle(paused.spring, 0).y < sand_top
   expect changed_cells(paused.spring.bed, unpaused.spring.bed) == []
   expect trails(paused) == trails(unpaused)
   expect paint_sand(paused) == paint_sand(unpaused) and paint_floor(paused) == paint_floor(unpaused)

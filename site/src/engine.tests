@@ -2,9 +2,9 @@ import random
 import ./rules/bed { Bed, Spot, rows }
 import ./rules/gap { sure_gap }
 import ./rules/grain { Grade }
+import ./spring_helpers { run, running_bed, second, touch_at }
 import ./world/current
-import ./world/spring { ticks_a_second, usual_strength }
-import ./world/terrain
+import ./world/spring { usual_strength }
 
 // The proofs keep water out of solid cells, and this checks that those are the right cells.
 pub fn has_solids_where_it_shows_them(engine: Engine) -> Bool {
@@ -109,12 +109,11 @@ expect cracks_open_to(start(5, 1), sure_gap) == [true, true, true, true, true]
 
 test "pebbles that leave only narrow chinks stop the spring, and it runs again when one is lifted" {
   set_time_limit(3m)
-  var engine = start(3, 2)
-  advance(edit engine, 300, usual_strength, [])
+  var engine = running_bed(3, 2, ticks: 5 * second)
   for _ in 0..5 {
     toss_pebble(edit engine)
     for _ in 0..6 {
-      advance(edit engine, 60, usual_strength, [])
+      advance(edit engine, second, usual_strength, [])
       if cracks_open_to(engine, sure_gap).has(true) {
         water = engine.spring.water
         expect water.flow.total == 3000 + water.forces.jets.sum(jet => jet.flow)
@@ -123,22 +122,21 @@ test "pebbles that leave only narrow chinks stop the spring, and it runs again w
   }
 
   // Each of a new bed's pebbles is dragged down to a crack, and held just short of the rock.
-  engine = start(3, 2)
-  advance(edit engine, 300, usual_strength, [])
+  engine = running_bed(3, 2, ticks: 5 * second)
   var hands = List.filled_by(3, id => Touch { id, at: engine.spring.pebbles[id].body.center })
   drag_pebbles(edit engine, 1, hands)
   for row in [40, 136] {
     for crack in 0..3 { hands[crack].at = Spot { x: terrain.crack_x(crack), y: row } }
-    drag_pebbles(edit engine, 10 * ticks_a_second, hands)
+    drag_pebbles(edit engine, 10 * second, hands)
   }
 
-  advance(edit engine, 420, usual_strength, hands)
+  advance(edit engine, 7 * second, usual_strength, hands)
   expect vents(engine) == List.filled(3, Vent { mood: :plugged, share: 0, pressure: 100 })
   expect cracks_open_to(engine, 1) == [true, true, true]
   expect cracks_open_to(engine, sure_gap) == [false, false, false]
 
   hands[0].at.y = 10
-  advance(edit engine, 420, usual_strength, hands)
+  advance(edit engine, 7 * second, usual_strength, hands)
   expect cracks_open_to(engine, sure_gap).has(true) and engine.spring.water.flow.total == 3000
 }
 
@@ -178,12 +176,12 @@ test "on the page's beds, each vent heaps a ring of fine sand round a hollow wit
   (cracks, seed) = each((3, 1), (3, 2), (3, 3), (5, 4), (5, 5), (5, 6))
   var engine = start(cracks, seed)
   fresh = engine.spring.bed
-  advance(edit engine, 20 * ticks_a_second, usual_strength, [])
+  advance(edit engine, 20 * second, usual_strength, [])
   vent_columns = engine.spring.boiling_columns()
   expect vent_columns == if cracks == 3 { [96] } else { [96, 224] }
   expect engine.relief.craters.map(crater => crater.x.to_int_clamped()).sorted() == vent_columns
 
-  advance(edit engine, 3 * ticks_a_second, 0, [])
+  advance(edit engine, 3 * second, 0, [])
   bed = engine.spring.bed
   for x in vent_columns {
     hollow = mean(surface(bed, x - 2, x + 2))
@@ -199,14 +197,13 @@ test "on the page's beds, each vent heaps a ring of fine sand round a hollow wit
 
 test "pebbles that are dropped in quick succession all reach the sand" {
   set_time_limit(3m)
-  var engine = start(3, 3)
-  advance(edit engine, 300, usual_strength, [])
+  var engine = running_bed(3, 3, ticks: 5 * second)
   for _ in 0..8 {
     toss_pebble(edit engine)
     advance(edit engine, 8, usual_strength, [])
   }
 
-  advance(edit engine, 300, usual_strength, [])
+  advance(edit engine, 5 * second, usual_strength, [])
   expect scene(engine).pebbles.count(pebble => pebble.body.center.y < 20) == 0
 }
 
@@ -214,8 +211,8 @@ test "a hold that ends and begins again between two looks at it starts over" {
   set_time_limit(3m)
   var engine = start(3, 3)
   at = Spot { x: terrain.crack_x(1), y: 80 }
-  advance(edit engine, 300, usual_strength, [])
-  advance(edit engine, 300, usual_strength, [Touch { id: 1, at }])
+  advance(edit engine, 5 * second, usual_strength, [])
+  advance(edit engine, 5 * second, usual_strength, [Touch { id: 1, at }])
   expect hold_progress(engine) == :broken_through
 
   // The first finger lifts, and the second comes down when it has left.
@@ -223,33 +220,27 @@ test "a hold that ends and begins again between two looks at it starts over" {
   expect hold_progress(engine) == :waiting
 }
 
-fn fresh_spring(cracks: CrackCount, seed: Int) -> Spring {
-  var spring = copy start(cracks, seed).spring
-  for _ in 0..6 * ticks_a_second { spring.tick(usual_strength) }
-  spring
-}
-
 // Holds row 95 over some cracks, and says whether each is then covered and has some pressure.
-fn are_covered_after(take spring: Spring, seconds: Int, held: [Int]) -> Bool {
-  touches = held.map(crack => Touch { id: crack, at: Spot { x: terrain.crack_x(crack), y: 95 } })
-  for _ in 0..seconds * ticks_a_second { spring.tick(usual_strength, touches) }
+fn are_covered_after(take spring: Spring, ticks: Int, held: [Int]) -> Bool {
+  touches = held.map(crack => touch_at(terrain.crack_x(crack), 95, id: crack))
+  run(edit spring, ticks, touches: touches)
   held.map(crack => spring.vents()[crack]).all(vent => vent.mood == :covered and vent.pressure > 0)
 }
 
 test "a hold covers a vent of a fresh bed, even with a large pebble beside it" {
   set_time_limit(3m)
   (seed, crack) = each((10, 0), (34, 0), (2, 2), (6, 4))
-  expect are_covered_after(fresh_spring(5, seed), 3, [crack])
+  expect are_covered_after(running_bed(5, seed).spring, 3 * second, [crack])
 }
 
 // The claim on `start` is about where the pebbles are dropped, and they may roll as they land.
 test "every vent of a fresh bed is covered within a second" {
   set_time_limit(20m)
   cracks: CrackCount = each(3, 5)
-  spring = fresh_spring(cracks, each(1..=40))
+  engine = running_bed(cracks, each(1..=40))
 
   // Covering the boiling vents too would wake the others, and sink whatever lies on them.
   for held in [[0, 2, 4][..cracks / 2 + 1], [1, 3][..cracks / 2]] {
-    expect are_covered_after(spring, 1, held)
+    expect are_covered_after(engine.spring, second, held)
   }
 }

@@ -1,18 +1,10 @@
 // However the pebbles lie, the spring gets them off its cracks, and leaves none hanging.
 import random
-import ./engine { start }
 import ./rules/bed { Spot }
+import ./spring_helpers { middle, run, running_bed, second, touch_at }
 import ./world/finger { Touch }
-import ./world/spring { Spring, Strength, ticks_a_second, usual_strength }
+import ./world/spring { Spring, Strength, usual_strength }
 import ./world/terrain { crack_x }
-
-const second = ticks_a_second
-
-fn run(edit spring: Spring, ticks: Int, strength: Strength, touches: [Touch] = []) {
-  for _ in 0..ticks { spring.tick(strength, touches) }
-}
-
-fn middle(spring: Spring, pebble: Int) -> Spot { spring.pebbles[pebble].body.center }
 
 // Drags a pebble in a pause toward each place in turn, as far as it goes, and lets go.
 fn drag(edit spring: Spring, pebble: Int, path: [Spot]) {
@@ -68,15 +60,14 @@ fn Watch.play(
 
 test "a row of pebbles right across the sand plugs no crack for over 20 seconds" {
   set_time_limit(20m)
-  var spring = copy start(3, each(1..=8)).spring
-  run(edit spring, each(0, 8) * second, usual_strength)
-  run(edit spring, 3 * second, 0)
+  var spring = copy running_bed(3, each(1..=8), ticks: each(0, 8) * second).spring
+  run(edit spring, 3 * second, strength: 0)
   for i, x in [24, 136, 184] {
     drag(edit spring, i, [Spot { x: middle(spring, i).x, y: 60 }, Spot { x, y: 60 }])
   }
 
   for x in [8, 40, 56, 72, 88, 104, 120, 152, 168] { spring.drop_pebble(x) }
-  run(edit spring, 3 * second, 0)
+  run(edit spring, 3 * second, strength: 0)
   var watch = Watch {}
   watch.play(edit spring, 40 * second)
   expect watch.longest_plug <= 20 * second and watch.longest_hang <= second / 2
@@ -84,8 +75,7 @@ test "a row of pebbles right across the sand plugs no crack for over 20 seconds"
 
 test "a plug that's thrown at the wall falls once it has stopped rising" {
   set_time_limit(10m)
-  var spring = copy start(3, each(1..=10)).spring
-  run(edit spring, 5 * second, usual_strength)
+  var spring = copy running_bed(3, each(1..=10), ticks: 5 * second).spring
   drag(edit spring, 1, [Spot { x: middle(spring, 1).x, y: 50 }, Spot { x: 60, y: 50 }])
   drag(edit spring, 2, [Spot { x: 186, y: 50 }, Spot { x: 157, y: 50 }, Spot { x: 157, y: 159 }])
   expect spring.vents()[2].mood == :plugged
@@ -104,7 +94,7 @@ fn lay(edit spring: Spring, places: [Spot]) {
   var hands = List<Touch>()
   for id, at in places {
     spring.drop_pebble(at.x)
-    run(edit spring, 20, 0, hands)
+    run(edit spring, 20, strength: 0, touches: hands)
     drag(edit spring, id, [at])
     hands = List.filled_by(id + 1, i => Touch { id: i, at: middle(spring, i) })
   }
@@ -138,8 +128,7 @@ test "a pebble of 11 cells by 7 at (96, 147) comes out when it's pulled straight
 
 test "a dropped pebble that has plugged its crack comes out when it's pulled straight up" {
   set_time_limit(20m)
-  var spring = copy start(3, each(1..=30)).spring
-  run(edit spring, 5 * second, usual_strength)
+  var spring = copy running_bed(3, each(1..=30), ticks: 5 * second).spring
   spring.toss_pebble()
   while spring.vents()[1].pressure < 70 and spring.ticks < 30 * second {
     spring.tick(usual_strength)
@@ -151,14 +140,12 @@ test "a dropped pebble that has plugged its crack comes out when it's pulled str
 // Twelve pebbles in a bed with one crack make rows, arches and heaps that jam between its walls.
 fn crowded_spring(seed: Int) -> Spring {
   var spring = Spring(1, seed), rng = random.new(seed)
-  run(edit spring, second, usual_strength)
+  run(edit spring, second)
 
   // Some are shut in with a small burst under way.
   if rng.chance(0.5) {
-    run(edit spring, 2 * second, usual_strength, [
-      Touch { id: 99, at: Spot { x: crack_x(0), y: 60 } },
-    ])
-    run(edit spring, second / 2, usual_strength)
+    run(edit spring, 2 * second, touches: [touch_at(crack_x(0), 60, id: 99)])
+    run(edit spring, second / 2)
   }
 
   top = rng.between(60, 130)
@@ -208,9 +195,9 @@ test "a pebble that's let go just after a hard step up through firm sand doesn't
   set_time_limit(3m)
   var spring = Spring(1, each(1..=6)), watch = Watch {}
   lay(edit spring, [Spot { x: 20, y: 120 }])
-  run(edit spring, 1, 0, [Touch { id: 0, at: middle(spring, 0) }])
+  run(edit spring, 1, strength: 0, touches: [Touch { id: 0, at: middle(spring, 0) }])
   while middle(spring, 0).y > 110 {
-    run(edit spring, 1, 0, [Touch { id: 0, at: Spot { x: 20, y: 0 } }])
+    run(edit spring, 1, strength: 0, touches: [Touch { id: 0, at: Spot { x: 20, y: 0 } }])
   }
 
   watch.play(edit spring, second, strength: 0)

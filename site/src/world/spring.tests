@@ -1,14 +1,5 @@
-import ../rules/bed { Spot }
+import ../spring_helpers { middle, moods, run, second, touch_at }
 import ./crack
-import ./vent { Mood }
-
-fn Spring.run(edit self, seconds: Int, strength: Strength = usual_strength, touches: [Touch] = []) {
-  for _ in 0..seconds * ticks_a_second { @tick(strength, touches) }
-}
-
-fn Spring.moods(self) -> List<Mood> { @vents().map(found => found.mood) }
-
-fn touch_at(x: Int, y: Int, id: Int = 1) -> Touch { Touch { id, at: Spot { x, y } } }
 
 fn weights_between(bed: Bed, top: Int, bottom: Int) -> List<Int> {
   var weights = List<Int>()
@@ -24,8 +15,8 @@ fn weights_between(bed: Bed, top: Int, bottom: Int) -> List<Int> {
 test "a vent heaps a rim of fine sand, and leaves the coarse in its throat" {
   set_time_limit(2m)
   var spring = Spring(1, 1)
-  spring.run(20, strength: 70)
-  spring.run(3, strength: 0)
+  run(edit spring, 20 * second, strength: 70)
+  run(edit spring, 3 * second, strength: 0)
   rim = weights_between(spring.bed, 0, terrain.sand_top - 3)
   throat = weights_between(spring.bed, terrain.crack_top, 160)
   expect rim.size > 50 and rim.sum() / rim.size < 130
@@ -37,58 +28,58 @@ test "a pebble rests on firm sand, and sinks when the sand under it boils" {
   var spring = Spring(1, each(1, 2, 3))
   spring.drop_pebble(terrain.crack_x(0))
   spring.drop_pebble(8)
-  spring.run(4, strength: 10)
+  run(edit spring, 4 * second, strength: 10)
   for pebble in spring.pebbles { expect (pebble.body.bottom() - terrain.sand_top).abs() <= 4 }
 
   // Any longer, and it would plug the crack for long enough to be thrown.
-  spring.run(7, strength: 70)
-  expect spring.pebbles[0].body.center.y > terrain.sand_top + 15
+  run(edit spring, 7 * second, strength: 70)
+  expect middle(spring, 0).y > terrain.sand_top + 15
   expect (spring.pebbles[1].body.bottom() - terrain.sand_top).abs() <= 4
 }
 
 test "a finger stops on firm sand, plunges into a vent, and leaves when it's let go" {
   set_time_limit(2m)
   var spring = Spring(3, 1)
-  spring.run(6)
-  spring.run(2, touches: [touch_at(20, 40), touch_at(96, 40, id: 2)])
+  run(edit spring, 6 * second)
+  run(edit spring, 2 * second, touches: [touch_at(20, 40), touch_at(96, 40, id: 2)])
   expect (spring.fingers[0].body.bottom() - terrain.sand_top).abs() <= 4
   expect spring.fingers[1].body.bottom() > terrain.sand_top + 10
-  spring.run(1)
+  run(edit spring, second)
   expect spring.fingers.is_empty()
 }
 
 test "a press that's deep in firm sand slowly works the finger down to it" {
   var spring = Spring(1, 1)
-  spring.run(1, strength: 0, touches: [touch_at(20, 110)])
+  run(edit spring, second, strength: 0, touches: [touch_at(20, 110)])
   expect spring.fingers[0].body.bottom() < 100
-  spring.run(4, strength: 0, touches: [touch_at(20, 110)])
+  run(edit spring, 4 * second, strength: 0, touches: [touch_at(20, 110)])
   expect spring.fingers[0].body.bottom() == 113
 }
 
 test "a finger digs 38 cells into the sand and no further, however deep the press" {
   set_time_limit(2m)
   var spring = Spring(1, 1)
-  spring.run(12, strength: 0, touches: [touch_at(20, 159)])
+  run(edit spring, 12 * second, strength: 0, touches: [touch_at(20, 159)])
   expect spring.fingers[0].body.bottom() == terrain.sand_top + 38
 }
 
 test "a touch on a pebble carries it, and it falls where it's let go" {
   var spring = Spring(1, 1)
   spring.drop_pebble(12)
-  spring.run(3, strength: 0)
-  spring.tick(0, [touch_at(12, spring.pebbles[0].body.center.y)])
-  spring.run(1, strength: 0, touches: [touch_at(50, 20)])
-  expect spring.fingers.is_empty() and spring.pebbles[0].body.center == Spot { x: 50, y: 20 }
-  spring.run(2, strength: 0)
+  run(edit spring, 3 * second, strength: 0)
+  spring.tick(0, [touch_at(12, middle(spring, 0).y)])
+  run(edit spring, second, strength: 0, touches: [touch_at(50, 20)])
+  expect spring.fingers.is_empty() and middle(spring, 0) == Spot { x: 50, y: 20 }
+  run(edit spring, 2 * second, strength: 0)
   expect (spring.pebbles[0].body.bottom() - terrain.sand_top).abs() <= 4
 }
 
 test "what a finger keeps out of one crack goes to the others" {
   set_time_limit(2m)
   var spring = Spring(3, 1)
-  spring.run(5)
+  run(edit spring, 5 * second)
   expect crack.intake(spring.water.flow, 1) > 1500
-  spring.run(3, touches: [touch_at(96, 80)])
+  run(edit spring, 3 * second, touches: [touch_at(96, 80)])
   intakes = [0, 1, 2].map(i => crack.intake(spring.water.flow, i))
   expect intakes[1] < 100 and intakes.sum() == 3000
 }
@@ -97,11 +88,11 @@ test "covering one vent wakes another" {
   set_time_limit(3m)
   (cracks, seed) = each((5, 1), (5, 2), (3, 3), (3, 4))
   var spring = Spring(cracks, seed)
-  spring.run(6)
-  before = spring.moods()
+  run(edit spring, 6 * second)
+  before = moods(spring)
   expect before[1] == :boiling
-  spring.run(4, touches: [touch_at(terrain.crack_x(1), 80)])
-  after = spring.moods()
+  run(edit spring, 4 * second, touches: [touch_at(terrain.crack_x(1), 80)])
+  after = moods(spring)
   expect after[1] == :covered
   expect List.filled_by(cracks, i => (before[i], after[i])).has((:asleep, :boiling))
 }
@@ -118,22 +109,22 @@ test "a pebble that's held on the only crack stops the spring until it's lifted 
   set_time_limit(2m)
   var spring = plugged_spring()
   x = terrain.crack_x(0)
-  spring.run(8, strength: 80, touches: [Touch { id: 1, at: spring.pebbles[0].body.center }])
+  run(edit spring, 8 * second, strength: 80, touches: [Touch { id: 1, at: middle(spring, 0) }])
   expect spring.vents() == [Vent { mood: :plugged, share: 0, pressure: 100 }]
-  spring.run(8, strength: 80, touches: [touch_at(x, 10)])
+  run(edit spring, 8 * second, strength: 80, touches: [touch_at(x, 10)])
   expect spring.vents() == [Vent { mood: :boiling, share: 100 }]
 }
 
 test "a burst with no way up waits for one, and shifts its plug as soon as nobody holds that" {
   set_time_limit(2m)
   var spring = plugged_spring()
-  seat = spring.pebbles[0].body.center
-  spring.run(2, touches: [Touch { id: 1, at: seat }])
+  seat = middle(spring, 0)
+  run(edit spring, 2 * second, touches: [Touch { id: 1, at: seat }])
   while spring.water.flow.total == 0 { spring.tick(50, [Touch { id: 1, at: seat.moved(0, -8) }]) }
   spring.tick(50, [Touch { id: 1, at: seat.moved(0, -8) }])
   while spring.water.flow.total > 0 { spring.tick(50, [Touch { id: 1, at: seat }]) }
   left = spring.pressures[0].stored
-  spring.run(3, touches: [Touch { id: 1, at: seat }])
+  run(edit spring, 3 * second, touches: [Touch { id: 1, at: seat }])
   expect 0 < left and spring.pressures[0].stored == left and spring.water.flow.total == 0
 
   var water = 0
@@ -143,7 +134,7 @@ test "a burst with no way up waits for one, and shifts its plug as soon as nobod
     if spring.pressures[0].stored == 0 { break }
   }
 
-  expect water == left * 60 and spring.pebbles[0].body.center.y > terrain.sand_top + 30
+  expect water == left * 60 and middle(spring, 0).y > terrain.sand_top + 30
 }
 
 test "a plug keeps its pressure while the flow is turned off and on" {
@@ -152,7 +143,7 @@ test "a plug keeps its pressure while the flow is turned off and on" {
   before = spring.pressures[0].stored
   for _ in 0..each(8..12) { spring.tick(0) }
   expect spring.pressures[0].stored == before
-  spring.run(1)
+  run(edit spring, second)
   expect before + 55 * 50 <= spring.pressures[0].stored <= before + 60 * 50
 }
 
@@ -166,14 +157,14 @@ test "a pebble at the edge of a new vent sinks too" {
   set_time_limit(2m)
   var spring = Spring(1, each(1, 2, 3))
   spring.drop_pebble(terrain.crack_x(0) - 10)
-  spring.run(3, strength: 0)
-  spring.run(8, strength: 70)
-  expect spring.pebbles[0].body.center.y > terrain.sand_top + 10
+  run(edit spring, 3 * second, strength: 0)
+  run(edit spring, 8 * second, strength: 70)
+  expect middle(spring, 0).y > terrain.sand_top + 10
 }
 
 test "of two fingers that are too close to fit side by side, the first reaches the sand" {
   var spring = Spring(1, 1)
-  spring.run(1, strength: 0, touches: [touch_at(20, 80), touch_at(35, 80, id: 2)])
+  run(edit spring, second, strength: 0, touches: [touch_at(20, 80), touch_at(35, 80, id: 2)])
   expect (spring.fingers[0].body.bottom() - terrain.sand_top).abs() <= 4
 }
 
@@ -205,19 +196,19 @@ test "however bodies crowd in at the top, none is left hanging in the water" {
   touches.retain(touch => spring.pebbles.all(pebble => pebble.held_by != touch.id))
 
   // A finger may have to wait for another to leave, but not all of them for each other.
-  spring.run(4, strength: 0, touches: touches)
+  run(edit spring, 4 * second, strength: 0, touches: touches)
   pressing = spring.fingers.map(finger => finger.body)
   expect pressing.is_empty() or pressing.any(finger => spring.has_landed(finger))
 
-  spring.run(4, strength: 0)
+  run(edit spring, 4 * second, strength: 0)
   expect spring.fingers.is_empty()
   expect spring.pebbles.all(pebble => spring.has_landed(pebble.body))
 }
 
 test "a finger that's dragged past another climbs over it" {
   var spring = Spring(2, 1)
-  spring.run(1, strength: 0, touches: [touch_at(20, 80), touch_at(60, 80, id: 2)])
-  spring.run(3, strength: 0, touches: [touch_at(100, 80), touch_at(60, 80, id: 2)])
+  run(edit spring, second, strength: 0, touches: [touch_at(20, 80), touch_at(60, 80, id: 2)])
+  run(edit spring, 3 * second, strength: 0, touches: [touch_at(100, 80), touch_at(60, 80, id: 2)])
   expect spring.fingers.map(finger => finger.body.center.x) == [100, 60]
   expect spring.fingers.all(finger => spring.has_landed(finger.body))
 }
@@ -228,8 +219,8 @@ test "a pebble that's caught above the picture can't be dragged out past the wal
   spring.drop_pebble(53)
   spring.tick(0, [touch_at(53, 80), touch_at(53, 0, id: 2)])
   expect spring.pebbles[0].held_by == 2
-  spring.run(1, strength: 0, touches: [touch_at(53, 80), touch_at(63, 0, id: 2)])
-  spring.run(4, strength: 0)
+  run(edit spring, second, strength: 0, touches: [touch_at(53, 80), touch_at(63, 0, id: 2)])
+  run(edit spring, 4 * second, strength: 0)
   expect spring.has_landed(spring.pebbles[0].body)
 }
 
@@ -237,10 +228,10 @@ test "a press on the edge of a pebble picks up that one, and not its neighbor" {
   var spring = Spring(1, 1)
   spring.drop_pebble(20)
   spring.drop_pebble(34)
-  spring.run(4, strength: 0)
-  second = spring.pebbles[1].body
-  edge = second.center.moved(-second.half_width, 0)
-  expect second.covers(edge)
+  run(edit spring, 4 * second, strength: 0)
+  pressed = spring.pebbles[1].body
+  edge = pressed.center.moved(-pressed.half_width, 0)
+  expect pressed.covers(edge)
   spring.tick(0, [Touch { id: 1, at: edge }])
   expect spring.pebbles.map(pebble => pebble.held_by is not none) == [false, true]
 }
