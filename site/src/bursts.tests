@@ -1,13 +1,13 @@
 // Pressure and bursts, on the beds that the page starts with.
-import ./engine {
-  Engine, advance, census, has_solids_where_it_shows_them, has_still_water_in_solids, hold_progress,
-  start, toss_pebble, vents,
-}
+import ./engine { Engine, advance, census, hold_progress, start, vents }
 import ./rules/bed { Spot }
-import ./spring_helpers { middle, mood, moods, over, pressures, running_bed, runs_until, second }
+import ./spring_helpers {
+  Watch, has_solids_in_place, has_still_water_in_solids, hold_plug, middle, mood, moods, over,
+  pressures, run, running_bed, runs_until, second,
+}
 import ./world/body { Body }
 import ./world/finger { Touch }
-import ./world/spring { Strength, usual_strength }
+import ./world/spring { Spring, Strength, usual_strength }
 import ./world/terrain { crack_x, sand_top }
 
 fn cover_until(edit engine: Engine, crack: Int, pressure: Int) {
@@ -238,74 +238,50 @@ test "with every vent covered, the sand boils round a finger and it sinks in, ag
   expect census(engine) == poured
 }
 
-// Runs with nobody touching, and returns the most ticks in a row for which any crack was plugged.
-// `stretches` has each crack's count so far.
-fn longest_plug(edit engine: Engine, edit stretches: [Int; 3], ticks: Int) -> Int {
-  var longest = 0
-  for _ in 0..ticks {
-    advance(edit engine, 1, usual_strength, [])
-    for i, found in moods(engine.spring) {
-      stretches[i] = if found == :plugged { stretches[i] + 1 } else { 0 }
-      longest = max(longest, stretches[i])
-    }
-  }
-
-  longest
-}
-
-fn pebbles_in_bed(engine: Engine) -> Int {
-  engine.spring.pebbles.count(pebble => {
+fn pebbles_in_bed(spring: Spring) -> Int {
+  spring.pebbles.count(pebble => {
     Body { center, half_width, half_height, .. } = pebble.body
-    [-1, 1].all(way => engine.spring.bed.has(center.moved(way * half_width, way * half_height)))
+    [-1, 1].all(way => spring.bed.has(center.moved(way * half_width, way * half_height)))
   })
 }
 
 test "five dropped pebbles plug no crack for over 20 seconds, and all stay in the bed" {
   set_time_limit(10m)
-  var engine = running_bed(3, each(1..=8)), stretches = [0; 3], longest = 0
+  var spring = copy running_bed(3, each(1..=8)).spring
+  var watch = Watch {}
   for seconds in [8, 8, 8, 8, 60] {
-    toss_pebble(edit engine)
-    longest = max(longest, longest_plug(edit engine, edit stretches, seconds * second))
+    spring.toss_pebble()
+    watch.play(edit spring, seconds * second)
   }
 
-  expect 6 * second <= longest <= 20 * second
-  expect pebbles_in_bed(engine) == 8 and has_solids_where_it_shows_them(engine)
+  expect 6 * second <= watch.longest_plug <= 20 * second
+  expect pebbles_in_bed(spring) == 8 and has_solids_in_place(spring)
 }
 
 test "a plug is popped from under a heap of pebbles" {
   set_time_limit(6m)
-  var engine = running_bed(3, each(1, 2)), stretches = [0; 3]
-  poured = census(engine)
+  var spring = copy running_bed(3, each(1, 2)).spring
+  var watch = Watch {}
+  poured = spring.bed.census()
   for _ in 0..9 {
-    toss_pebble(edit engine)
-    advance(edit engine, second / 3, usual_strength, [])
+    spring.toss_pebble()
+    run(edit spring, second / 3)
   }
 
-  expect 6 * second <= longest_plug(edit engine, edit stretches, 30 * second) <= 7 * second
-  expect pebbles_in_bed(engine) == 12 and has_solids_where_it_shows_them(engine)
-  expect census(engine) == poured
-}
-
-// Drags one of the first pebbles down onto a crack, and returns the touch that still holds it.
-fn hold_plug(edit engine: Engine, pebble: Int, crack: Int, others: [Touch] = []) -> Touch {
-  id = 10 + pebble
-  for at in [middle(engine.spring, pebble), Spot { x: crack_x(crack), y: 60 }] {
-    advance(edit engine, second / 2, usual_strength, others + [Touch { id, at }])
-  }
-
-  hand = Touch { id, at: Spot { x: crack_x(crack), y: 159 } }
-  expect runs_until(edit engine, 15 * second, others + [hand], now => mood(now, crack) == :plugged)
-  hand
+  watch.play(edit spring, 30 * second)
+  expect 6 * second <= watch.longest_plug <= 7 * second
+  expect pebbles_in_bed(spring) == 12 and has_solids_in_place(spring)
+  expect spring.bed.census() == poured
 }
 
 test "a plug that's held keeps its crack at 100, and is thrown clear when it's let go" {
   set_time_limit(3m)
   crack = each(0, 1)
   var engine = running_bed(3, each(1, 2))
-  hand = hold_plug(edit engine, 0, crack)
-  expect runs_until(edit engine, 9 * second, [hand], now => pressures(now)[crack] == 100)
+  holder = hold_plug(edit engine, 0, crack)
+  expect runs_until(edit engine, 9 * second, [holder], now => pressures(now)[crack] == 100)
   plug = middle(engine.spring, 0)
-  expect not runs_until(edit engine, 9 * second, [hand], now => pressures(now)[crack] != 100)
+  expect not runs_until(edit engine, 9 * second, [holder], now => pressures(now)[crack] != 100)
   expect middle(engine.spring, 0) == plug
 
   var highest = plug.y
@@ -324,15 +300,15 @@ test "a plug that's held keeps its crack at 100, and is thrown clear when it's l
 test "a thrown pebble turns back from a finger, and passes through nothing" {
   set_time_limit(3m)
   var engine = running_bed(3, 1)
-  hand = hold_plug(edit engine, 0, 1)
+  holder = hold_plug(edit engine, 0, 1)
   side = if middle(engine.spring, 0).x < crack_x(1) { -1 } else { 1 }
   finger = Touch { id: 1, at: Spot { x: crack_x(1) + side * 26, y: 60 } }
-  expect runs_until(edit engine, 9 * second, [hand, finger], now => pressures(now)[1] == 100)
+  expect runs_until(edit engine, 9 * second, [holder, finger], now => pressures(now)[1] == 100)
   expect not runs_until(
     edit engine,
     2 * second,
     [finger],
-    now => not has_solids_where_it_shows_them(now),
+    now => not has_solids_in_place(now.spring),
   )
   expect (middle(engine.spring, 0).x - crack_x(1)) * side < -20
 }
@@ -340,8 +316,8 @@ test "a thrown pebble turns back from a finger, and passes through nothing" {
 test "a plug under a finger is only shifted, and the sand boils round the finger" {
   set_time_limit(3m)
   var engine = running_bed(3, 1)
-  hand = hold_plug(edit engine, 0, 1)
-  advance(edit engine, 2 * second, usual_strength, [hand])
+  holder = hold_plug(edit engine, 0, 1)
+  advance(edit engine, 2 * second, usual_strength, [holder])
   touches = [over(0), over(1), over(2)]
   expect runs_until(edit engine, 7 * second, touches, now => pressures(now)[1] == 100)
   var has_boiled = false
@@ -357,11 +333,11 @@ test "a plug under a finger is only shifted, and the sand boils round the finger
 test "a pebble that falls into a geyser doesn't stifle it" {
   set_time_limit(3m)
   var engine = running_bed(3, 1)
-  hand = hold_plug(edit engine, 0, 1)
-  expect runs_until(edit engine, 9 * second, [hand], now => pressures(now)[1] == 100)
+  holder = hold_plug(edit engine, 0, 1)
+  expect runs_until(edit engine, 9 * second, [holder], now => pressures(now)[1] == 100)
 
   // It's lifted just off the crack, and dropped again.
-  lifted = Touch { ..hand, at: middle(engine.spring, 0).moved(0, -10) }
+  lifted = Touch { ..holder, at: middle(engine.spring, 0).moved(0, -10) }
   expect runs_until(edit engine, 3 * second, [lifted], now => pressures(now)[1] < 100)
   var plugged_ticks = 0
   expect runs_until(edit engine, 2 * second, [], now => {

@@ -1,13 +1,15 @@
 // Dragging pebbles in a pause, on the beds that the page starts with.
 import random
 import ./engine {
-  Engine, advance, census, drag_pebbles, has_solids_where_it_shows_them, has_still_water_in_solids,
-  paint_floor, paint_sand, start, toss_pebble, trails, vents,
+  Engine, advance, census, drag_pebbles, paint_floor, paint_sand, start, toss_pebble, trails, vents,
 }
 import ./rules/bed { Bed, Spot, rows }
-import ./spring_helpers { middle, running_bed, second }
+import ./spring_helpers {
+  drag, hand, has_solids_in_place, has_still_water_in_solids, hold_plug, middle, over, run,
+  running_bed, second,
+}
 import ./world/finger { Touch }
-import ./world/spring { usual_strength }
+import ./world/spring { Spring, usual_strength }
 import ./world/terrain { crack_x, sand_top }
 
 const rightmost = 3
@@ -18,18 +20,8 @@ fn settled_bed(seed: Int) -> Engine {
   engine
 }
 
-// Each pebble has a hand of its own.
-fn hand(pebble: Int, at: Spot) -> Touch { Touch { id: pebble, at } }
-
-// Presses on a pebble's middle, and pulls toward `goal` without letting go.
-fn drag(edit engine: Engine, pebble: Int, goal: Spot, steps: Int) {
-  drag_pebbles(edit engine, 1, [hand(pebble, middle(engine.spring, pebble))])
-  drag_pebbles(edit engine, steps, [hand(pebble, goal)])
-}
-
-fn is_on_sand(engine: Engine, pebble: Int) -> Bool {
-  engine.spring.pebbles[pebble].body.cells_ahead(0, 1)
-    .any(spot => engine.spring.bed.grain(spot) is not none)
+fn is_on_sand(spring: Spring, pebble: Int) -> Bool {
+  spring.pebbles[pebble].body.cells_ahead(0, 1).any(spot => spring.bed.grain(spot) is not none)
 }
 
 fn changed_cells(before: Bed, after: Bed) -> List<Spot> {
@@ -40,33 +32,32 @@ fn changed_cells(before: Bed, after: Bed) -> List<Spot> {
 
 test "a pebble that's lifted in a pause hangs in the water, and falls when the spring plays" {
   set_time_limit(3m)
-  var engine = settled_bed(each(1, 2))
-  goal = middle(engine.spring, rightmost).moved(0, -40)
-  drag(edit engine, rightmost, goal, second - 1)
-  expect middle(engine.spring, rightmost) == goal
-  drag_pebbles(edit engine, 5 * second, [])
-  expect middle(engine.spring, rightmost) == goal
-    and engine.spring.pebbles[rightmost].held_by is none
-  advance(edit engine, 2 * second, 0, [])
-  expect is_on_sand(engine, rightmost)
+  var spring = copy settled_bed(each(1, 2)).spring
+  goal = middle(spring, rightmost).moved(0, -40)
+  drag(edit spring, rightmost, goal, second - 1)
+  expect middle(spring, rightmost) == goal
+  for _ in 0..5 * second { spring.drag_pebbles([]) }
+  expect middle(spring, rightmost) == goal and spring.pebbles[rightmost].held_by is none
+  run(edit spring, 2 * second, strength: 0)
+  expect is_on_sand(spring, rightmost)
 }
 
 test "a pebble that's pushed down in a pause goes slowly, and heaps the sand just beside it" {
   set_time_limit(3m)
-  var engine = settled_bed(each(1, 2))
-  (before, poured) = (engine.spring.bed, census(engine))
-  goal = middle(engine.spring, rightmost).moved(0, 10)
-  drag(edit engine, rightmost, goal, second / 2)
-  expect goal.y - 10 < middle(engine.spring, rightmost).y < goal.y
-  drag_pebbles(edit engine, 2 * second, [hand(rightmost, goal)])
-  expect middle(engine.spring, rightmost) == goal and census(engine) == poured
+  var spring = copy settled_bed(each(1, 2)).spring
+  (before, poured) = (spring.bed, spring.bed.census())
+  goal = middle(spring, rightmost).moved(0, 10)
+  drag(edit spring, rightmost, goal, second / 2)
+  expect goal.y - 10 < middle(spring, rightmost).y < goal.y
+  drag(edit spring, rightmost, goal, 2 * second)
+  expect middle(spring, rightmost) == goal and spring.bed.census() == poured
 
-  changed = changed_cells(before, engine.spring.bed)
+  changed = changed_cells(before, spring.bed)
   heaped = changed.filter(spot => before.grain(spot) is none)
   expect heaped.count(spot => spot.x < goal.x) > 30 and heaped.count(spot => spot.x > goal.x) > 30
 
   // The heap reaches no farther from the pebble's side than the pebble was pushed.
-  reach = engine.spring.pebbles[rightmost].body.half_width + 10
+  reach = spring.pebbles[rightmost].body.half_width + 10
   expect changed.all(spot => (spot.x - goal.x).abs() <= reach and spot.y <= goal.y + 6)
 }
 
@@ -79,24 +70,22 @@ fn grains_above(bed: Bed, row: Int, x: Int, reach: Int) -> Int {
 
 test "a pebble that's dragged down a boiling vent in a pause builds no towers" {
   set_time_limit(3m)
-  var engine = running_bed(3, each(1..=4), ticks: 8 * second)
-  for x in [middle(engine.spring, 0).x, 96] { drag(edit engine, 0, Spot { x, y: 50 }, second) }
-  before = grains_above(engine.spring.bed, 56, 96, 30)
-  drag(edit engine, 0, Spot { x: 96, y: 159 }, 6 * second)
-  expect middle(engine.spring, 0).y > 130
-    and grains_above(engine.spring.bed, 56, 96, 30) <= before + 20
+  var spring = copy running_bed(3, each(1..=4), ticks: 8 * second).spring
+  for x in [middle(spring, 0).x, 96] { drag(edit spring, 0, Spot { x, y: 50 }, second) }
+  before = grains_above(spring.bed, 56, 96, 30)
+  drag(edit spring, 0, Spot { x: 96, y: 159 }, 6 * second)
+  expect middle(spring, 0).y > 130 and grains_above(spring.bed, 56, 96, 30) <= before + 20
 }
 
 test "a pebble that's pushed down beside a resting one puts no sand on top of it" {
   set_time_limit(3m)
-  var engine = settled_bed(each(1..=4))
-  resting = engine.spring.pebbles[2].body
-  for x in [middle(engine.spring, 1).x, 172] { drag(edit engine, 1, Spot { x, y: 60 }, 3 * second) }
-  drag(edit engine, 1, Spot { x: 172, y: 100 }, 4 * second)
-  expect middle(engine.spring, 1) == Spot { x: 172, y: 100 }
-    and engine.spring.pebbles[2].body == resting
+  var spring = copy settled_bed(each(1..=4)).spring
+  resting = spring.pebbles[2].body
+  for x in [middle(spring, 1).x, 172] { drag(edit spring, 1, Spot { x, y: 60 }, 3 * second) }
+  drag(edit spring, 1, Spot { x: 172, y: 100 }, 4 * second)
+  expect middle(spring, 1) == Spot { x: 172, y: 100 } and spring.pebbles[2].body == resting
   Spot { x, y } = resting.center
-  expect (x - 186).abs() <= 1 and grains_above(engine.spring.bed, y, x, resting.half_width) == 0
+  expect (x - 186).abs() <= 1 and grains_above(spring.bed, y, x, resting.half_width) == 0
 }
 
 test "a pebble takes just the same path in a pause as it does through a still spring" {
@@ -116,35 +105,35 @@ test "a pebble takes just the same path in a pause as it does through a still sp
 
 test "a pebble that's dragged at one that hangs in the water stops against it" {
   set_time_limit(3m)
-  var engine = settled_bed(1)
-  hanging = middle(engine.spring, rightmost).moved(0, -40)
-  drag(edit engine, rightmost, hanging, second)
-  drag(edit engine, 2, hanging.moved(-60, 0), second)
-  drag(edit engine, 2, hanging.moved(20, 0), second)
-  [_, _, pushed, first] = engine.spring.pebbles.map(pebble => pebble.body) else panic("four")
+  var spring = copy settled_bed(1).spring
+  hanging = middle(spring, rightmost).moved(0, -40)
+  drag(edit spring, rightmost, hanging, second)
+  drag(edit spring, 2, hanging.moved(-60, 0), second)
+  drag(edit spring, 2, hanging.moved(20, 0), second)
+  [_, _, pushed, first] = spring.pebbles.map(pebble => pebble.body) else panic("four")
   expect first.center == hanging and pushed.center.x < hanging.x and pushed.bumps(first, 1, 0)
-  expect has_solids_where_it_shows_them(engine)
+  expect has_solids_in_place(spring)
 }
 
 test "a falling pebble waits while another is dragged, which stays in the hand afterward" {
   set_time_limit(3m)
-  var engine = settled_bed(1)
-  toss_pebble(edit engine)
-  advance(edit engine, second / 2, 0, [])
-  falling = middle(engine.spring, 4)
-  goal = middle(engine.spring, rightmost).moved(0, -20)
-  drag(edit engine, rightmost, goal, 3 * second)
-  expect 0 < falling.y < 40 and middle(engine.spring, 4) == falling
-  advance(edit engine, second / 2, 0, [hand(rightmost, goal)])
-  expect middle(engine.spring, 4).y > falling.y + 15 and middle(engine.spring, rightmost) == goal
+  var spring = copy settled_bed(1).spring
+  spring.toss_pebble()
+  run(edit spring, second / 2, strength: 0)
+  falling = middle(spring, 4)
+  goal = middle(spring, rightmost).moved(0, -20)
+  drag(edit spring, rightmost, goal, 3 * second)
+  expect 0 < falling.y < 40 and middle(spring, 4) == falling
+  run(edit spring, second / 2, strength: 0, touches: [hand(rightmost, goal)])
+  expect middle(spring, 4).y > falling.y + 15 and middle(spring, rightmost) == goal
 }
 
 test "a finger stops a pebble in a pause, and its own touch neither moves it nor picks one up" {
   set_time_limit(3m)
   var engine = start(3, 1)
-  advance(edit engine, 3 * second, usual_strength, [Touch { id: 9, at: Spot { x: 96, y: 60 } }])
+  advance(edit engine, 3 * second, usual_strength, [over(1)])
   (fingers, passed_over) = (engine.spring.fingers, engine.spring.pebbles[1])
-  strayed = Touch { id: 9, at: middle(engine.spring, 1) }
+  strayed = Touch { ..over(1), at: middle(engine.spring, 1) }
   for at in [middle(engine.spring, 0), Spot { x: 30, y: 40 }, Spot { x: 150, y: 40 }] {
     drag_pebbles(edit engine, second, [strayed, hand(0, at)])
   }
@@ -156,14 +145,8 @@ test "a finger stops a pebble in a pause, and its own touch neither moves it nor
 // The first pebble is on the first crack, and in the hand.
 fn plugged_bed() -> Engine {
   var engine = running_bed(3, 1, ticks: 3 * second)
-  for at in [middle(engine.spring, 0), Spot { x: crack_x(0), y: 60 }] {
-    advance(edit engine, second / 2, usual_strength, [hand(0, at)])
-  }
-
-  while vents(engine)[0].pressure < 50 {
-    advance(edit engine, 1, usual_strength, [hand(0, Spot { x: crack_x(0), y: 159 })])
-  }
-
+  holder = hold_plug(edit engine, 0, 0)
+  while vents(engine)[0].pressure < 50 { advance(edit engine, 1, usual_strength, [holder]) }
   engine
 }
 
@@ -201,7 +184,7 @@ test "pauses in which no pebble moves change nothing, even if one is pressed or 
   toss_pebble(edit unpaused)
   for round in 0..40 {
     // This goes on through the pop and the throw, with a finger down and a pebble sinking.
-    touches = [Touch { id: 9, at: Spot { x: crack_x(2), y: 60 } }]
+    touches = [over(2)]
     advance(edit paused, 7, usual_strength, touches)
     advance(edit unpaused, 7, usual_strength, touches)
     drag_pebbles(edit paused, 5, touches + [hand(3, middle(paused.spring, 3))])
@@ -244,7 +227,7 @@ test "several rough hands in many pauses keep the three rules, and move only wha
       expect pebble.held_by is not none or pebble.body == before.pebbles[i].body
     }
 
-    expect has_solids_where_it_shows_them(engine) and has_still_water_in_solids(engine)
+    expect has_solids_in_place(engine.spring) and has_still_water_in_solids(engine)
   }
 
   expect census(engine) == poured

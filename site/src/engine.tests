@@ -2,43 +2,10 @@ import random
 import ./rules/bed { Bed, Spot, rows }
 import ./rules/gap { sure_gap }
 import ./rules/grain { Grade }
-import ./spring_helpers { run, running_bed, second, touch_at }
-import ./world/current
+import ./spring_helpers {
+  has_solids_in_place, has_still_water_in_solids, run, running_bed, second, touch_at,
+}
 import ./world/spring { usual_strength }
-
-// The proofs keep water out of solid cells, and this checks that those are the right cells.
-pub fn has_solids_where_it_shows_them(engine: Engine) -> Bool {
-  shown = scene(engine)
-  bodies = shown.fingers + shown.pebbles.map(pebble => pebble.body)
-  for x in 0..engine.spring.bed.columns {
-    for y in 0..rows {
-      spot = Spot { x, y }
-      owners =
-        bodies.count(body => body.covers(spot)) + Int(terrain.depth_in_rock(spot.middle()) > 0.0)
-      if owners != Int(engine.spring.bed.is_solid(spot)) { return false }
-    }
-  }
-
-  true
-}
-
-// The proofs are about the sides of patches, and this checks the current and the trails between
-// them.
-pub fn has_still_water_in_solids(engine: Engine) -> Bool {
-  bed = engine.spring.bed
-  for x in 0..bed.columns {
-    for y in 0..rows {
-      spot = Spot { x, y }
-      if not bed.is_solid(spot) { continue }
-      velocity = current.churning(engine.spring.water.flow, spot.middle(), engine.spring.ticks)
-      if velocity.length() > 0.0 { return false }
-    }
-  }
-
-  trails(engine).all(trail => {
-    not trail.any(at => bed.is_solid(Spot { x: at.x.to_int_clamped(), y: at.y.to_int_clamped() }))
-  })
-}
 
 // This counts cell by cell, without the census that the claims use.
 fn counted_by_hand(engine: Engine) -> List<Int> {
@@ -62,7 +29,7 @@ test "several rough hands at once leave every solid in its place, and never two 
     on_pebble = rng.choice(engine.spring.pebbles)?.body.center else anywhere
     touches.push(Touch { id, at: if id % 3 == 0 { on_pebble } else { anywhere } })
     advance(edit engine, 15, rng.below(101), touches)
-    expect has_solids_where_it_shows_them(engine)
+    expect has_solids_in_place(engine.spring)
     expect has_still_water_in_solids(engine)
   }
 

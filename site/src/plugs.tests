@@ -1,69 +1,17 @@
 // However the pebbles lie, the spring gets them off its cracks, and leaves none hanging.
 import random
 import ./rules/bed { Spot }
-import ./spring_helpers { middle, run, running_bed, second, touch_at }
+import ./spring_helpers { Watch, hand, middle, put, run, running_bed, second, touch_at }
 import ./world/finger { Touch }
-import ./world/spring { Spring, Strength, usual_strength }
+import ./world/spring { Spring, usual_strength }
 import ./world/terrain { crack_x }
-
-// Drags a pebble in a pause toward each place in turn, as far as it goes, and lets go.
-fn drag(edit spring: Spring, pebble: Int, path: [Spot]) {
-  spring.drag_pebbles([Touch { id: pebble, at: middle(spring, pebble) }])
-  for at in path {
-    // Even the hardest step takes fewer than this.
-    var steps_left = 12
-    while steps_left > 0 {
-      before = middle(spring, pebble)
-      spring.drag_pebbles([Touch { id: pebble, at }])
-      steps_left = if middle(spring, pebble) == before { steps_left - 1 } else { 12 }
-    }
-  }
-
-  spring.drag_pebbles([])
-}
-
-// Counts the ticks in a row for which each crack has been plugged, and for which each pebble has
-// stood still with no hand on it and only water under it.
-data Watch {
-  plugged: [Int; 3] = [0; 3],
-  hung: [Int; 12] = [0; 12],
-  longest_plug: Int = 0,
-  longest_hang: Int = 0,
-}
-
-fn Watch.play(
-  edit self,
-  edit spring: Spring,
-  ticks: Int,
-  strength: Strength = usual_strength,
-  touches: [Touch] = [],
-) {
-  for _ in 0..ticks {
-    were = spring.pebbles.map(pebble => pebble.body.center)
-    spring.tick(strength, touches)
-    for i, vent in spring.vents() {
-      @plugged[i] = if vent.mood == :plugged { @plugged[i] + 1 } else { 0 }
-      @longest_plug = max(@longest_plug, @plugged[i])
-    }
-
-    for i, pebble in spring.pebbles {
-      // One that's waiting above the picture isn't in the water yet.
-      is_hanging = pebble.held_by is none
-        and pebble.body.center == were[i]
-        and pebble.body.bottom() >= 0
-        and pebble.body.cells_ahead(0, 1).all(spot => spring.bed.is_water(spot))
-      @hung[i] = if is_hanging { @hung[i] + 1 } else { 0 }
-      @longest_hang = max(@longest_hang, @hung[i])
-    }
-  }
-}
 
 test "a row of pebbles right across the sand plugs no crack for over 20 seconds" {
   set_time_limit(20m)
   var spring = copy running_bed(3, each(1..=8), ticks: each(0, 8) * second).spring
   run(edit spring, 3 * second, strength: 0)
   for i, x in [24, 136, 184] {
-    drag(edit spring, i, [Spot { x: middle(spring, i).x, y: 60 }, Spot { x, y: 60 }])
+    put(edit spring, i, [Spot { x: middle(spring, i).x, y: 60 }, Spot { x, y: 60 }])
   }
 
   for x in [8, 40, 56, 72, 88, 104, 120, 152, 168] { spring.drop_pebble(x) }
@@ -76,8 +24,8 @@ test "a row of pebbles right across the sand plugs no crack for over 20 seconds"
 test "a plug that's thrown at the wall falls once it has stopped rising" {
   set_time_limit(10m)
   var spring = copy running_bed(3, each(1..=10), ticks: 5 * second).spring
-  drag(edit spring, 1, [Spot { x: middle(spring, 1).x, y: 50 }, Spot { x: 60, y: 50 }])
-  drag(edit spring, 2, [Spot { x: 186, y: 50 }, Spot { x: 157, y: 50 }, Spot { x: 157, y: 159 }])
+  put(edit spring, 1, [Spot { x: middle(spring, 1).x, y: 50 }, Spot { x: 60, y: 50 }])
+  put(edit spring, 2, [Spot { x: 186, y: 50 }, Spot { x: 157, y: 50 }, Spot { x: 157, y: 159 }])
   expect spring.vents()[2].mood == :plugged
 
   var watch = Watch {}, highest = 159
@@ -95,8 +43,8 @@ fn lay(edit spring: Spring, places: [Spot]) {
   for id, at in places {
     spring.drop_pebble(at.x)
     run(edit spring, 20, strength: 0, touches: hands)
-    drag(edit spring, id, [at])
-    hands = List.filled_by(id + 1, i => Touch { id: i, at: middle(spring, i) })
+    put(edit spring, id, [at])
+    hands = List.filled_by(id + 1, i => hand(i, middle(spring, i)))
   }
 }
 
@@ -107,8 +55,8 @@ fn comes_out(spring: Spring, pebble: Int) -> Bool {
   [true, false].all(is_paused => {
     var pulled = copy spring
     for step in 0..10 * second {
-      hand = [Touch { id: 99, at: if step == 0 { middle(pulled, pebble) } else { goal } }]
-      if is_paused { pulled.drag_pebbles(hand) } else { pulled.tick(usual_strength, hand) }
+      touches = [hand(pebble, if step == 0 { middle(pulled, pebble) } else { goal })]
+      if is_paused { pulled.drag_pebbles(touches) } else { pulled.tick(usual_strength, touches) }
       if middle(pulled, pebble) == goal { break }
     }
 
@@ -120,7 +68,7 @@ test "a pebble of 11 cells by 7 at (96, 147) comes out when it's pulled straight
   set_time_limit(3m)
   var spring = Spring(3, 5)
   lay(edit spring, [Spot { x: 95, y: 140 }])
-  drag(edit spring, 0, [Spot { x: 95, y: 145 }, Spot { x: 96, y: 147 }])
+  put(edit spring, 0, [Spot { x: 95, y: 145 }, Spot { x: 96, y: 147 }])
   sunken = spring.pebbles[0].body
   expect (sunken.half_width, sunken.half_height, sunken.center) == (5, 3, Spot { x: 96, y: 147 })
   expect comes_out(spring, 0)
@@ -195,9 +143,9 @@ test "a pebble that's let go just after a hard step up through firm sand doesn't
   set_time_limit(3m)
   var spring = Spring(1, each(1..=6)), watch = Watch {}
   lay(edit spring, [Spot { x: 20, y: 120 }])
-  run(edit spring, 1, strength: 0, touches: [Touch { id: 0, at: middle(spring, 0) }])
+  run(edit spring, 1, strength: 0, touches: [hand(0, middle(spring, 0))])
   while middle(spring, 0).y > 110 {
-    run(edit spring, 1, strength: 0, touches: [Touch { id: 0, at: Spot { x: 20, y: 0 } }])
+    run(edit spring, 1, strength: 0, touches: [hand(0, Spot { x: 20, y: 0 })])
   }
 
   watch.play(edit spring, second, strength: 0)

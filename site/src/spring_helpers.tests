@@ -1,10 +1,11 @@
 // Steps that the tests of the spring and the engine share. They all count time in ticks.
-import ./engine { Engine, advance, start }
-import ./rules/bed { Spot }
+import ./engine { Engine, advance, start, trails }
+import ./rules/bed { Spot, rows }
 import ./world/finger { Touch }
 import ./world/spring { Spring, Strength, ticks_a_second, usual_strength }
 import ./world/terrain { CrackCount, crack_x }
 import ./world/vent { Mood }
+import ./world/current
 
 pub const second = ticks_a_second
 
@@ -52,3 +53,108 @@ pub fn touch_at(x: Int, y: Int, id: Int = 1) -> Touch { Touch { id, at: Spot { x
 
 // A press in the water over a crack.
 pub fn over(crack: Int) -> Touch { touch_at(crack_x(crack), 60, id: crack) }
+
+// Each pebble has a hand of its own, whose id is clear of those that `over` gives.
+pub fn hand(pebble: Int, at: Spot) -> Touch { Touch { id: 10 + pebble, at } }
+
+// In a pause, takes a pebble by its middle and pulls it toward `goal`, without letting go.
+pub fn drag(edit spring: Spring, pebble: Int, goal: Spot, steps: Int) {
+  press = hand(pebble, middle(spring, pebble))
+  if spring.pebbles[pebble].held_by != press.id { spring.drag_pebbles([press]) }
+  for _ in 0..steps { spring.drag_pebbles([hand(pebble, goal)]) }
+}
+
+// Drags a pebble toward each place in turn, as far as it goes, and lets go.
+pub fn put(edit spring: Spring, pebble: Int, path: [Spot]) {
+  for goal in path {
+    // Even the hardest step takes fewer than this.
+    var steps_left = 12
+    while steps_left > 0 {
+      before = middle(spring, pebble)
+      drag(edit spring, pebble, goal, 1)
+      steps_left = if middle(spring, pebble) == before { steps_left - 1 } else { 12 }
+    }
+  }
+
+  spring.drag_pebbles([])
+}
+
+// In play, drags a pebble down until it plugs a crack, and returns the touch that still holds it.
+pub fn hold_plug(edit engine: Engine, pebble: Int, crack: Int) -> Touch {
+  for at in [middle(engine.spring, pebble), over(crack).at] {
+    advance(edit engine, second / 2, usual_strength, [hand(pebble, at)])
+  }
+
+  holder = hand(pebble, Spot { x: crack_x(crack), y: rows - 1 })
+  expect runs_until(edit engine, 15 * second, [holder], now => mood(now, crack) == :plugged)
+  holder
+}
+
+// Counts the ticks in a row for which each crack has been plugged, and for which each pebble has
+// stood still with no hand on it and only water under it.
+pub data Watch {
+  plugged: [Int; 5] = [0; 5],
+  hung: [Int; 12] = [0; 12],
+  longest_plug: Int = 0,
+  longest_hang: Int = 0,
+}
+
+pub fn Watch.play(
+  edit self,
+  edit spring: Spring,
+  ticks: Int,
+  strength: Strength = usual_strength,
+  touches: [Touch] = [],
+) {
+  for _ in 0..ticks {
+    were = spring.pebbles.map(pebble => pebble.body.center)
+    spring.tick(strength, touches)
+    for i, vent in spring.vents() {
+      @plugged[i] = if vent.mood == :plugged { @plugged[i] + 1 } else { 0 }
+      @longest_plug = max(@longest_plug, @plugged[i])
+    }
+
+    for i, pebble in spring.pebbles {
+      // One that's waiting above the picture isn't in the water yet.
+      is_hanging = pebble.held_by is none
+        and pebble.body.center == were[i]
+        and pebble.body.bottom() >= 0
+        and pebble.body.cells_ahead(0, 1).all(spot => spring.bed.is_water(spot))
+      @hung[i] = if is_hanging { @hung[i] + 1 } else { 0 }
+      @longest_hang = max(@longest_hang, @hung[i])
+    }
+  }
+}
+
+// The proofs keep water out of solid cells, and this checks that those are the right cells.
+pub fn has_solids_in_place(spring: Spring) -> Bool {
+  bodies = spring.fingers.map(finger => finger.body) + spring.pebbles.map(pebble => pebble.body)
+  for x in 0..spring.bed.columns {
+    for y in 0..rows {
+      spot = Spot { x, y }
+      owners =
+        bodies.count(body => body.covers(spot)) + Int(terrain.depth_in_rock(spot.middle()) > 0.0)
+      if owners != Int(spring.bed.is_solid(spot)) { return false }
+    }
+  }
+
+  true
+}
+
+// The proofs are about the sides of patches, and this checks the current and the trails between
+// them.
+pub fn has_still_water_in_solids(engine: Engine) -> Bool {
+  bed = engine.spring.bed
+  for x in 0..bed.columns {
+    for y in 0..rows {
+      spot = Spot { x, y }
+      if not bed.is_solid(spot) { continue }
+      velocity = current.churning(engine.spring.water.flow, spot.middle(), engine.spring.ticks)
+      if velocity.length() > 0.0 { return false }
+    }
+  }
+
+  trails(engine).all(trail => {
+    not trail.any(at => bed.is_solid(Spot { x: at.x.to_int_clamped(), y: at.y.to_int_clamped() }))
+  })
+}
