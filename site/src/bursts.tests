@@ -153,19 +153,35 @@ fn has_sleeper(engine: Engine) -> Bool {
   moods(engine.spring).any(found => found is :asleep | :waking)
 }
 
-test "a second hold breaks through too, unless no vent is left to wake" {
-  set_time_limit(6m)
-  seed = each(1..=9)
+// The second vent was held for 5 seconds, and let go 10 seconds ago.
+fn bed_after_a_hold(seed: Int) -> Engine {
   var engine = running_bed(5, seed)
   advance(edit engine, 5 * second, usual_strength, [over(1)])
   advance(edit engine, 10 * second, usual_strength, [])
-  leftmost = moods(engine.spring).find(:boiling) else panic("some vent boils")
+  engine
+}
 
-  // On one of these beds, the first hold wakes every vent.
-  expect has_sleeper(engine) or seed == 4
-  expect runs_until(edit engine, 9 * second, [over(leftmost)], now => {
+fn over_first_boiling(engine: Engine) -> Touch {
+  over(moods(engine.spring).find(:boiling) else panic("some vent boils"))
+}
+
+test "if the first hold leaves a vent to wake, a second breaks through too, or leaves none" {
+  set_time_limit(6m)
+  var engine = bed_after_a_hold(each(1, 2, 3, 5, 6, 7, 8, 9))
+  expect has_sleeper(engine)
+  press = over_first_boiling(engine)
+  expect runs_until(edit engine, 9 * second, [press], now => {
     hold_progress(now) == :broken_through or not has_sleeper(now)
   })
+}
+
+test "if the first hold wakes every vent, a second finds none left to wake" {
+  set_time_limit(3m)
+  var engine = bed_after_a_hold(4)
+  expect not has_sleeper(engine)
+  press = over_first_boiling(engine)
+  expect runs_until(edit engine, second, [press], now => hold_progress(now) == :waiting)
+  expect not has_sleeper(engine)
 }
 
 test "a burst under a finger wakes a vent that the supply alone doesn't, and stays covered" {

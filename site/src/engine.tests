@@ -3,7 +3,8 @@ import ./rules/bed { Bed, Spot, rows }
 import ./rules/gap { sure_gap }
 import ./rules/grain { Grade }
 import ./spring_helpers {
-  has_solids_in_place, has_still_water_in_solids, run, running_bed, second, touch_at,
+  hand, has_solids_in_place, has_still_water_in_solids, middle, put, run, running_bed, second,
+  touch_at,
 }
 import ./world/spring { usual_strength }
 
@@ -67,44 +68,47 @@ fn can_rise(bed: Bed, crack: Int, side: Int) -> Bool {
   false
 }
 
-fn cracks_open_to(engine: Engine, side: Int) -> List<Bool> {
-  List.filled_by(engine.spring.cracks, crack => can_rise(engine.spring.bed, crack, side))
+fn cracks_open_to(spring: Spring, side: Int) -> List<Bool> {
+  List.filled_by(spring.cracks, crack => can_rise(spring.bed, crack, side))
 }
 
 // Otherwise the claim about a wide way up would say nothing of a real bed.
-expect cracks_open_to(start(5, 1), sure_gap) == [true, true, true, true, true]
+expect cracks_open_to(start(5, 1).spring, sure_gap) == [true, true, true, true, true]
 
-test "pebbles that leave only narrow chinks stop the spring, and it runs again when one is lifted" {
+test "as dropped pebbles sink, the whole supply flows whenever a wide way up is open" {
   set_time_limit(3m)
-  var engine = running_bed(3, 2, ticks: 5 * second)
+  var spring = copy running_bed(3, 2, ticks: 5 * second).spring
   for _ in 0..5 {
-    toss_pebble(edit engine)
+    spring.toss_pebble()
     for _ in 0..6 {
-      advance(edit engine, second, usual_strength, [])
-      if cracks_open_to(engine, sure_gap).has(true) {
-        water = engine.spring.water
-        expect water.flow.total == 3000 + water.forces.jets.sum(jet => jet.flow)
+      run(edit spring, second)
+      if cracks_open_to(spring, sure_gap).has(true) {
+        expect spring.water.flow.total == 3000 + spring.water.forces.jets.sum(jet => jet.flow)
       }
     }
   }
+}
 
-  // Each of a new bed's pebbles is dragged down to a crack, and held just short of the rock.
-  engine = running_bed(3, 2, ticks: 5 * second)
-  var hands = List.filled_by(3, id => Touch { id, at: engine.spring.pebbles[id].body.center })
-  drag_pebbles(edit engine, 1, hands)
+test "pebbles that leave only narrow chinks stop the spring, and it runs again when one is lifted" {
+  set_time_limit(3m)
+  var spring = copy running_bed(3, 2, ticks: 5 * second).spring
+
+  // Each pebble is dragged down to a crack, and held just short of the rock.
   for row in [40, 136] {
-    for crack in 0..3 { hands[crack].at = Spot { x: terrain.crack_x(crack), y: row } }
-    drag_pebbles(edit engine, 10 * second, hands)
+    for i in 0..3 {
+      put(edit spring, i, [Spot { x: terrain.crack_x(i), y: row }])
+    }
   }
 
-  advance(edit engine, 7 * second, usual_strength, hands)
-  expect vents(engine) == List.filled(3, Vent { mood: :plugged, share: 0, pressure: 100 })
-  expect cracks_open_to(engine, 1) == [true, true, true]
-  expect cracks_open_to(engine, sure_gap) == [false, false, false]
+  var hands = List.filled_by(3, i => hand(i, middle(spring, i)))
+  run(edit spring, 7 * second, touches: hands)
+  expect spring.vents() == List.filled(3, Vent { mood: :plugged, share: 0, pressure: 100 })
+  expect cracks_open_to(spring, 1) == [true, true, true]
+  expect cracks_open_to(spring, sure_gap) == [false, false, false]
 
   hands[0].at.y = 10
-  advance(edit engine, 7 * second, usual_strength, hands)
-  expect cracks_open_to(engine, sure_gap).has(true) and engine.spring.water.flow.total == 3000
+  run(edit spring, 7 * second, touches: hands)
+  expect cracks_open_to(spring, sure_gap).has(true) and spring.water.flow.total == 3000
 }
 
 // The weights of the grains in the bed that `is_wanted` picks.
