@@ -1,9 +1,9 @@
 // However the pebbles lie, the spring gets them off its cracks, and leaves none hanging.
 import random
 import ./rules/bed { Spot }
-import ./spring_helpers { Watch, hand, middle, put, run, running_bed, second, touch_at }
+import ./spring_helpers { Watch, hand, lay, middle, put, run, running_bed, second, touch_at }
 import ./world/finger { Touch }
-import ./world/spring { Spring, usual_strength }
+import ./world/spring { Spring }
 import ./world/terrain { crack_x }
 
 test "a row of pebbles right across the sand plugs no crack for over 20 seconds" {
@@ -35,54 +35,6 @@ test "a plug that's thrown at the wall falls once it has stopped rising" {
   }
 
   expect highest < 60 and watch.longest_hang <= second / 2
-}
-
-// Brings in a pebble for each place, and drags it there. None falls until the last is in.
-fn lay(edit spring: Spring, places: [Spot]) {
-  var hands = List<Touch>()
-  for id, at in places {
-    spring.drop_pebble(at.x)
-    run(edit spring, 20, strength: 0, touches: hands)
-    put(edit spring, id, [at])
-    hands = List.filled_by(id + 1, i => hand(i, middle(spring, i)))
-  }
-}
-
-// Whether a pebble that's pulled straight up reaches row 30 within 10 seconds, both in a pause and
-// in play.
-fn comes_out(spring: Spring, pebble: Int) -> Bool {
-  goal = Spot { x: middle(spring, pebble).x, y: 30 }
-  [true, false].all(is_paused => {
-    var pulled = copy spring
-    for step in 0..10 * second {
-      touches = [hand(pebble, if step == 0 { middle(pulled, pebble) } else { goal })]
-      if is_paused { pulled.drag_pebbles(touches) } else { pulled.tick(usual_strength, touches) }
-      if middle(pulled, pebble) == goal { break }
-    }
-
-    middle(pulled, pebble) == goal
-  })
-}
-
-test "a pebble of 11 cells by 7 at (96, 147) comes out when it's pulled straight up" {
-  set_time_limit(3m)
-  var spring = Spring(3, 5)
-  lay(edit spring, [Spot { x: 95, y: 140 }])
-  put(edit spring, 0, [Spot { x: 95, y: 145 }, Spot { x: 96, y: 147 }])
-  sunken = spring.pebbles[0].body
-  expect (sunken.half_width, sunken.half_height, sunken.center) == (5, 3, Spot { x: 96, y: 147 })
-  expect comes_out(spring, 0)
-}
-
-test "a dropped pebble that has plugged its crack comes out when it's pulled straight up" {
-  set_time_limit(20m)
-  var spring = copy running_bed(3, each(1..=30), ticks: 5 * second).spring
-  spring.toss_pebble()
-  while spring.vents()[1].pressure < 70 and spring.ticks < 30 * second {
-    spring.tick(usual_strength)
-  }
-
-  expect middle(spring, 3).y > 120 and comes_out(spring, 3)
 }
 
 // Twelve pebbles in a bed with one crack make rows, arches and heaps that jam between its walls.

@@ -1,11 +1,12 @@
 // Steps that the tests of the spring and the engine share. They all count time in ticks.
 import ./engine { Engine, advance, start, trails }
 import ./rules/bed { Spot, rows }
+import ./world/body { Body }
+import ./world/current
 import ./world/finger { Touch }
 import ./world/spring { Spring, Strength, ticks_a_second, usual_strength }
 import ./world/terrain { CrackCount, crack_x }
 import ./world/vent { Mood }
-import ./world/current
 
 pub const second = ticks_a_second
 
@@ -156,5 +157,24 @@ pub fn has_still_water_in_solids(engine: Engine) -> Bool {
 
   trails(engine).all(trail => {
     not trail.any(at => bed.is_solid(Spot { x: at.x.to_int_clamped(), y: at.y.to_int_clamped() }))
+  })
+}
+
+// Brings in a pebble for each place, and drags it there. None falls until the last is in.
+pub fn lay(edit spring: Spring, places: [Spot]) {
+  var hands = List<Touch>()
+  for id, at in places {
+    spring.drop_pebble(at.x)
+    run(edit spring, 20, strength: 0, touches: hands)
+    put(edit spring, id, [at])
+    hands = List.filled_by(id + 1, i => hand(i, middle(spring, i)))
+  }
+}
+
+// Whether a body has got through the open water to the sand, or is on top of one that's lower.
+pub fn has_landed(spring: Spring, found: Body) -> Bool {
+  found.bottom() >= terrain.sand_top - 6 or spring.pebbles.any(other => {
+    other.body.center.y > max(found.center.y, 0)
+      and found.cells_ahead(0, 1).any(spot => other.body.covers(spot))
   })
 }

@@ -1,50 +1,4 @@
-import ../rules/bed { Spot }
-import ./terrain
-
-fn cells_of(stone: Body) -> List<Spot> {
-  List
-    .filled_by(15 * 15, i => stone.center.moved(i / 15 - 7, i % 15 - 7))
-    .filter(spot => stone.covers(spot))
-}
-
-// Every place near the bedrock that a hand could work a pebble into, from above the crack.
-fn places_in_crack(rock: Bed, first: Body) -> List<Body> {
-  var found = List<Body>(), waiting: List<Body> = [first]
-  while waiting.pop() is some(stone) {
-    is_near = (stone.center.x - first.center.x).abs() <= 10 and stone.center.y >= first.center.y
-    if not is_near or found.has(stone) or cells_of(stone).any(spot => rock.is_solid(spot)) {
-      continue
-    }
-
-    found.push(stone)
-    for i in 0..9 { waiting.push(stone.moved(i / 3 - 1, i % 3 - 1)) }
-  }
-
-  found
-}
-
-// Gives `check` a bed of bare rock with a pebble in it, for each size of pebble and each place in
-// the crack at column `x`.
-fn for_each_wedged(x: Int, check: fn(Bed, Water, Body)) {
-  laid = terrain.lay_bed(5, 1)
-  rock = Bed(laid.columns, spot => if laid.is_solid(spot) { :solid } else { :water })
-  water = Water(rock)
-  for (half_width, half_height) in [(5, 3), (5, 4), (6, 4), (6, 5), (7, 5), (7, 6)] {
-    places = places_in_crack(rock, Body {
-      kind: :pebble,
-      center: Spot { x, y: 134 },
-      half_width,
-      half_height,
-    })
-
-    expect places.size > 20
-    for place in places {
-      var bed = copy rock
-      for spot in cells_of(place) { bed.fill(spot) }
-      check(bed, water, place)
-    }
-  }
-}
+import ./wedge_helpers { for_each_wedged }
 
 test "a pebble of any size is thrown clear from anywhere that it can be wedged, in every crack" {
   set_time_limit(3m)
@@ -56,20 +10,5 @@ test "a pebble of any size is thrown clear from anywhere that it can be wedged, 
     var flight = Flight(place, x, Shove.throw.ticks)
     while not flight.is_over(stone) { flight.carry(edit stone, edit bed, [], water, edit rng) }
     expect 25 <= (stone.center.x - x).abs() <= 35 and stone.bottom() < sand_top - 20
-  })
-}
-
-test "a hand pulls a pebble of any size up from anywhere that it can be wedged, in every crack" {
-  set_time_limit(6m)
-  for_each_wedged(terrain.crack_x(each(0..5)), (wedged, water, place) => {
-    // The hand may have taken it by its edge.
-    for aside in [-8, -1, 0, 1, 8] {
-      var bed = copy wedged
-      var stone = copy place
-      var rng = random.new(1)
-      goal = Spot { x: place.center.x + aside, y: 120 }
-      for _ in 0..10 { stone.pull_toward(goal, edit bed, [], water, edit rng) }
-      expect stone.center == goal
-    }
   })
 }

@@ -1,4 +1,4 @@
-import ../spring_helpers { middle, moods, run, second, touch_at }
+import ../spring_helpers { has_landed, middle, moods, run, second, touch_at }
 import ./crack
 
 fn weights_between(bed: Bed, top: Int, bottom: Int) -> List<Int> {
@@ -61,17 +61,6 @@ test "a finger digs 38 cells into the sand and no further, however deep the pres
   var spring = Spring(1, 1)
   run(edit spring, 12 * second, strength: 0, touches: [touch_at(20, 159)])
   expect spring.fingers[0].body.bottom() == terrain.sand_top + 38
-}
-
-test "a touch on a pebble carries it, and it falls where it's let go" {
-  var spring = Spring(1, 1)
-  spring.drop_pebble(12)
-  run(edit spring, 3 * second, strength: 0)
-  spring.tick(0, [touch_at(12, middle(spring, 0).y)])
-  run(edit spring, second, strength: 0, touches: [touch_at(50, 20)])
-  expect spring.fingers.is_empty() and middle(spring, 0) == Spot { x: 50, y: 20 }
-  run(edit spring, 2 * second, strength: 0)
-  expect (spring.pebbles[0].body.bottom() - terrain.sand_top).abs() <= 4
 }
 
 test "what a finger keeps out of one crack goes to the others" {
@@ -168,14 +157,6 @@ test "of two fingers that are too close to fit side by side, the first reaches t
   expect (spring.fingers[0].body.bottom() - terrain.sand_top).abs() <= 4
 }
 
-// Whether a body has got through the open water to the sand, or is on top of one that's lower.
-fn Spring.has_landed(self, found: body.Body) -> Bool {
-  found.bottom() >= terrain.sand_top - 6 or @pebbles.any(other => {
-    other.body.center.y > max(found.center.y, 0)
-      and found.cells_ahead(0, 1).any(spot => other.body.covers(spot))
-  })
-}
-
 test "however bodies crowd in at the top, none is left hanging in the water" {
   set_time_limit(3m)
   seed = each(0..24)
@@ -198,11 +179,11 @@ test "however bodies crowd in at the top, none is left hanging in the water" {
   // A finger may have to wait for another to leave, but not all of them for each other.
   run(edit spring, 4 * second, strength: 0, touches: touches)
   pressing = spring.fingers.map(finger => finger.body)
-  expect pressing.is_empty() or pressing.any(finger => spring.has_landed(finger))
+  expect pressing.is_empty() or pressing.any(finger => has_landed(spring, finger))
 
   run(edit spring, 4 * second, strength: 0)
   expect spring.fingers.is_empty()
-  expect spring.pebbles.all(pebble => spring.has_landed(pebble.body))
+  expect spring.pebbles.all(pebble => has_landed(spring, pebble.body))
 }
 
 test "a finger that's dragged past another climbs over it" {
@@ -210,28 +191,5 @@ test "a finger that's dragged past another climbs over it" {
   run(edit spring, second, strength: 0, touches: [touch_at(20, 80), touch_at(60, 80, id: 2)])
   run(edit spring, 3 * second, strength: 0, touches: [touch_at(100, 80), touch_at(60, 80, id: 2)])
   expect spring.fingers.map(finger => finger.body.center.x) == [100, 60]
-  expect spring.fingers.all(finger => spring.has_landed(finger.body))
-}
-
-test "a pebble that's caught above the picture can't be dragged out past the wall" {
-  var spring = Spring(1, 1)
-  spring.tick(0, [touch_at(53, 80)])
-  spring.drop_pebble(53)
-  spring.tick(0, [touch_at(53, 80), touch_at(53, 0, id: 2)])
-  expect spring.pebbles[0].held_by == 2
-  run(edit spring, second, strength: 0, touches: [touch_at(53, 80), touch_at(63, 0, id: 2)])
-  run(edit spring, 4 * second, strength: 0)
-  expect spring.has_landed(spring.pebbles[0].body)
-}
-
-test "a press on the edge of a pebble picks up that one, and not its neighbor" {
-  var spring = Spring(1, 1)
-  spring.drop_pebble(20)
-  spring.drop_pebble(34)
-  run(edit spring, 4 * second, strength: 0)
-  pressed = spring.pebbles[1].body
-  edge = pressed.center.moved(-pressed.half_width, 0)
-  expect pressed.covers(edge)
-  spring.tick(0, [Touch { id: 1, at: edge }])
-  expect spring.pebbles.map(pebble => pebble.held_by is not none) == [false, true]
+  expect spring.fingers.all(finger => has_landed(spring, finger.body))
 }
