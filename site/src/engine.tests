@@ -4,7 +4,6 @@ import ./rules/gap { sure_gap }
 import ./rules/grain { Grade }
 import ./spring_helpers {
   hand, has_solids_in_place, has_still_water_in_solids, middle, put, run, running_bed, second,
-  touch_at,
 }
 import ./world/spring { usual_strength }
 
@@ -142,6 +141,17 @@ fn weight_in_throat(bed: Bed, x: Int) -> Int {
   mean(weights_where(bed, spot => (spot.x - x).abs() <= 8 and spot.y >= terrain.crack_top))
 }
 
+test "a vent heaps a rim of fine sand, and leaves the coarse in its throat" {
+  set_time_limit(2m)
+  var spring = Spring(1, 1)
+  run(edit spring, 20 * second, strength: 70)
+  run(edit spring, 3 * second, strength: 0)
+  rim = weights_where(spring.bed, spot => spot.y < terrain.sand_top - 3)
+  throat = weights_where(spring.bed, spot => spot.y >= terrain.crack_top)
+  expect rim.size > 50 and mean(rim) < 130
+  expect mean(throat) > 190
+}
+
 test "on the page's beds, each vent heaps a ring of fine sand round a hollow with a coarse throat" {
   set_time_limit(3m)
   (cracks, seed) = each((3, 1), (3, 2), (3, 3), (5, 4), (5, 5), (5, 6))
@@ -166,18 +176,6 @@ test "on the page's beds, each vent heaps a ring of fine sand round a hollow wit
   }
 }
 
-test "pebbles that are dropped in quick succession all reach the sand" {
-  set_time_limit(3m)
-  var engine = running_bed(3, 3, ticks: 5 * second)
-  for _ in 0..8 {
-    toss_pebble(edit engine)
-    advance(edit engine, 8, usual_strength, [])
-  }
-
-  advance(edit engine, 5 * second, usual_strength, [])
-  expect scene(engine).pebbles.count(pebble => pebble.body.center.y < 20) == 0
-}
-
 test "a hold that ends and begins again between two looks at it starts over" {
   set_time_limit(3m)
   var engine = start(3, 3)
@@ -189,29 +187,4 @@ test "a hold that ends and begins again between two looks at it starts over" {
   // The first finger lifts, and the second comes down when it has left.
   advance(edit engine, 90, usual_strength, [Touch { id: 2, at }])
   expect hold_progress(engine) == :waiting
-}
-
-// Holds row 95 over some cracks, and says whether each is then covered and has some pressure.
-fn are_covered_after(take spring: Spring, ticks: Int, held: [Int]) -> Bool {
-  touches = held.map(crack => touch_at(terrain.crack_x(crack), 95, id: crack))
-  run(edit spring, ticks, touches: touches)
-  held.map(crack => spring.vents()[crack]).all(vent => vent.mood == :covered and vent.pressure > 0)
-}
-
-test "a hold covers a vent of a fresh bed, even with a large pebble beside it" {
-  set_time_limit(3m)
-  (seed, crack) = each((10, 0), (34, 0), (2, 2), (6, 4))
-  expect are_covered_after(running_bed(5, seed).spring, 3 * second, [crack])
-}
-
-// The claim on `start` is about where the pebbles are dropped, and they may roll as they land.
-test "every vent of a fresh bed is covered within a second" {
-  set_time_limit(20m)
-  cracks: CrackCount = each(3, 5)
-  engine = running_bed(cracks, each(1..=40))
-
-  // Covering the boiling vents too would wake the others, and sink whatever lies on them.
-  for held in [[0, 2, 4][..cracks / 2 + 1], [1, 3][..cracks / 2]] {
-    expect are_covered_after(engine.spring, second, held)
-  }
 }

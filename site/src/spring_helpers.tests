@@ -1,4 +1,5 @@
 // Steps that the tests of the spring and the engine share. They all count time in ticks.
+import random
 import ./engine { Engine, advance, start, trails }
 import ./rules/bed { Spot, rows }
 import ./world/body { Body }
@@ -177,4 +178,25 @@ pub fn has_landed(spring: Spring, found: Body) -> Bool {
     other.body.center.y > max(found.center.y, 0)
       and found.cells_ahead(0, 1).any(spot => other.body.covers(spot))
   })
+}
+
+// Twelve pebbles in a bed with one crack make rows, arches and heaps that jam between its walls.
+pub fn crowded_spring(seed: Int) -> Spring {
+  var spring = Spring(1, seed), rng = random.new(seed)
+  run(edit spring, second)
+
+  // Some are shut in with a small burst under way.
+  if rng.chance(0.5) {
+    run(edit spring, 2 * second, touches: [touch_at(crack_x(0), 60, id: 99)])
+    run(edit spring, second / 2)
+  }
+
+  top = rng.between(60, 130)
+  var places = List<Spot>()
+  for _ in 0..12 {
+    places.push(Spot { x: rng.between(7, 56), y: top + rng.below(30) })
+  }
+
+  lay(edit spring, places)
+  spring
 }

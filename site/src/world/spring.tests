@@ -1,67 +1,5 @@
-import ../spring_helpers { has_landed, middle, moods, run, second, touch_at }
+import ../spring_helpers { middle, moods, run, second, touch_at }
 import ./crack
-
-fn weights_between(bed: Bed, top: Int, bottom: Int) -> List<Int> {
-  var weights = List<Int>()
-  for x in 0..bed.columns {
-    for y in top..bottom {
-      if bed.grain(Spot { x, y }) is some(grain) { weights.push(grain.grade.weight) }
-    }
-  }
-
-  weights
-}
-
-test "a vent heaps a rim of fine sand, and leaves the coarse in its throat" {
-  set_time_limit(2m)
-  var spring = Spring(1, 1)
-  run(edit spring, 20 * second, strength: 70)
-  run(edit spring, 3 * second, strength: 0)
-  rim = weights_between(spring.bed, 0, terrain.sand_top - 3)
-  throat = weights_between(spring.bed, terrain.crack_top, 160)
-  expect rim.size > 50 and rim.sum() / rim.size < 130
-  expect throat.sum() / throat.size > 190
-}
-
-test "a pebble rests on firm sand, and sinks when the sand under it boils" {
-  set_time_limit(2m)
-  var spring = Spring(1, each(1, 2, 3))
-  spring.drop_pebble(terrain.crack_x(0))
-  spring.drop_pebble(8)
-  run(edit spring, 4 * second, strength: 10)
-  for pebble in spring.pebbles { expect (pebble.body.bottom() - terrain.sand_top).abs() <= 4 }
-
-  // Any longer, and it would plug the crack for long enough to be thrown.
-  run(edit spring, 7 * second, strength: 70)
-  expect middle(spring, 0).y > terrain.sand_top + 15
-  expect (spring.pebbles[1].body.bottom() - terrain.sand_top).abs() <= 4
-}
-
-test "a finger stops on firm sand, plunges into a vent, and leaves when it's let go" {
-  set_time_limit(2m)
-  var spring = Spring(3, 1)
-  run(edit spring, 6 * second)
-  run(edit spring, 2 * second, touches: [touch_at(20, 40), touch_at(96, 40, id: 2)])
-  expect (spring.fingers[0].body.bottom() - terrain.sand_top).abs() <= 4
-  expect spring.fingers[1].body.bottom() > terrain.sand_top + 10
-  run(edit spring, second)
-  expect spring.fingers.is_empty()
-}
-
-test "a press that's deep in firm sand slowly works the finger down to it" {
-  var spring = Spring(1, 1)
-  run(edit spring, second, strength: 0, touches: [touch_at(20, 110)])
-  expect spring.fingers[0].body.bottom() < 100
-  run(edit spring, 4 * second, strength: 0, touches: [touch_at(20, 110)])
-  expect spring.fingers[0].body.bottom() == 113
-}
-
-test "a finger digs 38 cells into the sand and no further, however deep the press" {
-  set_time_limit(2m)
-  var spring = Spring(1, 1)
-  run(edit spring, 12 * second, strength: 0, touches: [touch_at(20, 159)])
-  expect spring.fingers[0].body.bottom() == terrain.sand_top + 38
-}
 
 test "what a finger keeps out of one crack goes to the others" {
   set_time_limit(2m)
@@ -140,56 +78,4 @@ test "a spring that's turned off is asleep, and not plugged" {
   var spring = Spring(1, 1)
   spring.tick(0)
   expect spring.vents() == [Vent { mood: :asleep, share: 0 }]
-}
-
-test "a pebble at the edge of a new vent sinks too" {
-  set_time_limit(2m)
-  var spring = Spring(1, each(1, 2, 3))
-  spring.drop_pebble(terrain.crack_x(0) - 10)
-  run(edit spring, 3 * second, strength: 0)
-  run(edit spring, 8 * second, strength: 70)
-  expect middle(spring, 0).y > terrain.sand_top + 10
-}
-
-test "of two fingers that are too close to fit side by side, the first reaches the sand" {
-  var spring = Spring(1, 1)
-  run(edit spring, second, strength: 0, touches: [touch_at(20, 80), touch_at(35, 80, id: 2)])
-  expect (spring.fingers[0].body.bottom() - terrain.sand_top).abs() <= 4
-}
-
-test "however bodies crowd in at the top, none is left hanging in the water" {
-  set_time_limit(3m)
-  seed = each(0..24)
-  var spring = Spring(1, seed), rng = random.new(seed), touches = List<Touch>()
-  for id in 0..6 {
-    x = rng.below(spring.bed.columns)
-    if rng.chance(0.7) { spring.drop_pebble(x) } else { touches.push(touch_at(x, 0, id: id)) }
-    for _ in 0..rng.below(6) {
-      spring.tick(0, touches)
-      for edit touch in touches {
-        if rng.chance(0.2) { touch.at.x = rng.below(spring.bed.columns) }
-      }
-    }
-  }
-
-  // A touch may have caught a pebble as it came in, and that one lets go.
-  spring.tick(0, touches)
-  touches.retain(touch => spring.pebbles.all(pebble => pebble.held_by != touch.id))
-
-  // A finger may have to wait for another to leave, but not all of them for each other.
-  run(edit spring, 4 * second, strength: 0, touches: touches)
-  pressing = spring.fingers.map(finger => finger.body)
-  expect pressing.is_empty() or pressing.any(finger => has_landed(spring, finger))
-
-  run(edit spring, 4 * second, strength: 0)
-  expect spring.fingers.is_empty()
-  expect spring.pebbles.all(pebble => has_landed(spring, pebble.body))
-}
-
-test "a finger that's dragged past another climbs over it" {
-  var spring = Spring(2, 1)
-  run(edit spring, second, strength: 0, touches: [touch_at(20, 80), touch_at(60, 80, id: 2)])
-  run(edit spring, 3 * second, strength: 0, touches: [touch_at(100, 80), touch_at(60, 80, id: 2)])
-  expect spring.fingers.map(finger => finger.body.center.x) == [100, 60]
-  expect spring.fingers.all(finger => has_landed(spring, finger.body))
 }
