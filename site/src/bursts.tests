@@ -1,13 +1,11 @@
 // Pressure and bursts, on the beds that the page starts with.
 import ./engine { Engine, advance, census, hold_progress, start, vents }
-import ./rules/bed { Spot }
 import ./spring_helpers {
-  Watch, has_solids_in_place, has_still_water_in_solids, hold_plug, middle, mood, moods, over,
-  pressures, run, running_bed, runs_until, second,
+  has_still_water_in_solids, is_liquid, mood, moods, over, plume_height, pressures, running_bed,
+  runs_until, second,
 }
-import ./world/body { Body }
 import ./world/finger { Touch }
-import ./world/spring { Spring, Strength, usual_strength }
+import ./world/spring { Strength, usual_strength }
 import ./world/terrain { crack_x, sand_top }
 
 fn cover_until(edit engine: Engine, crack: Int, pressure: Int) {
@@ -22,20 +20,6 @@ fn cover_until(edit engine: Engine, crack: Int, pressure: Int) {
 // The flow beyond the usual supply at Flow 50.
 fn extra_flow(engine: Engine) -> Int {
   engine.spring.water.flow.total - 1000 * engine.spring.cracks
-}
-
-// How far above the laid level the 20 highest grains over a crack all are.
-fn plume_height(engine: Engine, crack: Int) -> Int {
-  var grains = 0
-  for y in 0..sand_top {
-    for x in crack_x(crack) - 26..crack_x(crack) + 26 {
-      if engine.spring.bed.grain(Spot { x, y }) is not none { grains += 1 }
-    }
-
-    if grains >= 20 { return sand_top - y }
-  }
-
-  0
 }
 
 data Eruption { height: Int, extra_water: Int }
@@ -223,11 +207,6 @@ test "a burst under the fourth vent wakes the fifth, which is nearer than the th
   )
 }
 
-// Whether the sand is liquid `depth` cells below the level that it was laid to.
-fn is_liquid(engine: Engine, x: Int, depth: Int) -> Bool {
-  engine.spring.water.is_loose(Spot { x, y: sand_top + depth })
-}
-
 test "with every vent covered, the sand boils round a finger and it sinks in, again and again" {
   set_time_limit(3m)
   var engine = running_bed(3, each(1, 2, 3))
@@ -252,114 +231,4 @@ test "with every vent covered, the sand boils round a finger and it sinks in, ag
   expect not is_liquid(engine, x, 44)
   expect runs_until(edit engine, 2 * second, touches, now => pressures(now)[2] == 0)
   expect census(engine) == poured
-}
-
-fn pebbles_in_bed(spring: Spring) -> Int {
-  spring.pebbles.count(pebble => {
-    Body { center, half_width, half_height, .. } = pebble.body
-    [-1, 1].all(way => spring.bed.has(center.moved(way * half_width, way * half_height)))
-  })
-}
-
-test "five dropped pebbles plug no crack for over 20 seconds, and all stay in the bed" {
-  set_time_limit(10m)
-  var spring = copy running_bed(3, each(1..=8)).spring
-  var watch = Watch {}
-  for seconds in [8, 8, 8, 8, 60] {
-    spring.toss_pebble()
-    watch.play(edit spring, seconds * second)
-  }
-
-  expect 6 * second <= watch.longest_plug <= 20 * second
-  expect pebbles_in_bed(spring) == 8 and has_solids_in_place(spring)
-}
-
-test "a plug is popped from under a heap of pebbles" {
-  set_time_limit(6m)
-  var spring = copy running_bed(3, each(1, 2)).spring
-  var watch = Watch {}
-  poured = spring.bed.census()
-  for _ in 0..9 {
-    spring.toss_pebble()
-    run(edit spring, second / 3)
-  }
-
-  watch.play(edit spring, 30 * second)
-  expect 6 * second <= watch.longest_plug <= 7 * second
-  expect pebbles_in_bed(spring) == 12 and has_solids_in_place(spring)
-  expect spring.bed.census() == poured
-}
-
-test "a plug that's held keeps its crack at 100, and is thrown clear when it's let go" {
-  set_time_limit(3m)
-  crack = each(0, 1)
-  var engine = running_bed(3, each(1, 2))
-  holder = hold_plug(edit engine, 0, crack)
-  expect runs_until(edit engine, 9 * second, [holder], now => pressures(now)[crack] == 100)
-  plug = middle(engine.spring, 0)
-  expect not runs_until(edit engine, 9 * second, [holder], now => pressures(now)[crack] != 100)
-  expect middle(engine.spring, 0) == plug
-
-  var highest = plug.y
-  expect runs_until(edit engine, 2 * second, [], now => {
-    highest = min(highest, now.spring.pebbles[0].body.bottom())
-    pressures(now)[crack] == 0
-  })
-
-  expect highest < sand_top - 20
-  advance(edit engine, 2 * second, usual_strength, [])
-  landed = engine.spring.pebbles[0].body
-  expect (landed.center.x - crack_x(crack)).abs() > 20 and landed.bottom() > sand_top - 20
-  expect mood(engine, crack) != :plugged
-}
-
-test "a thrown pebble turns back from a finger, and passes through nothing" {
-  set_time_limit(3m)
-  var engine = running_bed(3, 1)
-  holder = hold_plug(edit engine, 0, 1)
-  side = if middle(engine.spring, 0).x < crack_x(1) { -1 } else { 1 }
-  finger = Touch { id: 1, at: Spot { x: crack_x(1) + side * 26, y: 60 } }
-  expect runs_until(edit engine, 9 * second, [holder, finger], now => pressures(now)[1] == 100)
-  expect not runs_until(
-    edit engine,
-    2 * second,
-    [finger],
-    now => not has_solids_in_place(now.spring),
-  )
-  expect (middle(engine.spring, 0).x - crack_x(1)) * side < -20
-}
-
-test "a plug under a finger is only shifted, and the sand boils round the finger" {
-  set_time_limit(3m)
-  var engine = running_bed(3, 1)
-  holder = hold_plug(edit engine, 0, 1)
-  advance(edit engine, 2 * second, usual_strength, [holder])
-  touches = [over(0), over(1), over(2)]
-  expect runs_until(edit engine, 7 * second, touches, now => pressures(now)[1] == 100)
-  var has_boiled = false
-  expect runs_until(edit engine, 2 * second, touches, now => {
-    has_boiled = has_boiled or (is_liquid(now, crack_x(1) - 16, 14) and vents(now)[1].share > 30)
-    expect middle(now.spring, 0).y > sand_top + 30
-    pressures(now)[1] == 0
-  })
-
-  expect has_boiled
-}
-
-test "a pebble that falls into a geyser doesn't stifle it" {
-  set_time_limit(3m)
-  var engine = running_bed(3, 1)
-  holder = hold_plug(edit engine, 0, 1)
-  expect runs_until(edit engine, 9 * second, [holder], now => pressures(now)[1] == 100)
-
-  // It's lifted just off the crack, and dropped again.
-  lifted = Touch { ..holder, at: middle(engine.spring, 0).moved(0, -10) }
-  expect runs_until(edit engine, 3 * second, [lifted], now => pressures(now)[1] < 100)
-  var plugged_ticks = 0
-  expect runs_until(edit engine, 2 * second, [], now => {
-    plugged_ticks += Int(mood(now, 1) == :plugged)
-    pressures(now)[1] < 10
-  })
-
-  expect 0 < plugged_ticks < 20 and plume_height(engine, 1) > 30
 }

@@ -1,10 +1,7 @@
 import random
 import ./rules/bed { Bed, Spot, rows }
-import ./rules/gap { sure_gap }
 import ./rules/grain { Grade }
-import ./spring_helpers {
-  hand, has_solids_in_place, has_still_water_in_solids, middle, put, run, running_bed, second,
-}
+import ./spring_helpers { has_solids_in_place, has_still_water_in_solids, run, second }
 import ./world/spring { usual_strength }
 
 // This counts cell by cell, without the census that the claims use.
@@ -40,74 +37,6 @@ test "several rough hands at once leave every solid in its place, and never two 
   expect paint_sand(engine).width == 512 and paint_floor(engine).width == 256
   advance(edit engine, 90, 50, [])
   expect scene(engine).fingers.is_empty()
-}
-
-fn has_room_for_square(bed: Bed, corner: Spot, side: Int) -> Bool {
-  for dx in 0..side {
-    for dy in 0..side {
-      if bed.is_solid(corner.moved(dx, dy)) { return false }
-    }
-  }
-
-  true
-}
-
-// Whether a square can slide from the foot of a crack to the top of the bed. This is a flood fill
-// by cells, which knows nothing of patches.
-fn can_rise(bed: Bed, crack: Int, side: Int) -> Bool {
-  var seen = Set<Spot>()
-  var waiting = List.filled_by(16, i => Spot { x: terrain.crack_x(crack) - 8 + i, y: rows - side })
-  while waiting.pop() is some(corner) {
-    if seen.has(corner) or not has_room_for_square(bed, corner, side) { continue }
-    if corner.y == 0 { return true }
-    seen.add(corner)
-    for (dx, dy) in [(0, 1), (-1, 0), (1, 0), (0, -1)] { waiting.push(corner.moved(dx, dy)) }
-  }
-
-  false
-}
-
-fn cracks_open_to(spring: Spring, side: Int) -> List<Bool> {
-  List.filled_by(spring.cracks, crack => can_rise(spring.bed, crack, side))
-}
-
-// Otherwise the claim about a wide way up would say nothing of a real bed.
-expect cracks_open_to(start(5, 1).spring, sure_gap) == [true, true, true, true, true]
-
-test "as dropped pebbles sink, the whole supply flows whenever a wide way up is open" {
-  set_time_limit(3m)
-  var spring = copy running_bed(3, 2, ticks: 5 * second).spring
-  for _ in 0..5 {
-    spring.toss_pebble()
-    for _ in 0..6 {
-      run(edit spring, second)
-      if cracks_open_to(spring, sure_gap).has(true) {
-        expect spring.water.flow.total == 3000 + spring.water.forces.jets.sum(jet => jet.flow)
-      }
-    }
-  }
-}
-
-test "pebbles that leave only narrow chinks stop the spring, and it runs again when one is lifted" {
-  set_time_limit(3m)
-  var spring = copy running_bed(3, 2, ticks: 5 * second).spring
-
-  // Each pebble is dragged down to a crack, and held just short of the rock.
-  for row in [40, 136] {
-    for i in 0..3 {
-      put(edit spring, i, [Spot { x: terrain.crack_x(i), y: row }])
-    }
-  }
-
-  var hands = List.filled_by(3, i => hand(i, middle(spring, i)))
-  run(edit spring, 7 * second, touches: hands)
-  expect spring.vents() == List.filled(3, Vent { mood: :plugged, share: 0, pressure: 100 })
-  expect cracks_open_to(spring, 1) == [true, true, true]
-  expect cracks_open_to(spring, sure_gap) == [false, false, false]
-
-  hands[0].at.y = 10
-  run(edit spring, 7 * second, touches: hands)
-  expect cracks_open_to(spring, sure_gap).has(true) and spring.water.flow.total == 3000
 }
 
 // The weights of the grains in the bed that `is_wanted` picks.

@@ -6,7 +6,7 @@ import ./world/body { Body }
 import ./world/current
 import ./world/finger { Touch }
 import ./world/spring { Spring, Strength, ticks_a_second, usual_strength }
-import ./world/terrain { CrackCount, crack_x }
+import ./world/terrain { CrackCount, crack_x, sand_top }
 import ./world/vent { Mood }
 
 pub const second = ticks_a_second
@@ -174,7 +174,7 @@ pub fn lay(edit spring: Spring, places: [Spot]) {
 
 // Whether a body has got through the open water to the sand, or is on top of one that's lower.
 pub fn has_landed(spring: Spring, found: Body) -> Bool {
-  found.bottom() >= terrain.sand_top - 6 or spring.pebbles.any(other => {
+  found.bottom() >= sand_top - 6 or spring.pebbles.any(other => {
     other.body.center.y > max(found.center.y, 0)
       and found.cells_ahead(0, 1).any(spot => other.body.covers(spot))
   })
@@ -199,4 +199,23 @@ pub fn crowded_spring(seed: Int) -> Spring {
 
   lay(edit spring, places)
   spring
+}
+
+// Whether the sand is liquid `depth` cells below the level that it was laid to.
+pub fn is_liquid(engine: Engine, x: Int, depth: Int) -> Bool {
+  engine.spring.water.is_loose(Spot { x, y: sand_top + depth })
+}
+
+// How far above the laid level the 20 highest grains over a crack all are.
+pub fn plume_height(engine: Engine, crack: Int) -> Int {
+  var grains = 0
+  for y in 0..sand_top {
+    for x in crack_x(crack) - 26..crack_x(crack) + 26 {
+      if engine.spring.bed.grain(Spot { x, y }) is not none { grains += 1 }
+    }
+
+    if grains >= 20 { return sand_top - y }
+  }
+
+  0
 }
