@@ -1,12 +1,13 @@
 import test_tabs { BrowserTab, TestColor, becomes_true, css, open_blank_tab, open_tab, role, wait }
 import ./page_helpers {
-  canvas, has_pebble_at, moods, numbers, open_spring, point_at, scaled, shows_finger,
+  canvas, cell, crack_columns, has_pebble_at, moods, numbers, open_spring, point_at, rightmost,
+  scaled, shows_finger, touch,
 }
 
 with test_tabs
 
 fn has_sunken_pebble(tab: BrowserTab) -> Bool {
-  [96, 224].any(x => [105, 114, 123, 132, 141].any(y => has_pebble_at(tab, x, y)))
+  [96, 224].any(x => [105, 114, 123, 132, 141].any(y => has_pebble_at(tab, cell(x, y))))
 }
 
 // A line of colors across the second vent.
@@ -35,11 +36,11 @@ test "the page shows water over sand over rock" {
 test "a finger comes down at a press, follows a drag, and leaves when it's let go" {
   set_time_limit(3m)
   tab = open_spring()
-  point_at(tab, 60, 80)
+  point_at(tab, cell(60, 80))
   tab.pointer_down()
   wait(700ms)
   expect shows_finger(tab, 60) and not shows_finger(tab, 100)
-  point_at(tab, 100, 60)
+  point_at(tab, cell(100, 60))
   wait(1s)
   expect shows_finger(tab, 100) and not shows_finger(tab, 60)
   tab.pointer_up()
@@ -50,7 +51,7 @@ test "a finger comes down at a press, follows a drag, and leaves when it's let g
 test "a click that's over before the next frame still pokes the bed" {
   set_time_limit(3m)
   tab = open_spring()
-  point_at(tab, 60, 80)
+  point_at(tab, cell(60, 80))
   tab.pointer_down()
   tab.pointer_up()
   wait(500ms)
@@ -62,8 +63,8 @@ test "a click that's over before the next frame still pokes the bed" {
 test "two fingers press at once, and both leave if the touch is interrupted" {
   set_time_limit(3m)
   tab = open_spring()
-  tab.finger_down(canvas(), scaled(tab, 96), scaled(tab, 80))
-  tab.finger_down(canvas(), scaled(tab, 224), scaled(tab, 80), finger: 2)
+  touch(tab, 1, cell(96, 80))
+  touch(tab, 2, cell(224, 80))
   wait(700ms)
   expect shows_finger(tab, 96) and shows_finger(tab, 224)
   tab.cancel_touch()
@@ -80,7 +81,7 @@ test "covering a vent wakes another, and no grain is lost" {
   expect moods(tab) == ["asleep", "boiling", "asleep", "boiling", "asleep"]
   expect tab.texts(role(:status)).has("Press and hold on a boiling vent.")
 
-  point_at(tab, 96, 80)
+  point_at(tab, cell(96, 80))
   tab.pointer_down()
   expect becomes_true(8s, () => [0, 2, 4].any(i => moods(tab)[i] == "boiling"))
   shares = numbers(tab, ".gauges b")
@@ -142,24 +143,24 @@ test "a dropped pebble sinks into a boiling vent" {
 test "a pebble can be dragged away, and no finger comes down" {
   set_time_limit(3m)
   tab = open_spring()
-  expect has_pebble_at(tab, 298, 81)
+  expect has_pebble_at(tab, rightmost)
   tab.pointer_down()
   wait(100ms)
-  point_at(tab, 270, 50)
+  point_at(tab, cell(270, 50))
   wait(1s)
-  expect has_pebble_at(tab, 270, 50) and not shows_finger(tab, 270)
+  expect has_pebble_at(tab, cell(270, 50)) and not shows_finger(tab, 270)
   tab.pointer_up()
-  expect not has_pebble_at(tab, 298, 81)
+  expect not has_pebble_at(tab, rightmost)
 }
 
 test "a pebble is caught by a drag that has left it before the next frame" {
   set_time_limit(3m)
   tab = open_spring()
-  expect has_pebble_at(tab, 298, 81)
+  expect has_pebble_at(tab, rightmost)
   tab.pointer_down()
-  point_at(tab, 270, 50)
+  point_at(tab, cell(270, 50))
   wait(1s)
-  expect has_pebble_at(tab, 270, 50) and not shows_finger(tab, 270)
+  expect has_pebble_at(tab, cell(270, 50)) and not shows_finger(tab, 270)
 }
 
 test "pebbles run out at twelve, and fresh sand clears them" {
@@ -229,7 +230,7 @@ test "a finger that the keyboard holds is lifted when the focus leaves" {
 test "a finger that's down when fresh sand is poured doesn't stick" {
   set_time_limit(3m)
   tab = open_spring()
-  tab.finger_down(canvas(), scaled(tab, 96), scaled(tab, 80))
+  touch(tab, 1, cell(96, 80))
   wait(500ms)
   expect shows_finger(tab, 96)
   tab.press_in("Fresh sand", "enter")
@@ -243,7 +244,7 @@ test "each gauge sits under its own crack" {
   tab = open_spring()
   left = tab.bounding_box(canvas()).x
   gauges = tab.bounding_boxes(css(".gauges li"))
-  for i, crack_x in [40, 96, 156, 224, 280] {
+  for i, crack_x in crack_columns {
     expect (gauges[i].x + gauges[i].width / 2.0).is_near(left + scaled(tab, crack_x), 4.0)
   }
 }
@@ -251,7 +252,7 @@ test "each gauge sits under its own crack" {
 test "a finger is lifted if the person goes to another tab" {
   set_time_limit(3m)
   tab = open_spring()
-  point_at(tab, 60, 80)
+  point_at(tab, cell(60, 80))
   tab.pointer_down()
   wait(700ms)
   expect shows_finger(tab, 60)
@@ -264,7 +265,7 @@ test "a finger is lifted if the person goes to another tab" {
 test "a right click doesn't press" {
   set_time_limit(3m)
   tab = open_spring()
-  point_at(tab, 60, 80)
+  point_at(tab, cell(60, 80))
   tab.right_click(canvas())
   wait(400ms)
   expect not shows_finger(tab, 60)

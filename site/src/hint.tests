@@ -1,18 +1,15 @@
 import random
 import test_tabs { BrowserTab, becomes_true, role, wait }
-import ./page_helpers { canvas, moods, open_phone, open_spring, point_at, pressures, scaled }
+import ./page_helpers {
+  cell, crack_columns, hold_plugs, hold_second_vent, moods, open_phone, open_spring, pressures,
+  touch,
+}
 
 with test_tabs
 
 fn shown_hint(tab: BrowserTab) -> Text { tab.texts(role(:status)).join("") }
 
 fn says_broken_through(tab: BrowserTab) -> Bool { shown_hint(tab).contains("has broken through") }
-
-fn hold_second_vent(tab: BrowserTab) {
-  point_at(tab, 96, 80)
-  tab.pointer_down()
-  expect becomes_true(2s, () => moods(tab)[1] == "covered")
-}
 
 test "the hint says when a new vent breaks through, and starts over with the next hold" {
   set_time_limit(6m)
@@ -51,19 +48,14 @@ test "the hint says when there's no vent left to wake" {
 test "the hint for a plug says that pressure is building, until the crack waits at 100" {
   set_time_limit(6m)
   tab = open_phone(640, 360)
-  for (x, y) in [(22, 82), (40, 60), (40, 159)] {
-    point_at(tab, x, y)
-    if x == 22 { tab.pointer_down() }
-    wait(500ms)
-  }
-
-  expect becomes_true(15s, () => moods(tab)[0] == "plugged" and pressures(tab)[0] > 20)
+  hold_plugs(tab, [0])
+  expect becomes_true(2s, () => moods(tab)[0] == "plugged" and pressures(tab)[0] > 20)
   plugged = "A pebble has plugged a crack. You can drag it out."
   expect shown_hint(tab) == plugged + " Pressure is building."
   expect becomes_true(6s, () => pressures(tab)[0] == 100)
   wait(1s)
   expect pressures(tab)[0] == 100 and shown_hint(tab) == plugged
-  tab.pointer_up()
+  tab.finger_up()
   wait(1s)
   expect moods(tab)[0] == "boiling"
 }
@@ -110,7 +102,7 @@ test "in every frame, the hint agrees with the gauges, however fingers come and 
     if is_down[vent] {
       tab.finger_up(finger: vent + 1)
     } else {
-      tab.finger_down(canvas(), scaled(tab, [40, 96, 156][vent]), scaled(tab, 60), finger: vent + 1)
+      touch(tab, vent + 1, cell(crack_columns[vent], 60))
     }
 
     is_down[vent] = not is_down[vent]

@@ -1,8 +1,9 @@
 // How the page fits windows of different sizes.
 import random
-import test_tabs { BoundingBox, BrowserTab, TestColor, becomes_true, css, open_tab, wait }
+import test_tabs { BoundingBox, BrowserTab, TestColor, css, open_tab, wait }
 import ./page_helpers {
-  canvas, has_pebble_at, moods, numbers, open_phone, point_at, scaled, shows_finger,
+  canvas, cell, crack_columns, first_pebbles, has_pebble_at, hold_plugs, moods, numbers, open_phone,
+  point_at, scaled, shows_finger, touch,
 }
 
 with test_tabs
@@ -19,7 +20,7 @@ fn is_inside(box: BoundingBox, width: Int, height: Int) -> Bool {
 
 fn are_under_their_cracks(gauges: [BoundingBox], bed: BoundingBox) -> Bool {
   for i, gauge in gauges {
-    crack_x = bed.x + [40.0, 96.0, 156.0, 224.0, 280.0][i] * bed.height / 160.0
+    crack_x = bed.x + F64(crack_columns[i]) * bed.height / 160.0
     is_in_line = (gauge.x + gauge.width / 2.0).is_near(crack_x, 1.0)
     if not is_in_line or gauge.y < bed.y + bed.height { return false }
   }
@@ -84,7 +85,7 @@ test "a phone that's turned sideways keeps its bed, and shows all of it with the
   wait(400ms)
   expect moods(tab).size == 3 and numbers(tab, ".grains b") == grains
 
-  point_at(tab, 96, 80)
+  point_at(tab, cell(96, 80))
   tab.pointer_down()
   wait(1s)
   expect shows_finger(tab, 96) and moods(tab)[1] == "covered"
@@ -99,23 +100,8 @@ test "a bed of five cracks fits a phone either way up" {
   expect moods(tab).size == 5 and tab.bounding_box(canvas()).width == 360.0
 }
 
-// Drags the bed's first pebbles down onto every crack but the second.
-fn plug_other_cracks(tab: BrowserTab) {
-  moves = [(22, 40), (138, 156), (186, 224), (298, 280)][..moods(tab).size - 1]
-  for i, (from, _) in moves {
-    tab.finger_down(canvas(), scaled(tab, from), scaled(tab, 82), finger: i + 1)
-  }
-
-  for row in [60, 159] {
-    for i, (_, to) in moves {
-      tab.finger_move(canvas(), scaled(tab, to), scaled(tab, row), finger: i + 1)
-    }
-
-    wait(1s)
-  }
-
-  expect becomes_true(20s, () => moods(tab).count(mood => mood == "plugged") == moves.size)
-}
+// Plugs every crack but the second.
+fn plug_other_cracks(tab: BrowserTab) { hold_plugs(tab, [0, 2, 3, 4][..moods(tab).size - 1]) }
 
 test "five gauges keep apart on an upright phone, even when one vent has all the water" {
   set_time_limit(6m)
@@ -192,7 +178,7 @@ test "the gauges fit any window when they hold the longest share and the longest
   (first_width, first_height) = each((360, 640), (640, 360))
   tab = open_phone(first_width, first_height)
   plug_other_cracks(tab)
-  tab.finger_down(canvas(), scaled(tab, 96), scaled(tab, 40), finger: 5)
+  touch(tab, 5, cell(96, 40))
   wait(1s)
   expect tab.texts(css(".gauges li"))[..3] == ["0% plugged", "100% covered", "0% plugged"]
   for (width, height) in window_sizes() { expect misfits_at(tab, width, height) == [] }
@@ -226,11 +212,11 @@ test "at every size, a press lands on what's drawn under it" {
     tab.resize(width, height)
 
     // This pebble lies on firm sand, so it stays where it is.
-    expect has_pebble_at(tab, 138, 82)
-    expect not has_pebble_at(tab, 138, 66) and not has_pebble_at(tab, 138, 100)
+    expect [-16, 0, 18].map(dy => has_pebble_at(tab, first_pebbles[1].moved(0, dy)))
+      == [false, true, false]
 
     // A finger is 21 cells wide. This press is under the hint, where that's over the water.
-    tab.finger_down(canvas(), scaled(tab, 120), scaled(tab, 28))
+    touch(tab, 1, cell(120, 28))
     wait(400ms)
     expect [107, 112, 128, 133].map(x => shows_finger(tab, x)) == [false, true, true, false]
     tab.finger_up()

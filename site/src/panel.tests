@@ -1,16 +1,10 @@
 // How the page shows pressure.
 import test_tabs { BrowserTab, becomes_true, css, wait }
 import ./page_helpers {
-  canvas, moods, numbers, open_phone, open_spring, point_at, pressures, scaled,
+  canvas, hold_second_vent, moods, numbers, open_phone, open_spring, pressures, scaled,
 }
 
 with test_tabs
-
-fn cover_second_vent(tab: BrowserTab) {
-  point_at(tab, 96, 60)
-  tab.pointer_down()
-  expect becomes_true(2s, () => moods(tab)[1] == "covered")
-}
 
 // How red the bedrock is beside the second crack.
 fn glow(tab: BrowserTab) -> Int { tab.color_at(canvas(), scaled(tab, 106), scaled(tab, 148)).r }
@@ -26,7 +20,7 @@ test "a covered vent's gauge fills and its crack glows, until it reaches 100 and
   tab = open_spring()
   unlit = glow(tab)
   expect tab.name_of(css(".gauges li:first-child [role=meter]")) == "Pressure"
-  cover_second_vent(tab)
+  hold_second_vent(tab)
   wait(3s)
   half_lit = glow(tab)
   expect 48 <= pressures(tab)[1] <= 53 and pressures(tab).sum() == pressures(tab)[1]
@@ -43,7 +37,7 @@ test "a covered vent's gauge fills and its crack glows, until it reaches 100 and
 test "pressure is kept with no flow and when the phone is turned, until it erupts or is cleared" {
   set_time_limit(6m)
   tab = open_phone(360, 640)
-  cover_second_vent(tab)
+  hold_second_vent(tab)
   wait(3s)
   tab.press_in("Flow", "home")
   kept = pressures(tab)
@@ -72,7 +66,7 @@ test "pressure is kept with no flow and when the phone is turned, until it erupt
 test "a pause stops pressure from building, and from being spent" {
   set_time_limit(6m)
   tab = open_phone(360, 640)
-  cover_second_vent(tab)
+  hold_second_vent(tab)
   wait(2s)
   if each(true, false) {
     tab.pointer_up()

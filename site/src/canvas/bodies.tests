@@ -1,7 +1,9 @@
 // The proofs keep water out of the cells that a body covers. These tests read the canvas's pixels,
 // to check that those are the cells where it's drawn.
-import test_tabs { BrowserTab, css, wait }
-import ../page_helpers { canvas, has_pebble_at, open_spring, scaled }
+import test_tabs { BrowserTab, wait }
+import ../page_helpers {
+  canvas, cell, first_pebbles, has_pebble_at, open_spring, scaled, slide, touch,
+}
 import ../rules/bed { Spot }
 import ../world/finger { Touch }
 import ../world/spring { Spring }
@@ -44,19 +46,20 @@ fn touches(body: Body, spot: Spot) -> Bool {
 // How far the pebble at `center` reaches one way. The pointer finds it from 3 cells farther out.
 fn reach_of_pebble(tab: BrowserTab, center: Spot, dx: Int, dy: Int) -> Int {
   var reach = 0
-  while has_pebble_at(tab, center.x + (reach + 1) * dx, center.y + (reach + 1) * dy) { reach += 1 }
+  while has_pebble_at(tab, center.moved((reach + 1) * dx, (reach + 1) * dy)) { reach += 1 }
   reach - 3
 }
 
 test "a pebble is drawn over all of its solid cells, and at most one cell beyond them" {
   set_time_limit(12m)
   tab = open_spring()
-  x = each(22, 138, 186, 298)
-  y = [78, 84].first_where(row => has_pebble_at(tab, x, row)) else panic("one has landed here")
+  x = each(first_pebbles).x
+  y = [78, 84].first_where(row => has_pebble_at(tab, cell(x, row)))
+    else panic("one has landed here")
   center = Spot { x: 16, y: 13 }
-  tab.finger_down(canvas(), scaled(tab, x), scaled(tab, y))
+  touch(tab, 1, cell(x, y))
   wait(100ms)
-  tab.finger_move(canvas(), scaled(tab, center.x), scaled(tab, center.y))
+  slide(tab, 1, center)
   wait(1500ms)
 
   half_width = reach_of_pebble(tab, center, 1, 0)
@@ -70,7 +73,7 @@ test "a finger is drawn over all of its solid cells, and at most one cell beyond
   tab = open_spring()
   wait(1s)
   at = Spot { x: 16, y: 120 }
-  tab.finger_down(canvas(), scaled(tab, at.x), scaled(tab, at.y))
+  touch(tab, 1, at)
 
   // A frame is four ticks. The tip passes through the corner in the first, and then the shaft.
   var twin = Spring(1, 1)
