@@ -1,9 +1,9 @@
 // How the page fits windows of different sizes.
 import random
-import test_tabs { BoundingBox, BrowserTab, TestColor, css, open_tab, wait }
+import test_tabs { BoundingBox, BrowserTab, TestColor, css, open_blank_tab, open_tab, wait }
 import ./page_helpers {
   canvas, cell, crack_columns, first_pebbles, has_pebble_at, hold_plugs, moods, numbers, open_phone,
-  point_at, scaled, shows_finger, touch,
+  open_spring, point_at, scaled, shows_finger, touch,
 }
 
 with test_tabs
@@ -73,6 +73,30 @@ fn picture(tab: BrowserTab) -> List<TestColor> {
     30,
     i => tab.color_at(canvas(), scaled(tab, 6 + i % 6 * 30), scaled(tab, 30 + i / 6 * 27)),
   )
+}
+
+test "each gauge sits under its own crack" {
+  set_time_limit(3m)
+  tab = open_spring()
+  left = tab.bounding_box(canvas()).x
+  gauges = tab.bounding_boxes(css(".gauges li"))
+  for i, crack_x in crack_columns {
+    expect (gauges[i].x + gauges[i].width / 2.0).is_near(left + scaled(tab, crack_x), 4.0)
+  }
+}
+
+test "a phone gets a narrower bed, which it keeps when it's turned" {
+  set_time_limit(3m)
+  tab = open_blank_tab()
+  tab.resize(360, 740)
+  tab.visit("/")
+  expect moods(tab).size == 3 and not tab.overflows_horizontally(css("html"))
+  grains = numbers(tab, ".grains b")
+  tab.resize(740, 360)
+  wait(300ms)
+  expect numbers(tab, ".grains b") == grains
+  tab.click("Fresh sand")
+  expect moods(tab).size == 5
 }
 
 test "a phone that's turned sideways keeps its bed, and shows all of it with the controls" {

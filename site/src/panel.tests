@@ -1,7 +1,8 @@
-// How the page shows pressure.
-import test_tabs { BrowserTab, becomes_true, css, wait }
+// The gauges and the controls.
+import test_tabs { BrowserTab, TestColor, becomes_true, css, wait }
 import ./page_helpers {
-  canvas, hold_second_vent, moods, numbers, open_phone, open_spring, pressures, scaled,
+  canvas, cell, has_pebble_at, hold_second_vent, moods, numbers, open_phone, open_spring, pressures,
+  scaled,
 }
 
 with test_tabs
@@ -80,4 +81,55 @@ test "a pause stops pressure from building, and from being spent" {
   tab.press_in("Play", "enter")
   wait(300ms)
   expect pressures(tab) != kept
+}
+
+test "turning the flow off puts every vent to sleep" {
+  set_time_limit(3m)
+  tab = open_spring()
+  tab.type("Flow", "0")
+  wait(1500ms)
+  expect tab.texts(css(".gauges li")) == List.filled(5, "0% asleep")
+}
+
+fn colors_across_crack(tab: BrowserTab) -> List<TestColor> {
+  List.filled_by(
+    16,
+    i => tab.color_at(canvas(), scaled(tab, 92 + i / 2), scaled(tab, 148 + i % 2 * 6)),
+  )
+}
+
+test "the water's paths can be hidden and shown, even while it's paused" {
+  set_time_limit(3m)
+  tab = open_spring()
+  tab.click("Pause")
+  shown = colors_across_crack(tab)
+  tab.click("Water's paths")
+  wait(200ms)
+  expect colors_across_crack(tab) != shown
+  tab.click("Water's paths")
+  wait(200ms)
+  expect colors_across_crack(tab) == shown
+}
+
+fn has_sunken_pebble(tab: BrowserTab) -> Bool {
+  [96, 224].any(x => [105, 114, 123, 132, 141].any(y => has_pebble_at(tab, cell(x, y))))
+}
+
+test "a dropped pebble sinks into a boiling vent" {
+  set_time_limit(3m)
+  tab = open_spring()
+  expect not has_sunken_pebble(tab)
+  tab.click("Drop a pebble")
+  wait(6s)
+  expect has_sunken_pebble(tab)
+}
+
+test "pebbles run out at twelve, and fresh sand clears them" {
+  set_time_limit(3m)
+  tab = open_spring()
+  for _ in 0..8 { tab.click("Drop a pebble") }
+  expect tab.is_disabled("Drop a pebble")
+  tab.click("Fresh sand")
+  wait(400ms)
+  expect tab.is_enabled("Drop a pebble") and moods(tab) == List.filled(5, "asleep")
 }

@@ -1,5 +1,5 @@
-// Dragging pebbles on the page while it's paused.
-import test_tabs { BrowserTab, TestColor, becomes_true, css, open_blank_tab, wait }
+// Pausing the page, and dragging pebbles while it's paused.
+import test_tabs { BrowserTab, TestColor, becomes_true, css, open_blank_tab, open_tab, wait }
 import ./page_helpers {
   canvas, cell, first_pebbles, has_pebble_at, hold_plugs, moods, numbers, open_phone, open_spring,
   point_at, pressures, rightmost, scaled, shows_finger, slide, touch,
@@ -34,6 +34,44 @@ fn has_middle_at(tab: BrowserTab, at: Spot) -> Bool {
         == has_pebble_at(tab, at.moved(-far * dx, -far * dy))
     )
   })
+}
+
+// A line of colors across the second vent.
+fn colors_across_vent(tab: BrowserTab) -> List<TestColor> {
+  [86, 91, 96, 101, 106].map(x => tab.color_at(canvas(), scaled(tab, x), scaled(tab, 100)))
+}
+
+test "pausing holds the picture still, until the bed is pressed" {
+  set_time_limit(3m)
+  tab = open_spring()
+  tab.click("Pause")
+  before = colors_across_vent(tab)
+  wait(1s)
+  expect colors_across_vent(tab) == before
+  tab.click(canvas())
+  wait(500ms)
+  expect colors_across_vent(tab) != before and tab.is_visible("Pause")
+}
+
+// At this rate a frame is a tick and a half.
+test "pausing holds the picture still, even halfway between two ticks" {
+  set_time_limit(3m)
+  tab = open_tab("/")
+  tab.set_frame_rate(40)
+  wait(25ms * each(1, 2, 3))
+  tab.click("Pause")
+  before = colors_across_vent(tab)
+  wait(300ms)
+  expect colors_across_vent(tab) == before
+}
+
+test "someone who asks for less motion gets a still picture of a boiling spring" {
+  set_time_limit(3m)
+  tab = open_blank_tab()
+  tab.set_reduced_motion(true)
+  tab.visit("/")
+  expect tab.is_visible("Play") and moods(tab).has("boiling")
+  expect colors_across_vent(tab).all(color => color.a == 255)
 }
 
 test "a pebble is seen to be lifted in a pause, and stays there until Play is pressed" {
