@@ -207,6 +207,17 @@ test "a burst under the fourth vent wakes the fifth, which is nearer than the th
   )
 }
 
+test "a burst under the third vent passes its boiling neighbors, and wakes the nearer end vent" {
+  set_time_limit(3m)
+  var engine = running_bed(5, each(1..=3))
+  cover_until(edit engine, 2, 100)
+  expect moods(engine.spring) == [:asleep, :boiling, :covered, :boiling, :asleep]
+
+  // The first is 116 cells away, and the fifth is 124.
+  advance(edit engine, 3 * second / 2, usual_strength, [over(2)])
+  expect moods(engine.spring) == [:boiling, :boiling, :covered, :boiling, :asleep]
+}
+
 test "with every vent covered, the sand boils round a finger and it sinks in, again and again" {
   set_time_limit(3m)
   var engine = running_bed(3, each(1, 2, 3))

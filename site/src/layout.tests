@@ -99,6 +99,15 @@ test "a phone gets a narrower bed, which it keeps when it's turned" {
   expect moods(tab).size == 5
 }
 
+test "a square window gets five cracks, and one that's a pixel narrower gets three" {
+  set_time_limit(3m)
+  tab = open_phone(700, 700)
+  expect moods(tab).size == 5
+  tab.resize(699, 700)
+  tab.click("Fresh sand")
+  expect moods(tab).size == 3
+}
+
 test "a phone that's turned sideways keeps its bed, and shows all of it with the controls" {
   set_time_limit(3m)
   (width, height) = each((360, 640), (390, 844))

@@ -133,3 +133,26 @@ test "pebbles run out at twelve, and fresh sand clears them" {
   wait(400ms)
   expect tab.is_enabled("Drop a pebble") and moods(tab) == List.filled(5, "asleep")
 }
+
+test "an upright phone's bed has room for nine more pebbles" {
+  set_time_limit(3m)
+  tab = open_phone(390, 844)
+  for _ in 0..9 {
+    expect tab.is_enabled("Drop a pebble")
+    tab.click("Drop a pebble")
+    wait(100ms)
+  }
+
+  expect tab.is_disabled("Drop a pebble")
+}
+
+test "fresh sand keeps the flow and the paths as they were set" {
+  set_time_limit(3m)
+  tab = open_spring()
+  expect tab.value("Flow") == "50" and tab.is_checked("Water's paths")
+  tab.type("Flow", "80")
+  tab.click("Water's paths")
+  tab.click("Fresh sand")
+  wait(400ms)
+  expect tab.value("Flow") == "80" and not tab.is_checked("Water's paths")
+}

@@ -1,5 +1,5 @@
 // Pressing on the bed with the mouse, a touch or the keyboard.
-import test_tabs { wait }
+import test_tabs { BrowserTab, css, wait }
 import ./page_helpers {
   canvas, cell, has_pebble_at, open_spring, point_at, rightmost, shows_finger, touch,
 }
@@ -127,4 +127,30 @@ test "a finger that the keyboard holds is lifted when the focus leaves" {
   tab.focus("Flow")
   wait(700ms)
   expect not shows_finger(tab, 96)
+}
+
+// The cell that the keyboard's ring is drawn round.
+fn shown_aim(tab: BrowserTab) -> Spot {
+  (bed, ring) = (tab.bounding_box(canvas()), tab.bounding_box(css(".aim")))
+  x = (ring.x + ring.width / 2.0 - bed.x) * 160.0 / bed.height
+  y = (ring.y + ring.height / 2.0 - bed.y) * 160.0 / bed.height
+  cell(x.round().to_int_clamped(), y.round().to_int_clamped())
+}
+
+test "the aim stops short of the corner and ignores shortcuts, and its finger fits by the wall" {
+  set_time_limit(3m)
+  tab = open_spring()
+  tab.press("tab")
+  for key in ["left", "down"] {
+    for _ in 0..30 { tab.press(key) }
+  }
+
+  expect shown_aim(tab) == cell(4, 156)
+  for shortcut in ["ctrl+right", "alt+up"] { tab.press(shortcut) }
+  expect shown_aim(tab) == cell(4, 156)
+
+  tab.key_down("space")
+  wait(1s)
+  for x in 0..=19 { expect shows_finger(tab, x) }
+  expect not shows_finger(tab, 23)
 }

@@ -1,5 +1,5 @@
 // Where a finger goes, and that it covers the vent under it.
-import ../spring_helpers { has_landed, run, running_bed, second, touch_at }
+import ../spring_helpers { has_landed, middle, run, running_bed, second, touch_at }
 import ./spring { Spring }
 import ./terrain { CrackCount, crack_x, sand_top }
 
@@ -27,6 +27,15 @@ test "a finger digs 38 cells into the sand and no further, however deep the pres
   var spring = Spring(1, 1)
   run(edit spring, 12 * second, strength: 0, touches: [touch_at(20, 159)])
   expect spring.fingers[0].body.bottom() == sand_top + 38
+}
+
+test "a finger that's pressed below a resting pebble stops on top of it, and doesn't move it" {
+  set_time_limit(3m)
+  var spring = copy running_bed(5, each(1..=3)).spring
+  resting = spring.pebbles[2].body
+  run(edit spring, 3 * second, touches: [touch_at(186, 110)])
+  top_row = resting.center.y - resting.half_height
+  expect spring.fingers[0].body.bottom() == top_row - 1 and middle(spring, 2) == resting.center
 }
 
 test "of two fingers that are too close to fit side by side, the first reaches the sand" {

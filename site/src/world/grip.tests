@@ -1,7 +1,10 @@
 // Which pebble a press picks up, and how a hand pulls it.
 import random
+import ../engine { advance, toss_pebble }
 import ../rules/bed { Spot }
-import ../spring_helpers { hand, has_landed, lay, middle, put, run, running_bed, second, touch_at }
+import ../spring_helpers {
+  hand, has_landed, lay, middle, put, run, running_bed, runs_until, second, touch_at,
+}
 import ./body { Body }
 import ./finger { Touch }
 import ./pebble { Pebble, picked_at }
@@ -62,6 +65,25 @@ test "a pebble that's caught above the picture can't be dragged out past the wal
   run(edit spring, second, strength: 0, touches: [touch_at(53, 80), touch_at(63, 0, id: 2)])
   run(edit spring, 4 * second, strength: 0)
   expect has_landed(spring, spring.pebbles[0].body)
+}
+
+test "a press of one tick ends a pebble's throw, and it comes straight down" {
+  set_time_limit(3m)
+  var engine = running_bed(3, each(1..=3), ticks: 5 * second)
+  toss_pebble(edit engine)
+  expect runs_until(edit engine, 30 * second, [], now => {
+    now.spring.pebbles[3].flight is not none and middle(now.spring, 3).y < 66
+  })
+
+  caught_at = middle(engine.spring, 3)
+  advance(edit engine, 1, usual_strength, [hand(3, caught_at)])
+  for _ in 0..second {
+    advance(edit engine, 1, usual_strength, [])
+    Spot { x, y } = middle(engine.spring, 3)
+    expect x == caught_at.x and y >= caught_at.y
+  }
+
+  expect middle(engine.spring, 3).y > caught_at.y
 }
 
 test "a hand pulls a pebble of any size up from anywhere that it can be wedged, in every crack" {

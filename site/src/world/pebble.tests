@@ -29,6 +29,16 @@ test "a pebble at the edge of a new vent sinks too" {
   expect middle(spring, 0).y > sand_top + 10
 }
 
+test "a dropped pebble starts above the picture, within 4 columns of the vent that boils" {
+  set_time_limit(3m)
+  var engine = running_bed(3, each(1..=3))
+  expect engine.spring.boiling_columns() == [96]
+  for _ in 0..9 { toss_pebble(edit engine) }
+  dropped = engine.spring.pebbles[3..].map(pebble => pebble.body)
+  expect dropped.size == 9
+  for stone in dropped { expect stone.bottom() < 0 and 92 <= stone.center.x <= 100 }
+}
+
 test "pebbles that are dropped in quick succession all reach the sand" {
   set_time_limit(3m)
   var engine = running_bed(3, 3, ticks: 5 * second)
