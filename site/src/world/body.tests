@@ -1,3 +1,4 @@
+import ../rules/bed { rows }
 import ../rules/grain { Grain }
 
 type Nudge = Int where -1 <= it <= 1

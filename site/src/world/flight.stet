@@ -107,7 +107,6 @@ fn Flight.climb(
     @side
   }
 
-  for (dx, dy) in [(0, -1), (side, -1), (-side, -1), (side, 0)] {
-    if stone.push(dx, dy, edit bed, others, water, edit rng) { return }
-  }
+  ways = [(0, -1), (side, -1), (-side, -1), (side, 0)]
+  _ = stone.push_any(ways, edit bed, others, water, edit rng)
 }

@@ -4,12 +4,12 @@ import ../rules/bed { Bed, Spot }
 import ../rules/gap { has_wide_way_up }
 import ../rules/patch { is_survey_of, patch_side }
 import ../rules/way { is_sealed }
-import ./body
 import ./finger { Finger, Touch, fingers_at, move_fingers }
 import ./pebble {
   Pebble, is_plug_held, let_go, move_pebbles, pebbles_at, pick_up, pull_held_pebbles, shove_plug,
 }
 import ./pressure { Pressure, jets_of }
+import ./shoving
 import ./stirring
 import ./terrain { CrackCount }
 import ./vent { Mood, Vent, mood_of }
@@ -164,7 +164,7 @@ pub fn Spring.tick(edit self, strength: Strength, touches: [Touch] = []) {
 
   // Grains are stirred by the spring's own water, and otherwise move only to make way for a body.
   claim before stirring.stir(_, stirrer, _, _) { identical(stirrer, old @water) }
-  claim never uses Bed.swap except [stirring.stir, body.clear]
+  claim never uses Bed.swap except [stirring.stir, shoving.shove_grain]
 
   for touch in touches { @notice(touch) }
 
@@ -322,7 +322,7 @@ pub fn Spring.drag_pebbles(edit self, touches: [Touch]) {
   })
 
   claim identical(@water.looseness, old @water.looseness) and @water.forces == old @water.forces
-  claim never uses Bed.swap except [body.clear]
+  claim never uses Bed.swap except [shoving.shove_grain]
 
   claim @pebbles.size == old @pebbles.size
   claim every i in 0..@pebbles.size { @pebbles[i].is_next_in_pause(old @pebbles[i], touches) }
