@@ -1,4 +1,4 @@
-// The path of a pebble that a burst has shoved: up out of the sand, and then over to one side.
+// The path of a pebble that a burst has kicked: up out of the sand, and then over to one side.
 import random { Rng }
 import ../rules/bed { Bed }
 import ./body { Body }
@@ -6,16 +6,16 @@ import ./terrain { crack_top, sand_top }
 import ./water { Water }
 
 // How many ticks the water drives a pebble for. A shift lifts it off its crack, and no farther.
-pub table Shove | ticks: Int {
-  shift         | 4
-  throw         | 150
+pub table Kick | ticks: Int {
+  shift        | 4
+  throw        | 150
 }
 
 // In cells a tick. Out of the sand it slows, and this many ticks later it has stopped rising.
 const speed = 2
 const ticks_to_peak = 24
 
-// A shove takes a tick to pass to each pebble of a heap, so one that's held up isn't over at once.
+// A kick takes a tick to pass to each pebble of a heap, so a flight that's held up goes on trying.
 const most_ticks_stuck = 12
 
 // `from` is the crack's column. The pebble lands `distance` cells to the left of that if `side` is
@@ -47,8 +47,14 @@ pub fn Flight.is_rising(self) -> Bool { @ticks_out < ticks_to_peak }
 
 fn Flight.has_arrived(self, stone: Body) -> Bool { (stone.center.x - @from) * @side >= @distance }
 
-pub fn Flight.is_over(self, stone: Body) -> Bool {
-  @ticks_left <= 0 or @ticks_stuck >= most_ticks_stuck or (@has_arrived(stone) and not @is_rising())
+// A flight that has ended is `stuck` if its last tick got the pebble nowhere.
+pub type Status = flying | finished | stuck
+
+pub fn Flight.status(self, stone: Body) -> Status {
+  has_ended = @ticks_left <= 0
+    or @ticks_stuck >= most_ticks_stuck
+    or (@has_arrived(stone) and not @is_rising())
+  if not has_ended { :flying } else if @ticks_stuck > 0 { :stuck } else { :finished }
 }
 
 // How far it has risen this many ticks after leaving the sand.

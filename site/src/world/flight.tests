@@ -7,8 +7,11 @@ test "a pebble of any size is thrown clear from anywhere that it can be wedged, 
     var bed = copy wedged
     var stone = copy place
     var rng = random.new(1)
-    var flight = Flight(place, x, Shove.throw.ticks)
-    while not flight.is_over(stone) { flight.carry(edit stone, edit bed, [], water, edit rng) }
+    var flight = Flight(place, x, Kick.throw.ticks)
+    while flight.status(stone) == :flying {
+      flight.carry(edit stone, edit bed, [], water, edit rng)
+    }
+
     expect 25 <= (stone.center.x - x).abs() <= 35 and stone.bottom() < sand_top - 20
   })
 }

@@ -3,9 +3,8 @@ import random { Rng }
 import ../rules/bed { Bed, Spot }
 import ./body { Body }
 import ./finger { Touch }
-import ./flight { Flight, Shove }
+import ./flight { Flight, Kick }
 import ./obstacles { obstacles_in }
-import ./terrain
 import ./water { Water }
 
 // The effort that a pebble's weight gives in each tick.
@@ -117,49 +116,26 @@ fn Pebble.move(
   @held_by = none
   if edit @flight is some(flight) {
     flight.carry(edit @body, edit bed, others, water, edit rng)
-    if not flight.is_over(@body) { return }
-    is_stuck = flight.ticks_stuck > 0
-    @flight = none
+    status = flight.status(@body)
+    if status != :flying { @flight = none }
 
-    // One that's got nowhere sinks at once, or the next shove would keep it where it is.
-    if not is_stuck { return }
+    // One that's got nowhere sinks at once, or the next kick would keep it where it is.
+    if status != :stuck { return }
   }
 
   @sink(edit bed, others, water, edit rng)
 }
 
-// Whether it's in the way of a crack's water, and lower than `row`.
-fn Pebble.is_over(self, crack: Int, row: Int) -> Bool {
-  (@body.center.x - terrain.crack_x(crack)).abs() <= @body.half_width + 8 and @body.center.y > row
-}
-
-// Whether someone holds a pebble that's on a crack, or right on top of one that is.
-pub fn is_plug_held(pebbles: [Pebble], crack: Int) -> Bool {
-  pebbles.any(
-    pebble => pebble.held_by is not none and pebble.is_over(crack, terrain.crack_top - 24)
-  )
-}
-
 pub spec fn Pebble.is_left_to_its_holder(self) -> Bool { @held_by is none or @flight is none }
 
-fn Pebble.launch(edit self, from: Int, ticks: Int) {
+pub fn Pebble.launch(edit self, from: Int, ticks: Int) {
   if @held_by is none and @flight is none { @flight = Flight(@body, from, ticks) }
-}
-
-// Several pebbles can make one plug, so this shoves all that are buried over the crack. If none is,
-// the plug is a lid that lies on the sand, and it shoves all that are over the crack at any height.
-pub fn shove_plug(edit pebbles: List<Pebble>, crack: Int, shove: Shove) {
-  is_buried = pebbles.any(pebble => pebble.is_over(crack, terrain.sand_top))
-  row = if is_buried { terrain.sand_top } else { -1 }
-  for edit pebble in pebbles {
-    if pebble.is_over(crack, row) { pebble.launch(terrain.crack_x(crack), shove.ticks) }
-  }
 }
 
 // A pebble that's rising takes with it any that lie on it. Each gets a whole shift at least, or
 // that would die out on its way up a heap.
-fn pass_on_shove(edit pebbles: List<Pebble>, stone: Body, flight: Flight) {
-  ticks = max(flight.ticks_left, Shove.shift.ticks)
+fn pass_on_kick(edit pebbles: List<Pebble>, stone: Body, flight: Flight) {
+  ticks = max(flight.ticks_left, Kick.shift.ticks)
   for edit pebble in pebbles {
     if stone.bumps(pebble.body, 0, -1) { pebble.launch(flight.from, ticks) }
   }
@@ -212,7 +188,7 @@ pub fn move_pebbles(
     pebbles[i].move(touches, edit bed, others, water, edit rng)
     mover = pebbles[i]
     if mover.flight is some(flight) and flight.is_rising() {
-      pass_on_shove(edit pebbles, mover.body, flight)
+      pass_on_kick(edit pebbles, mover.body, flight)
     }
   }
 }

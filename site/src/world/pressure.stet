@@ -1,5 +1,5 @@
 // The pressure behind a blocked vent, and the bursts that spend it.
-import ./flight { Shove }
+import ./flight { Kick }
 import ./seepage { Jet, extra_flow }
 import ./spring { Strength }
 import ./terrain { crack_x }
@@ -122,7 +122,7 @@ fn outlet_for(moods: [Mood], crack: Int) -> Int {
 
 // What its burst does to a plug in its own crack. One that isn't a pop only shifts it. A feeble one
 // doesn't even do that while there's another way up, or a settling pebble could rattle for ever.
-pub fn Pressure.shove(self, mood: Mood, crack: Int, is_sealed: Bool) -> Shove? {
+pub fn Pressure.kick(self, mood: Mood, crack: Int, is_sealed: Bool) -> Kick? {
   burst = try @burst
   if burst.pops and mood == :plugged { return :throw }
   if is_sealed or (burst.outlet == crack and @percent() >= 10) { :shift } else { none }

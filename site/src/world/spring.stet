@@ -5,9 +5,8 @@ import ../rules/gap { has_wide_way_up }
 import ../rules/patch { is_survey_of, patch_side }
 import ../rules/way { is_sealed }
 import ./finger { Finger, Touch, fingers_at, move_fingers }
-import ./pebble {
-  Pebble, is_plug_held, let_go, move_pebbles, pebbles_at, pick_up, pull_held_pebbles, shove_plug,
-}
+import ./pebble { Pebble, let_go, move_pebbles, pebbles_at, pick_up, pull_held_pebbles }
+import ./plugs { is_plug_held, kick_plug }
 import ./pressure { Pressure, jets_of }
 import ./shoving
 import ./stirring
@@ -292,8 +291,8 @@ fn follow_pressures(
     is_plugged = vent.is_plugged(water, i)
     is_held = is_plugged and is_plug_held(pebbles, i)
     pressures[i].follow(strength, moods, i, is_plug_held: is_held)
-    if is_plugged and pressures[i].shove(moods[i], i, water.flow.total == 0) is some(shove) {
-      shove_plug(edit pebbles, i, shove)
+    if is_plugged and pressures[i].kick(moods[i], i, water.flow.total == 0) is some(kick) {
+      kick_plug(edit pebbles, i, kick)
     }
   }
 }

@@ -41,12 +41,12 @@ pub fn Forces.is_pressed(self, x: Int, y: Int) -> Bool {
   }
 
   // A finger's packing gives way to a jet that comes up under it.
-  @presses.any(press => reaches(press, x, y) and not @jets.any(jet => is_over(press, jet.crack)))
+  @presses.any(press => reaches(press, x, y) and not @jets.any(jet => is_above(press, jet.crack)))
 }
 
-pub fn Forces.covers(self, crack: Int) -> Bool { @presses.any(press => is_over(press, crack)) }
+pub fn Forces.covers(self, crack: Int) -> Bool { @presses.any(press => is_above(press, crack)) }
 
-fn is_over(press: Spot, crack: Int) -> Bool {
+fn is_above(press: Spot, crack: Int) -> Bool {
   reaches(press, terrain.crack_x(crack) / patch_side, terrain.crack_top / patch_side)
 }
 

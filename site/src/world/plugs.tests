@@ -1,16 +1,15 @@
 // Pebbles that plug a crack: how they stop the water, and how the spring gets them off.
-import ./engine { advance, start, vents }
-import ./rules/bed { Bed, Spot, rows }
-import ./rules/gap { sure_gap }
-import ./spring_helpers {
+import ../engine { advance, start, vents }
+import ../rules/bed { Bed, Spot, rows }
+import ../rules/gap { sure_gap }
+import ../spring_helpers {
   Watch, crowded_spring, hand, has_solids_in_place, hold_plug, is_liquid, middle, mood, over,
   plume_height, pressures, put, run, running_bed, runs_until, second, touch_at,
 }
-import ./world/body { Body }
-import ./world/finger { Touch }
-import ./world/spring { Spring, usual_strength }
-import ./world/terrain { crack_x, sand_top }
-import ./world/vent { Vent }
+import ./body { Body }
+import ./finger { Touch }
+import ./spring { Spring, usual_strength }
+import ./vent { Vent }
 
 fn has_room_for_square(bed: Bed, corner: Spot, side: Int) -> Bool {
   for dx in 0..side {
