@@ -1,7 +1,9 @@
 // Turns presses, moves and releases into the touches that the spring feels in each frame.
 import ./rules/bed { Spot }
+import ./world/dragging { let_go_in_pause }
 import ./world/finger { Touch }
-import ./world/pebble { Pebble, let_go, pick_up }
+import ./world/grip { pick_up }
+import ./world/pebble { Pebble }
 
 pub type Source = pointer(id: Int) | keyboard
 
@@ -57,7 +59,7 @@ pub fn Hands.note_holders(edit self, pebbles: [Pebble]) {
 // Whether a hand has one of the pebbles, or will as soon as a paused spring feels its press.
 pub fn Hands.has_pebble(self, source: Source, take pebbles: List<Pebble>) -> Bool {
   touch = @held.get(source) else return false
-  let_go(edit pebbles, @peek())
+  let_go_in_pause(edit pebbles, @peek())
   for press in @unfelt { _ = pick_up(edit pebbles, press) }
   pebbles.any(pebble => pebble.held_by == touch.id)
 }

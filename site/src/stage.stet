@@ -6,6 +6,7 @@ import ./picture/pixels { pixels_per_cell }
 import ./rules/bed { Spot, rows }
 import ./session
 import ./touches
+import ./world/grip { is_in_reach }
 import ./world/terrain
 
 // A drag can leave the canvas, and then it counts as being at the edge.
@@ -60,7 +61,7 @@ pub view Stage() {
     tabindex="0"
     aria-describedby="keys"
     aria-label="A cutaway of the spring's bed"
-    class.over-pebble={session.pebbles.any(pebble => pebble.is_near(@pointer_at))}
+    class.over-pebble={session.pebbles.any(pebble => is_in_reach(pebble, @pointer_at))}
     on.pointerdown={if event.button == 0 { press(:pointer(event.id), spot_of(event)) }}
     on.pointermove={
       @pointer_at = spot_of(event)

@@ -1,7 +1,7 @@
 // A finger, which comes down from above for as long as someone presses on the picture.
 import random { Rng }
 import ../rules/bed { Bed, Spot }
-import ./body { Body }
+import ./body { Body, others_than }
 import ./obstacles { obstacles_in }
 import ./terrain
 import ./water { Water }
@@ -93,8 +93,7 @@ pub fn move_fingers(
   for i in 0..fingers.size {
     invariant have_brought_their_cells(fingers, bed, old fingers, old bed)
 
-    var others = fingers.map(finger => finger.body) + pebbles
-    _ = others.remove(i)
+    others = others_than(i, fingers.map(finger => finger.body), pebbles)
     fingers[i].follow(touches, edit bed, others, water, edit rng)
   }
 

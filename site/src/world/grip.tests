@@ -1,13 +1,9 @@
 // Which pebble a press picks up, and how a hand pulls it.
 import random
 import ../engine { advance, toss_pebble }
-import ../rules/bed { Spot }
 import ../spring_helpers {
   hand, has_landed, lay, middle, put, run, running_bed, runs_until, second, touch_at,
 }
-import ./body { Body }
-import ./finger { Touch }
-import ./pebble { Pebble, picked_at }
 import ./spring { Spring, usual_strength }
 import ./terrain { crack_x, sand_top }
 import ./wedge_helpers { for_each_wedged }

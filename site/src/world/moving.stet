@@ -18,6 +18,12 @@ pub spec fn Body.has_brought_its_cells(self, bed: Bed, was: Body, bed_was: Bed) 
   }
 }
 
+// The bodies that the one at `peers[mover]` may meet: the rest of its kind, and all of the other.
+pub fn others_than(mover: Int, take peers: List<Body>, other_kind: [Body]) -> List<Body> {
+  _ = peers.remove(mover)
+  peers + other_kind
+}
+
 // Moves for one tick as a hand would move it: fast through water, and slowly through firm sand.
 pub fn Body.pull_toward(
   edit self,

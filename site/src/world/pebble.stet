@@ -1,9 +1,10 @@
 // Pebbles, which rest on firm sand and sink through loose sand, until a burst throws them out.
 import random { Rng }
 import ../rules/bed { Bed, Spot }
-import ./body { Body }
+import ./body { Body, others_than }
 import ./finger { Touch }
 import ./flight { Flight, Kick }
+import ./grip { holder_of, let_go_if_released }
 import ./obstacles { obstacles_in }
 import ./water { Water }
 
@@ -31,70 +32,28 @@ pub fn Pebble.new(x: Int, bed: Bed, edit rng: Rng) -> Pebble {
   Pebble { body: Body { kind: :pebble, center, half_width, half_height }, look: rng.below(1000) }
 }
 
-// A pebble is small, so a press that's this many cells beside it counts.
-const reach = 3
+pub fn move_pebbles(
+  edit pebbles: List<Pebble>,
+  touches: [Touch],
+  edit bed: Bed,
+  fingers: [Body],
+  water: Water,
+  edit rng: Rng,
+) {
+  claim have_brought_their_cells(pebbles, bed, old pebbles, old bed)
+  claim pebbles.size == old pebbles.size and pebbles.all(pebble => pebble.is_left_to_its_holder())
 
-pub fn Pebble.is_near(self, spot: Spot) -> Bool { @is_within(reach, spot) }
-
-fn Pebble.is_within(self, margin: Int, spot: Spot) -> Bool {
-  (half_width, half_height) = (@body.half_width + margin, @body.half_height + margin)
-  Body { ..@body, half_width, half_height }.covers(spot)
-}
-
-// Which pebble a press at `spot` picks up: the nearest in reach that isn't held already.
-pub fn picked_at(pebbles: [Pebble], spot: Spot) -> Int? {
-  claim if result is some(i) { 0 <= i < pebbles.size and pebbles[i].held_by is none }
-
-  // A press that's on a pebble never takes one that it isn't on.
-  claim every pressed in pebbles {
-    if pressed.held_by is none and pressed.body.encloses(spot) {
-      result is some(i) and pebbles[i].body.encloses(spot)
-    }
-  }
-
-  for margin in 0..=reach {
-    found = pebbles.find_where(pebble => pebble.held_by is none and pebble.is_within(margin, spot))
-    if found is not none { return found }
-  }
-
-  none
-}
-
-// Gives a touch the pebble that it's on, unless it has one. Returns false if it's left with none.
-pub fn pick_up(edit pebbles: List<Pebble>, touch: Touch) -> Bool {
-  claim pebbles.size == old pebbles.size and every i in 0..pebbles.size {
-    was = old pebbles[i]
-    identical(pebbles[i], was)
-      or (was.held_by is none
-        and identical(pebbles[i], Pebble { ..was, held_by: touch.id, flight: none }))
-  }
-
-  claim every spot: Spot { pebbles_at(pebbles, spot) == pebbles_at(old pebbles, spot) }
-
-  if pebbles.any(pebble => pebble.held_by == touch.id) { return true }
-  i = picked_at(pebbles, touch.at) else return false
-  pebbles[i].held_by = touch.id
-  pebbles[i].flight = none
-  true
-}
-
-// Lets go of each pebble whose touch has ended.
-pub fn let_go(edit pebbles: List<Pebble>, touches: [Touch]) {
-  claim pebbles.size == old pebbles.size and every i in 0..pebbles.size {
-    pebbles[i].is_next_in_pause(old pebbles[i], touches)
-      and identical(pebbles[i].body, old pebbles[i].body)
-  }
-
-  claim every spot: Spot { pebbles_at(pebbles, spot) == pebbles_at(old pebbles, spot) }
-
-  for edit pebble in pebbles {
-    if not touches.any(touch => touch.id == pebble.held_by) {
-      pebble.held_by = none
-      pebble.effort_in_pause = 0.0
+  for i in 0..pebbles.size {
+    others = others_than(i, pebbles.map(pebble => pebble.body), fingers)
+    pebbles[i].move(touches, edit bed, others, water, edit rng)
+    mover = pebbles[i]
+    if mover.flight is some(flight) and flight.is_rising() {
+      pass_on_kick(edit pebbles, mover.body, flight)
     }
   }
 }
 
+// For one tick, it follows its hand, or else its flight, or else it sinks.
 fn Pebble.move(
   edit self,
   touches: [Touch],
@@ -107,13 +66,13 @@ fn Pebble.move(
   claim @is_left_to_its_holder()
   claim before Flight.carry(_, _, _, _, _, _) { touches.all(touch => touch.id != old @held_by) }
 
-  if touches.first_where(touch => touch.id == @held_by) is some(touch) {
+  let_go_if_released(edit self, touches)
+  if holder_of(self, touches) is some(touch) {
     @flight = none
     @body.pull_toward(touch.at, edit bed, others, water, edit rng)
     return
   }
 
-  @held_by = none
   if edit @flight is some(flight) {
     flight.carry(edit @body, edit bed, others, water, edit rng)
     status = flight.status(@body)
@@ -126,26 +85,11 @@ fn Pebble.move(
   @sink(edit bed, others, water, edit rng)
 }
 
-pub spec fn Pebble.is_left_to_its_holder(self) -> Bool { @held_by is none or @flight is none }
-
-pub fn Pebble.launch(edit self, from: Int, ticks: Int) {
-  if @held_by is none and @flight is none { @flight = Flight(@body, from, ticks) }
-}
-
-// A pebble that's rising takes with it any that lie on it. Each gets a whole shift at least, or
-// that would die out on its way up a heap.
-fn pass_on_kick(edit pebbles: List<Pebble>, stone: Body, flight: Flight) {
-  ticks = max(flight.ticks_left, Kick.shift.ticks)
-  for edit pebble in pebbles {
-    if stone.bumps(pebble.body, 0, -1) { pebble.launch(flight.from, ticks) }
-  }
-}
-
 fn Pebble.sink(edit self, edit bed: Bed, others: [Body], water: Water, edit rng: Rng) {
   claim @body.has_brought_its_cells(bed, old @body, old bed)
 
   @body.effort = min(@body.effort, 0.0) + pull_of_gravity
-  if @body.effort < -most_owed_in_water and @is_over_water(bed) {
+  if @body.effort < -most_owed_in_water and @has_only_water_under(bed) {
     @body.effort = -most_owed_in_water
   }
 
@@ -163,116 +107,30 @@ fn Pebble.sink(edit self, edit bed: Bed, others: [Body], water: Water, edit rng:
   }
 }
 
-fn Pebble.is_over_water(self, bed: Bed) -> Bool {
+fn Pebble.has_only_water_under(self, bed: Bed) -> Bool {
   @body.cells_ahead(0, 1).all(spot => bed.is_water(spot))
 }
+
+pub fn Pebble.launch(edit self, from: Int, ticks: Int) {
+  if @held_by is none and @flight is none { @flight = Flight(@body, from, ticks) }
+}
+
+// A pebble that's rising takes with it any that lie on it. Each gets a whole shift at least, or
+// that would die out on its way up a heap.
+fn pass_on_kick(edit pebbles: List<Pebble>, stone: Body, flight: Flight) {
+  ticks = max(flight.ticks_left, Kick.shift.ticks)
+  for edit pebble in pebbles {
+    if stone.bumps(pebble.body, 0, -1) { pebble.launch(flight.from, ticks) }
+  }
+}
+
+pub spec fn Pebble.is_left_to_its_holder(self) -> Bool { @held_by is none or @flight is none }
 
 pub spec fn pebbles_at(pebbles: [Pebble], spot: Spot) -> Int {
   pebbles.count(pebble => pebble.body.encloses(spot))
 }
 
-pub fn move_pebbles(
-  edit pebbles: List<Pebble>,
-  touches: [Touch],
-  edit bed: Bed,
-  fingers: [Body],
-  water: Water,
-  edit rng: Rng,
-) {
-  claim have_brought_their_cells(pebbles, bed, old pebbles, old bed)
-  claim pebbles.size == old pebbles.size and pebbles.all(pebble => pebble.is_left_to_its_holder())
-
-  for i in 0..pebbles.size {
-    var others = pebbles.map(pebble => pebble.body) + fingers
-    _ = others.remove(i)
-    pebbles[i].move(touches, edit bed, others, water, edit rng)
-    mover = pebbles[i]
-    if mover.flight is some(flight) and flight.is_rising() {
-      pass_on_kick(edit pebbles, mover.body, flight)
-    }
-  }
-}
-
-// What can become of a pebble in one step of a pause.
-pub spec fn Pebble.is_next_in_pause(self, was: Pebble, touches: [Touch]) -> Bool {
-  if touches.any(touch => touch.id == was.held_by) {
-    // It stays in its hand for as long as that's down.
-    @held_by == was.held_by and @flight == was.flight
-  } else if @held_by is none {
-    // One that nobody holds keeps its place, and the rest of any throw.
-    identical(self, Pebble { ..was, held_by: none, effort_in_pause: 0.0 })
-  } else {
-    // One that's caught loses its throw.
-    touches.any(touch => touch.id == @held_by) and @flight is none
-  }
-}
-
-// Returns whether it has moved.
-fn Pebble.pull_in_pause(
-  edit self,
-  goal: Spot,
-  edit bed: Bed,
-  others: [Body],
-  water: Water,
-  edit rng: Rng,
-) -> Bool {
-  claim @body.has_brought_its_cells(bed, old @body, old bed)
-  claim result == (@body.center != old @body.center)
-  claim result or (identical(@body, old @body) and bed.has_solids_of(old bed))
-  claim @held_by == old @held_by and @flight == old @flight
-
-  var pulled = Body { ..@body, effort: @effort_in_pause }
-  pulled.pull_toward(goal, edit bed, others, water, edit rng)
-  @effort_in_pause = pulled.effort
-  if pulled.center == @body.center { return false }
-  @body = pulled
-  true
-}
-
-// Pulls each held pebble toward its hand, in a pause. Returns whether any has moved.
-pub fn pull_held_pebbles(
-  edit pebbles: List<Pebble>,
-  touches: [Touch],
-  edit bed: Bed,
-  fingers: [Body],
-  water: Water,
-  edit rng: Rng,
-) -> Bool {
-  claim have_brought_their_cells(pebbles, bed, old pebbles, old bed)
-
-  claim is_pulled_from(pebbles, old pebbles)
-  claim result == any i in 0..pebbles.size { pebbles[i].body.center != old pebbles[i].body.center }
-  claim result or bed.has_solids_of(old bed)
-  claim if pebbles.all(pebble => pebble.held_by is none) {
-    identical(bed, old bed) and identical(rng, old rng)
-  }
-
-  var has_moved = false
-  for i in 0..pebbles.size {
-    invariant every j in i..pebbles.size { identical(pebbles[j], old pebbles[j]) }
-
-    touch = touches.first_where(touch => touch.id == pebbles[i].held_by) else continue
-    var others = pebbles.map(pebble => pebble.body) + fingers
-    _ = others.remove(i)
-    if pebbles[i].pull_in_pause(touch.at, edit bed, others, water, edit rng) { has_moved = true }
-  }
-
-  has_moved
-}
-
-// Whether only the held pebbles have changed, and those only by being pulled.
-pub spec fn is_pulled_from(pebbles: [Pebble], were: [Pebble]) -> Bool {
-  pebbles.size == were.size and every i in 0..pebbles.size {
-    (now, was) = (pebbles[i], were[i])
-    if was.held_by is none {
-      identical(now, was)
-    } else {
-      now.held_by == was.held_by and now.flight == was.flight
-    }
-  }
-}
-
-spec fn have_brought_their_cells(
+pub spec fn have_brought_their_cells(
   pebbles: [Pebble],
   bed: Bed,
   were: [Pebble],

@@ -4,8 +4,10 @@ import ../rules/bed { Bed, Spot }
 import ../rules/gap { has_wide_way_up }
 import ../rules/patch { is_survey_of, patch_side }
 import ../rules/way { is_sealed }
+import ./dragging { is_next_in_pause, let_go_in_pause, pull_held_pebbles }
 import ./finger { Finger, Touch, fingers_at, move_fingers }
-import ./pebble { Pebble, let_go, move_pebbles, pebbles_at, pick_up, pull_held_pebbles }
+import ./grip { pick_up }
+import ./pebble { Pebble, move_pebbles, pebbles_at }
 import ./plugs { is_plug_held, kick_plug }
 import ./pressure { Pressure, jets_of }
 import ./shoving
@@ -324,7 +326,7 @@ pub fn Spring.drag_pebbles(edit self, touches: [Touch]) {
   claim never uses Bed.swap except [shoving.shove_grain]
 
   claim @pebbles.size == old @pebbles.size
-  claim every i in 0..@pebbles.size { @pebbles[i].is_next_in_pause(old @pebbles[i], touches) }
+  claim every i in 0..@pebbles.size { is_next_in_pause(@pebbles[i], old @pebbles[i], touches) }
 
   // The water's route changes only if a pebble has moved.
   claim if every i in 0..@pebbles.size { @pebbles[i].body.center == old @pebbles[i].body.center } {
@@ -336,7 +338,7 @@ pub fn Spring.drag_pebbles(edit self, touches: [Touch]) {
     identical(self, Spring { ..old self, pebbles: @pebbles })
   }
 
-  let_go(edit @pebbles, touches)
+  let_go_in_pause(edit @pebbles, touches)
   for touch in touches {
     if not @has_finger_for(touch) { _ = pick_up(edit @pebbles, touch) }
   }

@@ -1,16 +1,14 @@
 // Dragging pebbles in a pause, on the beds that the page starts with.
-import random
-import ./engine {
+import ../engine {
   Engine, advance, census, drag_pebbles, paint_floor, paint_sand, start, toss_pebble, trails, vents,
 }
-import ./rules/bed { Bed, Spot, rows }
-import ./spring_helpers {
+import ../rules/bed { rows }
+import ../spring_helpers {
   drag, hand, has_solids_in_place, has_still_water_in_solids, hold_plug, middle, over, run,
   running_bed, second,
 }
-import ./world/finger { Touch }
-import ./world/spring { Spring, usual_strength }
-import ./world/terrain { crack_x, sand_top }
+import ./spring { Spring, usual_strength }
+import ./terrain { crack_x, sand_top }
 
 const rightmost = 3
 
