@@ -4,16 +4,19 @@ import ../rules/bed { Bed, Spot }
 import ../rules/gap { has_wide_way_up }
 import ../rules/patch { is_survey_of, patch_side }
 import ../rules/way { is_sealed }
+import ./bursts { follow_pressures }
 import ./dragging { is_next_in_pause, let_go_in_pause, pull_held_pebbles }
 import ./finger { Finger, Touch, fingers_at, move_fingers }
 import ./grip { pick_up }
 import ./pebble { Pebble, move_pebbles, pebbles_at }
-import ./plugs { is_plug_held, kick_plug }
 import ./pressure { Pressure, jets_of }
 import ./shoving
+import ./spending {
+  each_fall_is_what_was_due, is_next_pressure, none_is_spent_without_a_fall, spent_between,
+}
 import ./stirring
 import ./terrain { CrackCount }
-import ./vent { Mood, Vent, mood_of }
+import ./vent { Vent, mood_of }
 import ./water { Forces, Water }
 
 pub const ticks_a_second = 60
@@ -128,7 +131,7 @@ pub fn Spring.tick(edit self, strength: Strength, touches: [Touch] = []) {
   // Pressure moves by its rules while the spring runs, and otherwise not at all.
   claim if strength > 0 and old @water.forces.supply > 0 {
     every i in 0..@cracks {
-      is_next(
+      is_next_pressure(
         old @pressures[i],
         @pressures[i],
         strength,
@@ -217,86 +220,6 @@ spec fn Spring.has_paid_for_its_flow(self, before: [Pressure]) -> Bool {
   spent = spent_between(before, @pressures)
   @water.flow.total == @water.forces.supply + 60 * spent
     or (is_sealed(@water.patches) and @water.flow.total == 0 and spent == 0)
-}
-
-// All that the cracks' pressures have fallen by.
-spec fn spent_between(before: [Pressure], after: [Pressure]) -> Int {
-  range_list(0, min(before.size, after.size)).sum(i => max(before[i].stored - after[i].stored, 0))
-}
-
-// A crack that has built in a tick has nothing due, so no rise can hide a part of what's spent.
-proof fn each_fall_is_what_was_due(before: [Pressure], unpaid: [Pressure], after: [Pressure]) {
-  require before.size == unpaid.size, after.size == unpaid.size
-  require every i in 0..unpaid.size {
-    max(before[i].stored - after[i].stored, 0) == unpaid[i].due()
-  }
-
-  claim spent_between(before, after) == unpaid.sum(pressure => pressure.due())
-
-  last = unpaid.size - 1
-  if last >= 0 {
-    each_fall_is_what_was_due(before[..last], unpaid[..last], after[..last])
-  }
-}
-
-proof fn none_is_spent_without_a_fall(before: [Pressure], after: [Pressure]) {
-  require before.size == after.size
-  require every i in 0..after.size { before[i].stored <= after[i].stored }
-  claim spent_between(before, after) == 0
-}
-
-// How one crack's pressure moves in a tick. `mood` is what its gauge said as the tick began.
-spec fn is_next(
-  was: Pressure,
-  now: Pressure,
-  strength: Strength,
-  mood: Mood,
-  has_way: Bool,
-) -> Bool {
-  is_blocked = mood is :covered | :plugged
-  if was.ticks_left() > 0 {
-    // A burst counts down to an empty crack, and waits only if there's no way up.
-    if has_way {
-      now.stored < was.stored
-        and now.ticks_left() < was.ticks_left()
-        and (now.ticks_left() > 0 or now.stored == 0)
-    } else {
-      now.stored == was.stored and now.ticks_left() == was.ticks_left()
-    }
-  } else if is_blocked and was.stored < 18_000 {
-    // At Flow 50, this takes 360 ticks to fill.
-    now.stored == min(was.stored + strength, 18_000) and now.ticks_left() == 0
-  } else {
-    // Any fall is the start of a burst, as there must be if the vent has been let go.
-    now.stored <= was.stored
-      and (now.stored == was.stored or now.stored == 0 or now.ticks_left() > 0)
-      and (is_blocked or was.stored == 0 or not has_way or now.stored < was.stored)
-  }
-}
-
-fn follow_pressures(
-  edit pressures: List<Pressure>,
-  edit pebbles: List<Pebble>,
-  water: Water,
-  strength: Strength,
-) {
-  claim pressures.size == old pressures.size
-  claim every i in 0..pressures.size {
-    pressures[i].has_followed(old pressures[i], strength, mood_of(water, i))
-  }
-
-  claim every spot: Spot { pebbles_at(pebbles, spot) == pebbles_at(old pebbles, spot) }
-
-  moods = List.filled_by(pressures.size, i => mood_of(water, i))
-  for i in 0..pressures.size {
-    // A vent that's covered may be plugged as well.
-    is_plugged = vent.is_plugged(water, i)
-    is_held = is_plugged and is_plug_held(pebbles, i)
-    pressures[i].follow(strength, moods, i, is_plug_held: is_held)
-    if is_plugged and pressures[i].kick(moods[i], i, water.flow.total == 0) is some(kick) {
-      kick_plug(edit pebbles, i, kick)
-    }
-  }
 }
 
 // A new touch picks up the pebble that it's on, or else brings down a finger.

@@ -1,12 +1,12 @@
 // Pressure and bursts, on the beds that the page starts with.
-import ./engine { Engine, advance, census, hold_progress, start, vents }
-import ./spring_helpers {
+import ../engine { Engine, advance, census, hold_progress, start, vents }
+import ../spring_helpers {
   has_still_water_in_solids, is_liquid, mood, moods, over, plume_height, pressures, running_bed,
   runs_until, second,
 }
-import ./world/finger { Touch }
-import ./world/spring { Strength, usual_strength }
-import ./world/terrain { crack_x, sand_top }
+import ./finger { Touch }
+import ./spring { usual_strength }
+import ./terrain { crack_x, sand_top }
 
 fn cover_until(edit engine: Engine, crack: Int, pressure: Int) {
   expect runs_until(
