@@ -32,3 +32,10 @@ pub fn follow_pressures(
     }
   }
 }
+
+pub fn pay_for_jets(edit pressures: List<Pressure>) {
+  claim pressures.size == old pressures.size
+  claim every i in 0..pressures.size { pressures[i].has_paid(old pressures[i]) }
+
+  for edit pressure in pressures { pressure.spend() }
+}

@@ -4,7 +4,7 @@ import ../rules/bed { Bed, Spot }
 import ./body { Body, others_than }
 import ./finger { Touch }
 import ./grip { holder_of, let_go_if_released }
-import ./pebble { Pebble, have_brought_their_cells, pebbles_at }
+import ./pebble { Pebble, bodies_of, have_brought_their_cells, pebbles_at }
 import ./water { Water }
 
 // What can become of a pebble in one step of a pause.
@@ -59,7 +59,7 @@ pub fn pull_held_pebbles(
     invariant every j in i..pebbles.size { identical(pebbles[j], old pebbles[j]) }
 
     touch = holder_of(pebbles[i], touches) else continue
-    others = others_than(i, pebbles.map(pebble => pebble.body), fingers)
+    others = others_than(i, bodies_of(pebbles), fingers)
     if pull_in_pause(edit pebbles[i], touch.at, edit bed, others, water, edit rng) {
       has_moved = true
     }

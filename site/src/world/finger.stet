@@ -31,6 +31,15 @@ pub fn Finger.is_pressing(self) -> Bool {
 
 fn Finger.is_gone(self) -> Bool { @is_lifting and @body.bottom() < 0 }
 
+pub fn bodies_of(fingers: [Finger]) -> List<Body> { fingers.map(finger => finger.body) }
+
+// The middle of each fingertip that's pressing on the sand.
+pub fn presses_of(fingers: [Finger]) -> List<Spot> {
+  claim every press in result { fingers.any(finger => finger.body.center == press) }
+
+  fingers.filter(finger => finger.is_pressing()).map(finger => finger.body.center)
+}
+
 fn Finger.follow(
   edit self,
   touches: [Touch],
@@ -93,7 +102,7 @@ pub fn move_fingers(
   for i in 0..fingers.size {
     invariant have_brought_their_cells(fingers, bed, old fingers, old bed)
 
-    others = others_than(i, fingers.map(finger => finger.body), pebbles)
+    others = others_than(i, bodies_of(fingers), pebbles)
     fingers[i].follow(touches, edit bed, others, water, edit rng)
   }
 

@@ -32,6 +32,8 @@ pub fn Pebble.new(x: Int, bed: Bed, edit rng: Rng) -> Pebble {
   Pebble { body: Body { kind: :pebble, center, half_width, half_height }, look: rng.below(1000) }
 }
 
+pub fn bodies_of(pebbles: [Pebble]) -> List<Body> { pebbles.map(pebble => pebble.body) }
+
 pub fn move_pebbles(
   edit pebbles: List<Pebble>,
   touches: [Touch],
@@ -44,7 +46,7 @@ pub fn move_pebbles(
   claim pebbles.size == old pebbles.size and pebbles.all(pebble => pebble.is_left_to_its_holder())
 
   for i in 0..pebbles.size {
-    others = others_than(i, pebbles.map(pebble => pebble.body), fingers)
+    others = others_than(i, bodies_of(pebbles), fingers)
     pebbles[i].move(touches, edit bed, others, water, edit rng)
     mover = pebbles[i]
     if mover.flight is some(flight) and flight.is_rising() {

@@ -38,8 +38,27 @@ pub spec fn spent_between(before: [Pressure], after: [Pressure]) -> Int {
   range_list(0, min(before.size, after.size)).sum(i => max(before[i].stored - after[i].stored, 0))
 }
 
+// A tick takes the pressures from `before` to `unpaid`, and then they pay what's due, or nothing.
+pub proof fn what_is_paid_is_spent(before: [Pressure], unpaid: [Pressure], after: [Pressure]) {
+  require before.size == unpaid.size, after.size == unpaid.size
+
+  spec have_all_paid = every i in 0..unpaid.size {
+    max(before[i].stored - after[i].stored, 0) == unpaid[i].due()
+  }
+
+  spec has_none_fallen = every i in 0..after.size { before[i].stored <= after[i].stored }
+  claim if have_all_paid {
+    spent_between(before, after) == unpaid.sum(pressure => pressure.due())
+  }
+
+  claim if has_none_fallen { spent_between(before, after) == 0 }
+
+  if have_all_paid { each_fall_is_what_was_due(before, unpaid, after) }
+  if has_none_fallen { none_is_spent_without_a_fall(before, after) }
+}
+
 // A crack that has built in a tick has nothing due, so no rise can hide a part of what's spent.
-pub proof fn each_fall_is_what_was_due(before: [Pressure], unpaid: [Pressure], after: [Pressure]) {
+proof fn each_fall_is_what_was_due(before: [Pressure], unpaid: [Pressure], after: [Pressure]) {
   require before.size == unpaid.size, after.size == unpaid.size
   require every i in 0..unpaid.size {
     max(before[i].stored - after[i].stored, 0) == unpaid[i].due()
@@ -53,7 +72,7 @@ pub proof fn each_fall_is_what_was_due(before: [Pressure], unpaid: [Pressure], a
   }
 }
 
-pub proof fn none_is_spent_without_a_fall(before: [Pressure], after: [Pressure]) {
+proof fn none_is_spent_without_a_fall(before: [Pressure], after: [Pressure]) {
   require before.size == after.size
   require every i in 0..after.size { before[i].stored <= after[i].stored }
   claim spent_between(before, after) == 0

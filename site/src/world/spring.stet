@@ -4,16 +4,14 @@ import ../rules/bed { Bed, Spot }
 import ../rules/gap { has_wide_way_up }
 import ../rules/patch { is_survey_of, patch_side }
 import ../rules/way { is_sealed }
-import ./bursts { follow_pressures }
+import ./bursts { follow_pressures, pay_for_jets }
 import ./dragging { is_next_in_pause, let_go_in_pause, pull_held_pebbles }
-import ./finger { Finger, Touch, fingers_at, move_fingers }
+import ./finger { Finger, Touch, fingers_at, move_fingers, presses_of }
 import ./grip { pick_up }
 import ./pebble { Pebble, move_pebbles, pebbles_at }
 import ./pressure { Pressure, jets_of }
 import ./shoving
-import ./spending {
-  each_fall_is_what_was_due, is_next_pressure, none_is_spent_without_a_fall, spent_between,
-}
+import ./spending { is_next_pressure, spent_between }
 import ./stirring
 import ./terrain { CrackCount }
 import ./vent { Vent, mood_of }
@@ -122,49 +120,12 @@ pub fn Spring.tick(edit self, strength: Strength, touches: [Touch] = []) {
   claim @water.has_loosened_fairly(old @water.looseness, @bed)
   claim @water.is_kept_out_of(@bed)
 
-  // Every burst is paid for. In every tick, the flow beyond the usual supply is just the pressure
-  // that's spent, at one rate. If there's no way up, nothing flows and none is spent.
-  claim @has_paid_for_its_flow(old @pressures)
-  claim @water.forces.supply == @cracks * strength * supply_per_percent
-    or (old @ticks % 4 != 0 and @water.forces.supply == old @water.forces.supply)
-
-  // Pressure moves by its rules while the spring runs, and otherwise not at all.
-  claim if strength > 0 and old @water.forces.supply > 0 {
-    every i in 0..@cracks {
-      is_next_pressure(
-        old @pressures[i],
-        @pressures[i],
-        strength,
-        mood_of(old @water, i),
-        @water.flow.total > 0,
-      )
-    }
-  } else {
-    identical(@pressures, old @pressures)
-  }
-
-  // No pebble is lost, and none that someone holds is in flight.
-  claim @pebbles.size == old @pebbles.size
-    and @pebbles.all(pebble => pebble.is_left_to_its_holder())
-
-  // Every fourth tick, the whole supply is sent by whatever ways are open then.
-  spec is_fourth = old @ticks % 4 == 0
   claim @ticks == old @ticks + 1
-  claim if is_fourth { is_survey_of(@water.patches, @bed) }
-  claim if is_fourth and not is_sealed(@water.patches) { @is_flowing_at(strength, old @pressures) }
-  claim if is_fourth and has_wide_way_up(@bed) { @is_flowing_at(strength, old @pressures) }
-
-  // Those are the ticks in which each patch loosens or settles.
-  claim if is_fourth {
-    @water.is_a_step_on(old @water.looseness, @water.looseness)
-  } else {
-    identical(@water.looseness, old @water.looseness)
-  }
-
-  // Sand is let off from loosening only where a finger really is.
-  claim if is_fourth {
-    every press in @water.forces.presses { @fingers.any(digit => digit.body.center == press) }
-  }
+  claim @has_seeped_when_due(old self)
+  claim @has_sent_its_supply(old self, strength)
+  claim @has_paid_for_its_flow(old self)
+  claim @has_kept_the_rules_of_pressure(old self, strength)
+  claim @has_kept_its_pebbles(old self)
 
   // Grains are stirred by the spring's own water, and otherwise move only to make way for a body.
   claim before stirring.stir(_, stirrer, _, _) { identical(stirrer, old @water) }
@@ -172,7 +133,7 @@ pub fn Spring.tick(edit self, strength: Strength, touches: [Touch] = []) {
 
   for touch in touches { @notice(touch) }
 
-  // A plug can't be told until there's been water for it to stop.
+  // Pressure builds or bursts. A plug can't be told until there's been water for it to stop.
   is_running = strength > 0 and @water.forces.supply > 0
   if is_running {
     follow_pressures(edit @pressures, edit @pebbles, @water, strength)
@@ -180,46 +141,79 @@ pub fn Spring.tick(edit self, strength: Strength, touches: [Touch] = []) {
 
   jets = if is_running { jets_of(@pressures) } else { [] }
 
-  stones = @pebbles.map(pebble => pebble.body)
-  move_fingers(edit @fingers, touches, edit @bed, stones, @water, edit @rng)
-  digits = @fingers.map(finger => finger.body)
-  move_pebbles(edit @pebbles, touches, edit @bed, digits, @water, edit @rng)
+  // The fingers move, then the pebbles, and then the sand.
+  move_fingers(edit @fingers, touches, edit @bed, pebble.bodies_of(@pebbles), @water, edit @rng)
+  move_pebbles(edit @pebbles, touches, edit @bed, finger.bodies_of(@fingers), @water, edit @rng)
   stirring.stir(edit @bed, @water, @ticks, edit @rng)
 
-  presses = @fingers.filter(finger => finger.is_pressing()).map(finger => finger.body.center)
-  forces = Forces { supply: @cracks * strength * supply_per_percent, jets, presses }
+  // The water finds its way round them.
+  supply = @cracks * strength * supply_per_percent
+  forces = Forces { supply, jets, presses: presses_of(@fingers) }
   if @ticks % ticks_between_seeps == 0 {
     @water.seep(@bed, forces)
   } else if jets != @water.forces.jets or not @water.avoids_solids(@bed) {
     @water.reroute(@bed, forces)
   }
 
-  prove @water.forces.jets == jets
-  prove @water.flow.total == @water.forces.supply + jets.sum(jet => jet.flow)
-    or (@water.flow.total == 0 and is_sealed(@water.patches))
-  prove if is_running { @water.forces.supply > 0 }
+  // The bursts pay for their jets, if those found a way up.
   spec unpaid = @pressures
-  if is_running and @water.flow.total > 0 {
-    for edit pressure in @pressures { pressure.spend() }
-    proof each_fall_is_what_was_due(old @pressures, unpaid, @pressures)
-    prove jets.sum(jet => jet.flow) == 60 * spent_between(old @pressures, @pressures)
-  } else {
-    proof none_is_spent_without_a_fall(old @pressures, @pressures)
-  }
-
+  if is_running and @water.flow.total > 0 { pay_for_jets(edit @pressures) }
   @ticks += 1
+
+  proof spending.what_is_paid_is_spent(old @pressures, unpaid, @pressures)
+  prove @water.forces.jets == jets
   proof gap.a_wide_way_is_never_sealed(@water.patches, @bed)
 }
 
-spec fn Spring.is_flowing_at(self, strength: Strength, before: [Pressure]) -> Bool {
-  @water.flow.total
-    == @cracks * strength * supply_per_percent + 60 * spent_between(before, @pressures)
+// The 4 is written out, so that a slip in `ticks_between_seeps` breaks the proof.
+spec fn Spring.is_due_to_seep(self) -> Bool { @ticks % 4 == 0 }
+
+// Each patch loosens or settles in every fourth tick, and in no other. Sand is let off from
+// loosening only where a finger really is.
+spec fn Spring.has_seeped_when_due(self, was: Spring) -> Bool {
+  if not was.is_due_to_seep() { return identical(@water.looseness, was.water.looseness) }
+  is_survey_of(@water.patches, @bed)
+    and @water.is_a_step_on(was.water.looseness, @water.looseness)
+    and every press in @water.forces.presses { @fingers.any(digit => digit.body.center == press) }
 }
 
-spec fn Spring.has_paid_for_its_flow(self, before: [Pressure]) -> Bool {
-  spent = spent_between(before, @pressures)
-  @water.flow.total == @water.forces.supply + 60 * spent
-    or (is_sealed(@water.patches) and @water.flow.total == 0 and spent == 0)
+// Every fourth tick, the whole supply is sent by whatever ways are open then. Until that tick, a
+// change of strength may wait.
+spec fn Spring.has_sent_its_supply(self, was: Spring, strength: Strength) -> Bool {
+  (supply, sent) = (@cracks * strength * supply_per_percent, @water.forces.supply)
+  if not was.is_due_to_seep() { return sent == supply or sent == was.water.forces.supply }
+  is_open = not is_sealed(@water.patches) or has_wide_way_up(@bed)
+  sent == supply and if is_open { @water.flow.total == supply + @flow_bought_since(was) }
+}
+
+// The flow beyond the usual supply is just what the spent pressure bought. If there's no way up,
+// nothing flows and none is spent.
+spec fn Spring.has_paid_for_its_flow(self, was: Spring) -> Bool {
+  bought = @flow_bought_since(was)
+  @water.flow.total == @water.forces.supply + bought
+    or (is_sealed(@water.patches) and @water.flow.total == 0 and bought == 0)
+}
+
+// The 60 is written out, so that a slip in `pressure.flow_per_unit` breaks the proof.
+spec fn Spring.flow_bought_since(self, was: Spring) -> Int {
+  60 * spent_between(was.pressures, @pressures)
+}
+
+// Pressure moves by its rules while the spring runs, and otherwise not at all.
+spec fn Spring.has_kept_the_rules_of_pressure(self, was: Spring, strength: Strength) -> Bool {
+  if strength > 0 and was.water.forces.supply > 0 {
+    has_way = @water.flow.total > 0
+    every i in 0..@cracks {
+      is_next_pressure(was.pressures[i], @pressures[i], strength, mood_of(was.water, i), has_way)
+    }
+  } else {
+    identical(@pressures, was.pressures)
+  }
+}
+
+// No pebble is lost, and none that someone holds is in flight.
+spec fn Spring.has_kept_its_pebbles(self, was: Spring) -> Bool {
+  @pebbles.size == was.pebbles.size and @pebbles.all(stone => stone.is_left_to_its_holder())
 }
 
 // A new touch picks up the pebble that it's on, or else brings down a finger.
@@ -266,7 +260,7 @@ pub fn Spring.drag_pebbles(edit self, touches: [Touch]) {
     if not @has_finger_for(touch) { _ = pick_up(edit @pebbles, touch) }
   }
 
-  digits = @fingers.map(finger => finger.body)
+  digits = finger.bodies_of(@fingers)
   if pull_held_pebbles(edit @pebbles, touches, edit @bed, digits, @water, edit @rng) {
     // Even water that stands still has to go round a stone.
     forces = @water.forces
