@@ -3,15 +3,13 @@ import browser
 import ./canvas/painter { Painter }
 import ./engine { Engine }
 import ./pace { Pace }
+import ./reporter { Change, Reporter, report }
 import ./session
 import ./touches
 import ./world/spring { ticks_a_second }
 
 // The first bed is already boiling when it appears. Later ones are shown from the start.
 const head_start = 5 * ticks_a_second
-
-// Figures that changed with every frame couldn't be read.
-const milliseconds_between_reports = 250.0
 
 pub fn animate(canvas: HTMLCanvasElement) {
   pen = canvas.get_context("2d") else return
@@ -25,38 +23,27 @@ pub fn animate(canvas: HTMLCanvasElement) {
   report(running)
 
   var last_frame = await Window.next_frame()
-  var last_report = last_frame, has_unreported_drag = false
-
-  // The hands keep a pace of their own in a pause, so that the spring's is left as it was.
-  var pace = Pace(), pace_in_pause = Pace()
+  var pace = Pace(), reporter = Reporter(last_frame)
   loop {
     now = await Window.next_frame()
-    ticks = pace.ticks_for_frame(now - last_frame, session.is_paused)
-    steps = pace_in_pause.ticks_for_frame(now - last_frame, not session.is_paused)
+    change = run_frame(edit running, edit pace, now - last_frame)
     last_frame = now
-    if ticks > 0 {
-      for _ in 0..session.collect_pebbles() { engine.toss_pebble(edit running) }
-      engine.advance(edit running, ticks, session.strength, touches.collect())
-    }
-
-    has_dragged = steps > 0 and drag_pebbles(edit running, steps)
-    if ticks > 0 or has_dragged or painter.is_stale(session.shows_paths) {
-      show(running, edit painter)
-    }
-
-    if has_dragged { has_unreported_drag = true }
-    if ticks == 0 and not has_unreported_drag { continue }
-
-    // News of a hold or of pressure doesn't wait, so that the gauges show what the hint speaks of.
-    has_news = engine.hold_progress(running) != session.hold_progress
-      or engine.vents(running).map(vent => vent.is_building)
-        != session.vents.map(vent => vent.is_building)
-    if has_news or now - last_report >= milliseconds_between_reports {
-      report(running)
-      last_report = now
-      has_unreported_drag = false
-    }
+    if change != :nothing or painter.is_stale(session.shows_paths) { show(running, edit painter) }
+    reporter.follow(running, change, now)
   }
+}
+
+// Plays the spring for a frame, or in a pause lets the hands drag its pebbles.
+fn run_frame(edit running: Engine, edit pace: Pace, milliseconds: F64) -> Change {
+  ticks = pace.ticks_for_frame(milliseconds, session.is_paused)
+  if ticks > 0 {
+    for _ in 0..session.collect_pebbles() { engine.toss_pebble(edit running) }
+    engine.advance(edit running, ticks, session.strength, touches.collect())
+    return :played
+  }
+
+  steps = pace.steps_for_frame(milliseconds, session.is_paused)
+  if steps > 0 and drag_pebbles(edit running, steps) { :dragged } else { :nothing }
 }
 
 // Returns whether the pebbles have changed since they were last shown.
@@ -71,8 +58,4 @@ fn show(running: Engine, edit painter: Painter) {
   scene = engine.scene(running)
   painter.draw(running, scene, session.shows_paths)
   session.report_frame(scene.pebbles, scene.pressures)
-}
-
-fn report(running: Engine) {
-  session.report(engine.vents(running), engine.hold_progress(running), engine.census(running))
 }

@@ -11,6 +11,7 @@ pub view Gauges() {
     aria-label="Each vent's share of the water and its pressure, from left to right"
   >
     for i, vent in session.vents key i {
+      // Fresh sand may have fewer cracks, and the old bed's vents stay until the new one reports.
       if i >= session.cracks { continue }
       across = 100.0 * F64(terrain.crack_x(i)) / F64(session.columns)
       pressure = session.pressures[i]

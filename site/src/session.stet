@@ -18,11 +18,15 @@ pub var bed_number = 1
 pub var cracks = cracks_that_fit()
 pub live columns = @cracks * columns_per_crack
 
+// These are reported about four times a second, so that their words and figures can be read.
 pub var vents: List<Vent> = []
 pub var hold_progress = Progress.released
+pub var census: Census? = none
+
+// These come with every frame that's drawn. Each of `vents` has a pressure too, but a gauge that
+// filled from that would move in jumps, and lag behind its crack's glow.
 pub var pebbles: List<Pebble> = []
 pub var pressures: List<Int> = []
-pub var census: Census? = none
 
 var pebbles_to_drop = 0
 pub live can_drop_pebble = @pebbles.size + @pebbles_to_drop < most_pebbles
