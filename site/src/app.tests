@@ -1,5 +1,8 @@
 import test_tabs { becomes_true, css, open_tab, role, wait }
-import ./page_helpers { canvas, cell, moods, numbers, open_spring, point_at, scaled }
+import ./page_helpers {
+  canvas, cell, hold_second_vent, moods, numbers, open_spring, point_at, pressures, scaled,
+  shown_hint,
+}
 
 with test_tabs
 
@@ -43,4 +46,34 @@ test "no teal shows through a boiling vent" {
       expect 2 * color.r > color.g
     }
   }
+}
+
+test "the first minute goes as README.md says" {
+  set_time_limit(6m)
+  tab = open_spring()
+  wait(3s)
+  expect numbers(tab, ".gauges b") == [11, 33, 12, 33, 11]
+  expect shown_hint(tab) == "Press and hold on a boiling vent."
+
+  hold_second_vent(tab)
+  expect shown_hint(tab) == "Keep holding. The water has to find another way up."
+  wait(3s)
+  expect shown_hint(tab) == "The water has broken through somewhere new."
+  wait(2s)
+  tab.pointer_up()
+  expect becomes_true(2s, () => moods(tab)[1] == "boiling" and pressures(tab)[1] == 0)
+
+  tab.click("Fresh sand")
+  expect becomes_true(10s, () => moods(tab).count(mood => mood == "boiling") == 2)
+  tab.click("Drop a pebble")
+  expect becomes_true(10s, () => tab.texts(css(".gauges li")).has("0% plugged"))
+  expect shown_hint(tab)
+    == "A pebble has plugged a crack. You can drag it out. Pressure is building."
+  wait(8s)
+  expect not moods(tab).has("plugged")
+
+  tab.type("Flow", "0")
+  wait(1500ms)
+  expect tab.texts(css(".gauges li")) == List.filled(5, "0% asleep")
+  expect shown_hint(tab) == "With no flow, the sand settles. See how it has sorted itself."
 }

@@ -1,13 +1,11 @@
 import random
-import test_tabs { BrowserTab, becomes_true, role, wait }
+import test_tabs { BrowserTab, becomes_true, wait }
 import ./page_helpers {
   cell, crack_columns, hold_plugs, hold_second_vent, moods, open_phone, open_spring, pressures,
-  touch,
+  shown_hint, touch,
 }
 
 with test_tabs
-
-fn shown_hint(tab: BrowserTab) -> Text { tab.texts(role(:status)).join("") }
 
 fn says_broken_through(tab: BrowserTab) -> Bool { shown_hint(tab).contains("has broken through") }
 

@@ -1,5 +1,5 @@
 // Steps that the page's tests share.
-import test_tabs { BrowserTab, becomes_true, css, open_blank_tab, open_tab, wait }
+import test_tabs { BrowserTab, becomes_true, css, open_blank_tab, open_tab, role, wait }
 import ./rules/bed { Spot }
 
 // Where the first pebbles' middles come to rest, within a few cells. These places and the cracks'
@@ -30,6 +30,8 @@ pub fn open_phone(width: Int, height: Int) -> BrowserTab {
 }
 
 pub fn moods(tab: BrowserTab) -> List<Text> { tab.texts(css(".gauges span")) }
+
+pub fn shown_hint(tab: BrowserTab) -> Text { tab.texts(role(:status)).join("") }
 
 pub fn numbers(tab: BrowserTab, selector: Str) -> List<Int> {
   tab.texts(css(selector)).filter_map(text => text.replace(",", "").replace("%", "").to_int())
