@@ -146,7 +146,7 @@ These rules say what happens where those meet.
 ### Pausing
 
 - A press that picks up a pebble leaves the spring paused. Any other press on the bed starts it and brings down a finger. "Drop a pebble" and "Fresh sand" start it too.
-- A press picks the same pebble as it does in play, and the pebble follows the hand in the same way. Its middle goes to the hand, so a press on its edge moves it a little. One that's been let go falls or sinks once the spring plays.
+- A press picks the same pebble as it does in play, and the pebble is seen to follow the hand in the same way. Its middle goes to the hand, so a press on its edge moves it a little. One that's been let go falls or sinks once the spring plays.
 - A pebble stays in the hand when the spring is paused or played, by the mouse, the keyboard or a second touch.
 - Space keeps hold of a pebble until it's let go, even if you Tab to Pause and back. A finger is lifted when the focus leaves the picture. Clicking Pause or Play while Space is held leaves the focus where it is.
 - If no pebble is moved, the spring goes on just as it would have without the pause, even if one was pressed, or pulled against rock. The limits give the one exception, for a thrown pebble.
@@ -156,6 +156,7 @@ These rules say what happens where those meet.
 ### The gauges and the picture
 
 - Each gauge fills with its crack's pressure, and gives a screen reader the number. The crack glows brighter as it fills. A burst's water counts in the share of the vent that it comes up.
+- The gauges are brought up to date as soon as a hold begins, breaks through or ends, or pressure starts or stops building.
 - The grain counts are taken afresh from the bed four times a second.
 - "Fresh sand" makes a new bed, with counts of its own and no pressure.
 - Each pebble, finger and rock is drawn over all of its solid cells, and at most one cell beyond them, going by the pixel at the middle of each cell. The overhang hides the cells' square corners, and water may pass behind it.
