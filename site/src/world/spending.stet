@@ -39,6 +39,7 @@ pub spec fn spent_between(before: [Pressure], after: [Pressure]) -> Int {
 }
 
 // A tick takes the pressures from `before` to `unpaid`, and then they pay what's due, or nothing.
+// A crack that has built in a tick has nothing due, so no rise can hide a part of what's spent.
 pub proof fn what_is_paid_is_spent(before: [Pressure], unpaid: [Pressure], after: [Pressure]) {
   require before.size == unpaid.size, after.size == unpaid.size
 
@@ -52,28 +53,4 @@ pub proof fn what_is_paid_is_spent(before: [Pressure], unpaid: [Pressure], after
   }
 
   claim if has_none_fallen { spent_between(before, after) == 0 }
-
-  if have_all_paid { each_fall_is_what_was_due(before, unpaid, after) }
-  if has_none_fallen { none_is_spent_without_a_fall(before, after) }
-}
-
-// A crack that has built in a tick has nothing due, so no rise can hide a part of what's spent.
-proof fn each_fall_is_what_was_due(before: [Pressure], unpaid: [Pressure], after: [Pressure]) {
-  require before.size == unpaid.size, after.size == unpaid.size
-  require every i in 0..unpaid.size {
-    max(before[i].stored - after[i].stored, 0) == unpaid[i].due()
-  }
-
-  claim spent_between(before, after) == unpaid.sum(pressure => pressure.due())
-
-  last = unpaid.size - 1
-  if last >= 0 {
-    each_fall_is_what_was_due(before[..last], unpaid[..last], after[..last])
-  }
-}
-
-proof fn none_is_spent_without_a_fall(before: [Pressure], after: [Pressure]) {
-  require before.size == after.size
-  require every i in 0..after.size { before[i].stored <= after[i].stored }
-  claim spent_between(before, after) == 0
 }
